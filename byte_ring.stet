@@ -1,0 +1,77 @@
+// Stores one payload for each slot, in a ring of bytes. Payloads go in at the head, and can be
+// removed in any order. This module knows nothing about whose turn it is.
+//
+// Going round from the oldest payload to the newest, there are payloads and the holes that removed
+// ones have left. The holes are pinned: they can't be reused yet. The rest of the ring, from the
+// head round to the oldest payload, is the room for new ones.
+//
+//     oldest                    head
+//     |AAAA|......|BB|...|CCCCC|              |
+//           pinned    pinned         room
+//
+// A payload is always in one piece. One that crosses the end of the ring runs on into a spare area
+// there, and the bytes at the start that it would have wrapped onto count as its own. So no space
+// is lost to padding.
+import ./chains { Chains, Slot }
+
+// The only chain, which has the payloads in ring order. An empty payload takes no space and pins
+// none, so it's left out. That also means that a head which meets the oldest payload has no room.
+const by_age = 0
+
+data Extent { start: Size, size: Size }
+
+pub type ByteRing {
+  pub readonly capacity: Size,
+  pub readonly used: Size = 0,
+  bytes: List<u8>,
+  extents: List<Extent>,
+  order: Chains,
+}
+
+pub fn ByteRing.new(capacity: Size, max_payload_size: Size, slot_count: Size) -> ByteRing {
+  ByteRing {
+    capacity,
+    bytes: List.filled(capacity + max_payload_size, u8(0)),
+    extents: List.filled(slot_count, Extent { start: 0, size: 0 }),
+    order: Chains.new(slot_count, 1),
+  }
+}
+
+pub fn ByteRing.get(self, slot: Slot) -> [u8] {
+  Extent { start, size } = @extents[slot]
+  @bytes[start..start + size]
+}
+
+// How many bytes can be added at the head.
+pub fn ByteRing.room(self) -> Int {
+  oldest = @order.first(by_age) else return @capacity
+  distance = @extents[oldest].start - @head()
+  if distance < 0 { distance + @capacity } else { distance }
+}
+
+// How many bytes are in the holes between payloads.
+pub fn ByteRing.pinned(self) -> Int { @capacity - @used - @room() }
+
+// Stores a payload for a slot that has none.
+pub fn ByteRing.add(edit self, slot: Slot, payload: [u8]) {
+  require payload.size <= @room()
+
+  start = @head()
+  @bytes[start..start + payload.size].copy_from(payload)
+  @extents[slot] = Extent { start, size: payload.size }
+  @used += payload.size
+  if payload.size > 0 { @order.push_back(by_age, slot) }
+}
+
+pub fn ByteRing.remove(edit self, slot: Slot) {
+  size = @extents[slot].size
+  @used -= size
+  if size > 0 { @order.remove(slot) }
+}
+
+// The head isn't stored, so removing the newest payload frees its space at once.
+fn ByteRing.head(self) -> Size {
+  newest = @order.last(by_age) else return 0
+  end = @extents[newest].start + @extents[newest].size
+  if end >= @capacity { end - @capacity } else { end }
+}
