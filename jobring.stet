@@ -13,10 +13,12 @@ pub data Settings {
   capacity: Size,
   max_jobs: Size,
   max_job_size: Size,
+  // How long a worker has to acknowledge a job.
+  timeout: Duration,
   // Rings with different ids ignore each other's handles. Set this if a program has several rings,
   // or replaces one while workers still hold its handles.
   ring_id: u32 = 0,
-} where max_job_size <= capacity and max_jobs <= max_slots
+} where max_job_size <= capacity and max_jobs <= max_slots and timeout > 0s
 
 // Refers to one job for good. A slot is reused, but an id never is. Ids count up from 0.
 pub type Handle { ring_id: u32, slot: Slot, pub readonly id: Int }
@@ -24,8 +26,8 @@ Handle is Equal
 
 pub type State = waiting | in_progress | acknowledged
 
-// One offer of a job to a worker.
-pub type Delivery { pub readonly job: Handle }
+// One offer of a job to a worker. A job's first is attempt 1.
+pub type Delivery { pub readonly job: Handle, pub readonly attempt: Int }
 Delivery is Equal
 
 pub type Refusal = too_large | too_many_jobs | no_room
@@ -40,16 +42,24 @@ Refusal is Shown {
   }
 }
 
-// Every slot is in exactly one line.
+// Every slot is in exactly one line. Overdue jobs are those that timed out, and they go before the
+// other waiting ones. The jobs in progress are in order of their deadlines.
 table Line    | state: State {
   vacant      | :acknowledged
   waiting     | :waiting
+  overdue     | :waiting
   in_progress | :in_progress
 }
 
 const line_count = Line.all.size
 
-data Job { id: Int, line: Line }
+data Job {
+  id: Int,
+  line: Line,
+  attempts: Int = 0,
+  // This only means something while the job is in progress.
+  deadline: MonotonicTime = MonotonicTime.distant_past(),
+}
 
 // A copy of a ring would allocate, and would hand out every job a second time, so it's unique.
 pub unique type Ring {
@@ -89,12 +99,25 @@ pub fn Ring.push(edit self, payload: [u8]) -> Handle fails Refusal {
   @handle_of(slot)
 }
 
-// Hands out the job whose turn it is, or returns none if no job is waiting.
-pub fn Ring.deliver(edit self) -> Delivery? {
-  slot = try @first_in(:waiting)
-  @send_to_back(slot, :in_progress)
-  Delivery { job: @handle_of(slot) }
+// Hands out the job whose turn it is, or returns none if no job is waiting. It first takes back the
+// jobs that have timed out.
+pub fn Ring.deliver(edit self, now: MonotonicTime) -> Delivery? {
+  @expire(now)
+  slot = try (@first_in(:overdue) else @first_in(:waiting))
+  @jobs[slot].attempts += 1
+  @lease(slot, now + @settings.timeout)
+  Delivery { job: @handle_of(slot), attempt: @jobs[slot].attempts }
 }
+
+// Takes back each job in progress whose deadline is `now` or earlier.
+pub fn Ring.expire(edit self, now: MonotonicTime) {
+  while @first_in(:in_progress) is some(slot) and @jobs[slot].deadline <= now {
+    @send_to_back(slot, :overdue)
+  }
+}
+
+// When the next job will time out. An idle worker can sleep until then, or until a job is added.
+pub fn Ring.next_deadline(self) -> MonotonicTime? { @jobs[try @first_in(:in_progress)].deadline }
 
 // Removes a job, whatever state it's in. Returns false, and does nothing, if it's already gone.
 pub fn Ring.acknowledge(edit self, job: Handle) -> Bool {
@@ -119,7 +142,7 @@ pub fn Ring.state(self, job: Handle) -> State? {
 // How many of the jobs that the ring has accepted are in this state.
 pub fn Ring.count(self, state: State) -> Int {
   match state {
-    :waiting => @size_of(:waiting)
+    :waiting => @size_of(:waiting) + @size_of(:overdue)
     :in_progress => @size_of(:in_progress)
     :acknowledged => @next_id - (@settings.max_jobs - @size_of(:vacant))
   }
@@ -145,6 +168,23 @@ fn Ring.handle_of(self, slot: Slot) -> Handle {
 fn Ring.first_in(self, line: Line) -> Slot? { @lines.first(Int(line)) }
 
 fn Ring.size_of(self, line: Line) -> Int { @line_sizes[Int(line)] }
+
+// Puts a job in progress until the deadline.
+fn Ring.lease(edit self, slot: Slot, deadline: MonotonicTime) {
+  @reassign(slot, :in_progress)
+  @jobs[slot].deadline = deadline
+
+  // The new deadline is nearly always the latest. But a worker may have read the clock before
+  // another one, and reached the ring after it.
+  var ahead = @lines.last(Int(Line.in_progress))
+  while ahead is some(other) and @jobs[other].deadline > deadline { ahead = @lines.previous(other) }
+
+  if ahead is some(other) {
+    @lines.insert_after(other, slot)
+  } else {
+    @lines.push_front(Int(Line.in_progress), slot)
+  }
+}
 
 fn Ring.send_to_back(edit self, slot: Slot, line: Line) {
   @reassign(slot, line)

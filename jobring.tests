@@ -1,4 +1,6 @@
-const small = Settings { capacity: 16, max_jobs: 4, max_job_size: 8 }
+const small = Settings { capacity: 16, max_jobs: 4, max_job_size: 8, timeout: 10s }
+
+fn at(time: Duration) -> MonotonicTime { MonotonicTime.distant_past() + time }
 
 fn Ring.text(self, job: Handle) -> Text? { (try @payload(job)).utf8_lossy() }
 
@@ -8,9 +10,9 @@ test "jobs are delivered in order, and acknowledged in any" {
   second = ring.push("second")
   expect ring.state(first) == :waiting and ring.used_bytes() == 9
 
-  expect ring.deliver()?.job == first
-  expect ring.deliver()?.job == second
-  expect ring.deliver() is none
+  expect ring.deliver(at(0s))?.job == first
+  expect ring.deliver(at(0s))?.job == second
+  expect ring.deliver(at(0s)) is none
   expect ring.text(first) == "one" and ring.text(second) == "second"
 
   expect ring.acknowledge(second)
@@ -56,11 +58,54 @@ test "a refusal says which limit was met" {
 }
 
 test "a ring may have no bytes, or no slots" {
-  var no_bytes = Ring.new(Settings { capacity: 0, max_jobs: 1, max_job_size: 0 })
+  var no_bytes = Ring.new(Settings { ..small, capacity: 0, max_jobs: 1, max_job_size: 0 })
   job = no_bytes.push("")
   expect no_bytes.text(job) == ""
 
   var no_slots = Ring.new(Settings { ..small, max_jobs: 0 })
   expect no_slots.push("") fails :too_many_jobs
-  expect no_slots.deliver() is none
+  expect no_slots.deliver(at(0s)) is none
+}
+
+test "a job is offered again at its deadline, and ahead of the backlog" {
+  var ring = Ring.new(small)
+  slow = ring.push("slow")
+  second = ring.push("second")
+  third = ring.push("third")
+  expect ring.next_deadline() is none
+  expect ring.deliver(at(0s)) == Delivery { job: slow, attempt: 1 }
+  expect ring.next_deadline() == at(10s)
+
+  expect ring.deliver(at(10s - 1us))?.job == second
+  expect ring.deliver(at(10s)) == Delivery { job: slow, attempt: 2 }
+  expect ring.deliver(at(10s))?.job == third
+}
+
+test "a late acknowledgment counts for its own job" {
+  var ring = Ring.new(small)
+  job = ring.push("job")
+  _ = ring.deliver(at(0s))
+  ring.expire(at(10s))
+  expect ring.state(job) == :waiting and ring.count(:waiting) == 1
+  if each(false, true) { expect ring.deliver(at(10s))?.job == job }
+
+  expect ring.acknowledge(job)
+  expect ring.deliver(at(1h)) is none
+}
+
+test "deadlines are kept even if the times arrive out of order" {
+  var ring = Ring.new(small)
+  jobs = [ring.push("a"), ring.push("b"), ring.push("c")]
+  for time in [24h, 1s, 2s] { _ = ring.deliver(at(time)) }
+
+  ring.expire(at(11s))
+  expect jobs.map(job => ring.state(job)) == [:in_progress, :waiting, :in_progress]
+  expect ring.next_deadline() == at(12s)
+}
+
+test "a timeout may be as good as forever" {
+  var ring = Ring.new(Settings { ..small, timeout: Duration.from_ms(Int.max_value()) })
+  _ = ring.push("job")
+  expect ring.deliver(at(1h)) is not none
+  expect ring.deliver(MonotonicTime.distant_future() - 1us) is none
 }
