@@ -8,6 +8,8 @@ pub module
 import ./byte_ring { ByteRing }
 import ./chains { Chains, Slot, max_slots }
 
+pub type Attempts = u32 where it >= 1
+
 pub data Settings {
   // How many bytes of jobs the ring can hold. Jobs have no headers or padding.
   capacity: Size,
@@ -15,6 +17,8 @@ pub data Settings {
   max_job_size: Size,
   // How long a worker has to acknowledge a job.
   timeout: Duration,
+  // A job is set aside once this many of its deliveries have timed out or been rejected.
+  max_attempts: Attempts,
   // Rings with different ids ignore each other's handles. Set this if a program has several rings,
   // or replaces one while workers still hold its handles.
   ring_id: u32 = 0,
@@ -24,7 +28,7 @@ pub data Settings {
 pub type Handle { ring_id: u32, slot: Slot, pub readonly id: Int }
 Handle is Equal
 
-pub type State = waiting | in_progress | acknowledged
+pub type State = waiting | in_progress | acknowledged | set_aside
 
 // One offer of a job to a worker. A job's first is attempt 1.
 pub type Delivery { pub readonly job: Handle, pub readonly attempt: Int }
@@ -49,6 +53,7 @@ table Line    | state: State {
   waiting     | :waiting
   overdue     | :waiting
   in_progress | :in_progress
+  set_aside   | :set_aside
 }
 
 const line_count = Line.all.size
@@ -56,7 +61,9 @@ const line_count = Line.all.size
 data Job {
   id: Int,
   line: Line,
+  // This never starts again, even for a job that's revived, so it tells deliveries apart.
   attempts: Int = 0,
+  attempts_left: u32 = 0,
   // This only means something while the job is in progress.
   deadline: MonotonicTime = MonotonicTime.distant_past(),
 }
@@ -93,7 +100,7 @@ pub fn Ring.push(edit self, payload: [u8]) -> Handle fails Refusal {
   if payload.size > @payloads.room() { fail :no_room }
 
   @payloads.add(slot, payload)
-  @jobs[slot] = Job { id: @next_id, line: :vacant }
+  @jobs[slot] = Job { id: @next_id, line: :vacant, attempts_left: @settings.max_attempts }
   @next_id += 1
   @send_to_back(slot, :waiting)
   @handle_of(slot)
@@ -105,14 +112,16 @@ pub fn Ring.deliver(edit self, now: MonotonicTime) -> Delivery? {
   @expire(now)
   slot = try (@first_in(:overdue) else @first_in(:waiting))
   @jobs[slot].attempts += 1
+  @jobs[slot].attempts_left -= 1
   @lease(slot, now + @settings.timeout)
   Delivery { job: @handle_of(slot), attempt: @jobs[slot].attempts }
 }
 
-// Takes back each job in progress whose deadline is `now` or earlier.
+// Takes back each job in progress whose deadline is `now` or earlier. It waits again, or is set
+// aside if that was its last attempt.
 pub fn Ring.expire(edit self, now: MonotonicTime) {
   while @first_in(:in_progress) is some(slot) and @jobs[slot].deadline <= now {
-    @send_to_back(slot, :overdue)
+    @take_back(slot, :overdue)
   }
 }
 
@@ -130,6 +139,35 @@ pub fn Ring.acknowledge(edit self, job: Handle) -> Bool {
   true
 }
 
+// Reports that a delivery failed, without waiting for its deadline. The job goes to the back of the
+// line, or is set aside if that was its last attempt. Returns false, and does nothing, if the
+// delivery has already ended.
+pub fn Ring.reject(edit self, delivery: Delivery) -> Bool {
+  slot = @slot_leased_by(delivery) else return false
+  @take_back(slot, :waiting)
+  true
+}
+
+// Sends a job that was set aside to the back of the line, with max_attempts more attempts. Returns
+// false, and does nothing, for any other job.
+pub fn Ring.revive(edit self, job: Handle) -> Bool {
+  slot = @slot_of(job) else return false
+  if @jobs[slot].line != :set_aside { return false }
+  @jobs[slot].attempts_left = @settings.max_attempts
+  @send_to_back(slot, :waiting)
+  true
+}
+
+// The job that has been set aside the longest.
+pub fn Ring.first_set_aside(self) -> Handle? { @handle_of(try @first_in(:set_aside)) }
+
+// The job that was set aside after this one. Ask for it before you acknowledge or revive this one,
+// since it's none for a job that isn't set aside.
+pub fn Ring.next_set_aside(self, job: Handle) -> Handle? {
+  slot = try @slot_of(job)
+  if @jobs[slot].line == :set_aside { @handle_of(try @lines.next(slot)) } else { none }
+}
+
 // Borrows a job's bytes, or returns none if it has been acknowledged.
 pub fn Ring.payload(self, job: Handle) -> [u8]? { @payloads.get(try @slot_of(job)) }
 
@@ -145,6 +183,7 @@ pub fn Ring.count(self, state: State) -> Int {
     :waiting => @size_of(:waiting) + @size_of(:overdue)
     :in_progress => @size_of(:in_progress)
     :acknowledged => @next_id - (@settings.max_jobs - @size_of(:vacant))
+    :set_aside => @size_of(:set_aside)
   }
 }
 
@@ -159,6 +198,13 @@ fn Ring.slot_of(self, handle: Handle) -> Slot? {
   job = try @jobs.get(handle.slot)
   is_held = handle.ring_id == @settings.ring_id and job.id == handle.id and job.line != :vacant
   if is_held { handle.slot } else { none }
+}
+
+// Returns the job's slot if the job is still in progress under this delivery.
+fn Ring.slot_leased_by(self, delivery: Delivery) -> Slot? {
+  slot = try @slot_of(delivery.job)
+  job = @jobs[slot]
+  if job.line == :in_progress and job.attempts == delivery.attempt { slot } else { none }
 }
 
 fn Ring.handle_of(self, slot: Slot) -> Handle {
@@ -184,6 +230,11 @@ fn Ring.lease(edit self, slot: Slot, deadline: MonotonicTime) {
   } else {
     @lines.push_front(Int(Line.in_progress), slot)
   }
+}
+
+// Ends a delivery that failed.
+fn Ring.take_back(edit self, slot: Slot, retry_in: Line) {
+  @send_to_back(slot, if @jobs[slot].attempts_left == 0 { :set_aside } else { retry_in })
 }
 
 fn Ring.send_to_back(edit self, slot: Slot, line: Line) {

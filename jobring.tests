@@ -1,4 +1,4 @@
-const small = Settings { capacity: 16, max_jobs: 4, max_job_size: 8, timeout: 10s }
+const small = Settings { capacity: 16, max_jobs: 4, max_job_size: 8, timeout: 10s, max_attempts: 2 }
 
 fn at(time: Duration) -> MonotonicTime { MonotonicTime.distant_past() + time }
 
@@ -18,7 +18,7 @@ test "jobs are delivered in order, and acknowledged in any" {
   expect ring.acknowledge(second)
   expect ring.state(second) == :acknowledged and ring.payload(second) is none
   expect ring.state(first) == :in_progress
-  expect State.all.map(state => ring.count(state)) == [0, 1, 1]
+  expect State.all.map(state => ring.count(state)) == [0, 1, 1, 0]
 }
 
 test "a repeated acknowledgment doesn't remove the job that took over the slot" {
@@ -108,4 +108,56 @@ test "a timeout may be as good as forever" {
   _ = ring.push("job")
   expect ring.deliver(at(1h)) is not none
   expect ring.deliver(MonotonicTime.distant_future() - 1us) is none
+}
+
+test "a job that keeps failing is set aside with its bytes, and can be revived" {
+  var ring = Ring.new(small)
+  job = ring.push("poison")
+  for _ in 0..small.max_attempts {
+    delivery = try ring.deliver(at(0s))
+    if each(false, true) { ring.expire(at(10s)) } else { expect ring.reject(delivery) }
+  }
+
+  expect ring.state(job) == :set_aside and ring.text(job) == "poison"
+  expect ring.deliver(at(1h)) is none
+
+  expect ring.revive(job)
+  expect not ring.revive(job)
+  expect ring.deliver(at(1h)) == Delivery { job, attempt: 3 }
+  expect ring.deliver(at(2h)) == Delivery { job, attempt: 4 }
+  expect ring.deliver(at(3h)) is none
+}
+
+test "a rejected job goes to the back of the line" {
+  var ring = Ring.new(small)
+  jobs = [ring.push("a"), ring.push("b")]
+  expect ring.reject(try ring.deliver(at(0s)))
+  expect ring.deliver(at(0s))?.job == jobs[1]
+  expect ring.deliver(at(0s))?.job == jobs[0]
+}
+
+test "a late rejection doesn't take a job from its next worker" {
+  var ring = Ring.new(Settings { ..small, max_attempts: 1 })
+  job = ring.push("job")
+  late = try ring.deliver(at(0s))
+  ring.expire(at(10s))
+  expect ring.revive(job)
+  expect ring.deliver(at(10s))?.job == job
+
+  expect not ring.reject(late)
+  expect ring.state(job) == :in_progress
+}
+
+test "jobs that are set aside are listed in order, and keep their space until acknowledged" {
+  var ring = Ring.new(Settings { ..small, max_attempts: 1 })
+  jobs = [ring.push("12345678"), ring.push("abcdefgh")]
+  first = try ring.deliver(at(0s))
+  expect ring.reject(try ring.deliver(at(0s)))
+  expect ring.reject(first)
+
+  expect ring.first_set_aside() == jobs[1]
+  expect ring.next_set_aside(jobs[1]) == jobs[0] and ring.next_set_aside(jobs[0]) is none
+  expect ring.push("x") fails :no_room
+  expect ring.acknowledge(jobs[1])
+  expect ring.push("x") succeeds
 }
