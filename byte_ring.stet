@@ -11,7 +11,7 @@
 //
 // A payload is always in one piece. One that crosses the end of the ring runs on into a spare area
 // there, and the bytes at the start that it would have wrapped onto count as its own. So no space
-// is lost to padding.
+// is lost to padding, and the oldest payload can always be moved to the head.
 import ./chains { Chains, Slot }
 
 // The only chain, which has the payloads in ring order. An empty payload takes no space and pins
@@ -23,6 +23,7 @@ data Extent { start: Size, size: Size }
 pub type ByteRing {
   pub readonly capacity: Size,
   pub readonly used: Size = 0,
+  pub readonly moved_bytes: Int = 0,
   bytes: List<u8>,
   extents: List<Extent>,
   order: Chains,
@@ -67,6 +68,23 @@ pub fn ByteRing.remove(edit self, slot: Slot) {
   size = @extents[slot].size
   @used -= size
   if size > 0 { @order.remove(slot) }
+}
+
+// Moves the oldest payload to the head, which turns the hole behind it into room. Returns its slot.
+//
+// This needs no room of its own. The head is just before the oldest payload, so what doesn't fit
+// in the room lands on that payload's old bytes, and on nothing else.
+pub fn ByteRing.move_oldest(edit self) -> Slot {
+  slot = @order.first(by_age) else panic("only called when there are payloads")
+  Extent { start, size } = @extents[slot]
+  head = @head()
+  @bytes.copy_items(start, head, size)
+  @extents[slot].start = head
+  @moved_bytes += size
+
+  @order.remove(slot)
+  @order.push_back(by_age, slot)
+  slot
 }
 
 // The head isn't stored, so removing the newest payload frees its space at once.

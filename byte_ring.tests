@@ -33,11 +33,26 @@ test "an empty payload fits in a full ring, and pins nothing" {
   expect ring.room() == 4
 }
 
+test "a payload can be moved onto part of itself" {
+  var ring = ByteRing.new(10, 6, 3)
+  ring.add(0, "abcdef")
+  ring.add(1, "x")
+  ring.add(2, "y")
+  ring.remove(1)
+  expect ring.room() == 2
+
+  for _ in 0..20 {
+    expect ring.move_oldest() == 0
+    expect ring.move_oldest() == 2
+    expect ring.room() == 3 and ring.get(0) == "abcdef".bytes and ring.get(2) == "y".bytes
+  }
+}
+
 type FewSlots = u32 where it < 5
 type SmallSize = Int where 0 <= it <= 6
 
-// This removes the slot's payload if it has one, and otherwise adds one of that size.
-type Step = toggle(FewSlots, SmallSize)
+// A toggle removes the slot's payload if it has one, and otherwise adds one of that size.
+type Step = toggle(FewSlots, SmallSize) | move_oldest
 
 test "no payload is ever overwritten" (spare: SmallSize, steps: List<Step>) {
   var ring = ByteRing.new(6 + spare, 6, 5), stored = Map<Slot, List<u8>>()
@@ -50,6 +65,7 @@ test "no payload is ever overwritten" (spare: SmallSize, steps: List<Step>) {
         ring.add(slot, payload)
         stored[slot] = payload
       }
+      :move_oldest => if ring.used > 0 { _ = ring.move_oldest() }
     }
 
     expect stored.all((slot, payload) => ring.get(slot) == payload)

@@ -19,6 +19,9 @@ pub data Settings {
   timeout: Duration,
   // A job is set aside once this many of its deliveries have timed out or been rejected.
   max_attempts: Attempts,
+  // How many finished bytes have to be pinned before old jobs are moved to free them. None means an
+  // eighth of the capacity. With 0, every byte can be used, but a full ring copies much more.
+  relocation_threshold: Size? = none,
   // Rings with different ids ignore each other's handles. Set this if a program has several rings,
   // or replaces one while workers still hold its handles.
   ring_id: u32 = 0,
@@ -93,11 +96,15 @@ pub fn Ring.new(settings: Settings) -> Ring {
   }
 }
 
-// Copies a job into the ring, at the back of the line.
+// Copies a job into the ring, at the back of the line. If it needs space that old jobs have pinned,
+// and they pin enough, they're moved first, oldest first and no more of them than it takes.
 pub fn Ring.push(edit self, payload: [u8]) -> Handle fails Refusal {
   if payload.size > @settings.max_job_size { fail :too_large }
   slot = @first_in(:vacant) else fail :too_many_jobs
-  if payload.size > @payloads.room() { fail :no_room }
+  if payload.size > @payloads.room() {
+    if payload.size > @settings.capacity - @used_bytes() or not @pins_enough() { fail :no_room }
+    while payload.size > @payloads.room() { _ = @payloads.move_oldest() }
+  }
 
   @payloads.add(slot, payload)
   @jobs[slot] = Job { id: @next_id, line: :vacant, attempts_left: @settings.max_attempts }
@@ -168,6 +175,14 @@ pub fn Ring.next_set_aside(self, job: Handle) -> Handle? {
   if @jobs[slot].line == :set_aside { @handle_of(try @lines.next(slot)) } else { none }
 }
 
+// Moves the oldest job to the head if enough finished space is pinned, and returns it. You never
+// have to call this, but doing so when idle leaves less copying for `push`.
+pub fn Ring.relocate(edit self) -> Handle? {
+  if not @pins_enough() { return none }
+  slot = @payloads.move_oldest()
+  @handle_of(slot)
+}
+
 // Borrows a job's bytes, or returns none if it has been acknowledged.
 pub fn Ring.payload(self, job: Handle) -> [u8]? { @payloads.get(try @slot_of(job)) }
 
@@ -192,6 +207,15 @@ pub fn Ring.used_bytes(self) -> Int { @payloads.used }
 
 // The finished space that lies between the jobs that the ring holds.
 pub fn Ring.pinned_bytes(self) -> Int { @payloads.pinned() }
+
+// How many bytes have been copied to move jobs, since the ring was made.
+pub fn Ring.relocated_bytes(self) -> Int { @payloads.moved_bytes }
+
+// The threshold pays for the copying: one trip round the ring frees at least that many bytes.
+fn Ring.pins_enough(self) -> Bool {
+  threshold = @settings.relocation_threshold else (@settings.capacity / 8)
+  @pinned_bytes() >= max(threshold, 1)
+}
 
 // Returns the job's slot if the ring still holds the job.
 fn Ring.slot_of(self, handle: Handle) -> Slot? {

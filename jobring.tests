@@ -1,3 +1,5 @@
+import random
+
 const small = Settings { capacity: 16, max_jobs: 4, max_job_size: 8, timeout: 10s, max_attempts: 2 }
 
 fn at(time: Duration) -> MonotonicTime { MonotonicTime.distant_past() + time }
@@ -160,4 +162,87 @@ test "jobs that are set aside are listed in order, and keep their space until ac
   expect ring.push("x") fails :no_room
   expect ring.acknowledge(jobs[1])
   expect ring.push("x") succeeds
+}
+
+// Fills a ring of 16 bytes with a straggler of 4, a finished job of `pinned` bytes, and a last job.
+fn pin(edit ring: Ring, pinned: Size) -> Handle {
+  straggler = ring.push("slow")
+  finished = ring.push("x".repeat(pinned))
+  _ = ring.push("y".repeat(12 - pinned))
+  _ = ring.acknowledge(finished)
+  straggler
+}
+
+test "a straggler is moved for a new job, and keeps its handle, its bytes and its turn" {
+  var ring = Ring.new(small)
+  straggler = pin(edit ring, 6)
+  expect ring.pinned_bytes() == 6 and ring.relocated_bytes() == 0
+
+  newcomer = ring.push("newest")
+  expect ring.pinned_bytes() == 0 and ring.relocated_bytes() == 4
+  expect ring.text(straggler) == "slow" and ring.text(newcomer) == "newest"
+  expect ring.deliver(at(0s))?.job == straggler
+}
+
+test "a job that's moved while in progress keeps its delivery and its deadline" {
+  var ring = Ring.new(small)
+  straggler = pin(edit ring, 6)
+  delivery = try ring.deliver(at(0s))
+  expect ring.relocate() == straggler
+  expect ring.relocate() is none
+  expect ring.next_deadline() == at(10s)
+  expect ring.reject(delivery)
+}
+
+test "nothing is moved until enough is pinned" {
+  var ring = Ring.new(Settings { ..small, relocation_threshold: 6 })
+  pinned = each(5, 6)
+  _ = pin(edit ring, pinned)
+  if pinned == 6 {
+    expect ring.push("z") succeeds
+  } else {
+    expect ring.push("z") fails :no_room
+    expect ring.relocate() is none
+    expect ring.relocated_bytes() == 0
+  }
+}
+
+test "nothing is moved for a job that wouldn't fit anyway" {
+  var ring = Ring.new(small)
+  _ = pin(edit ring, 6)
+  expect ring.push("1234567") fails :no_room
+  expect ring.relocated_bytes() == 0
+}
+
+test "a straggler never stops the traffic behind it, and is moved about once a lap" {
+  var ring = Ring.new(Settings { ..small, capacity: 100 })
+  straggler = ring.push("slow")
+  var previous = ring.push("12345678")
+  for _ in 0..1000 {
+    next = ring.push("12345678")
+    expect ring.acknowledge(previous)
+    previous = next
+  }
+
+  // A lap has room for 11 or 12 jobs beside the straggler.
+  expect ring.text(straggler) == "slow"
+  expect 1000 / 12 <= ring.relocated_bytes() / 4 <= 1000 / 11
+}
+
+test "a ring that's kept full copies at most 8 bytes for each one pushed" (seed: u8) {
+  var ring = Ring.new(Settings { ..small, capacity: 512, max_jobs: 512 })
+  var rng = random.new(seed), held = List<Handle>(), pushed = 0
+  while pushed < 5000 {
+    size = 1 + rng.below(8)
+    job = ring.push("x".repeat(size)) catch _ {
+      expect ring.used_bytes() + size > 512 - 64
+      expect ring.acknowledge(held.swap_remove(rng.below(held.size)))
+      continue
+    }
+
+    held.push(job)
+    pushed += size
+  }
+
+  expect 0 < ring.relocated_bytes() <= 8 * pushed
 }
