@@ -1,0 +1,144 @@
+// Runs the same steps on a ring and on the plain version, and compares all that a user can see.
+import jobring { Delivery, Handle, Ring, Settings, State }
+import random
+import ./plain { PlainRing }
+
+type Small = Int where 0 <= it <= 9
+
+// A step picks a handle or a delivery by counting back from the latest, whether or not it has
+// ended. A time is a number of seconds, and may be earlier than the last one.
+type Step =
+  | push(Small)
+  | deliver(Int)
+  | expire(Int)
+  | acknowledge(Size)
+  | reject(Size)
+  | revive(Size)
+  | relocate
+
+unique type Pair {
+  ring: Ring,
+  plain: PlainRing,
+  handles: List<Handle> = [],
+  deliveries: List<Delivery> = [],
+}
+
+fn Pair.new(spare_bytes: Small, max_jobs: Small, retries: Small, threshold: Small?) -> Pair {
+  settings = Settings {
+    capacity: 8 + 3 * spare_bytes,
+    max_jobs,
+    max_job_size: 8,
+    timeout: 5s,
+    max_attempts: u32(1 + retries / 3),
+    relocation_threshold: threshold,
+  }
+
+  Pair { ring: Ring.new(settings), plain: PlainRing { settings } }
+}
+
+fn at(seconds: Int) -> MonotonicTime {
+  MonotonicTime.distant_past() + Duration.from_seconds(seconds)
+}
+
+fn picked<T: Copy>(items: [T], back: Size) -> T? {
+  if items.is_empty() { none } else { items[items.size - 1 - back % items.size] }
+}
+
+fn Pair.run(edit self, step: Step) {
+  match step {
+    :push(size) => {
+      payload = List.filled_by(size, i => u8.wrap(@handles.size * 11 + i))
+      job = @ring.push(payload) catch refusal {
+        expect @plain.refusal(size) == refusal
+        return
+      }
+
+      expect @plain.refusal(size) is none and job.id == @handles.size
+      @plain.push(payload)
+      @handles.push(job)
+    }
+    :deliver(time) => {
+      offered = @ring.deliver(at(time))
+      expect offered?.job == @plain.deliver(at(time)).map(id => @handles[id])
+      delivery = offered else return
+      expect delivery.attempt == @plain.jobs[delivery.job.id].attempts
+      @deliveries.push(delivery)
+    }
+    :expire(time) => {
+      @ring.expire(at(time))
+      @plain.expire(at(time))
+    }
+    :acknowledge(back) => if picked(@handles, back) is some(job) {
+      expect @ring.acknowledge(job) == @plain.acknowledge(job.id)
+    }
+    :reject(back) => if picked(@deliveries, back) is some(delivery) {
+      expect @ring.reject(delivery) == @plain.reject(delivery.job.id, delivery.attempt)
+    }
+    :revive(back) => if picked(@handles, back) is some(job) {
+      expect @ring.revive(job) == @plain.revive(job.id)
+    }
+    :relocate => expect @ring.relocate()?.id == @plain.relocate()
+  }
+}
+
+fn Pair.compare(self) {
+  for id, job in @plain.jobs {
+    expect @ring.state(@handles[id]) == job.state
+    if @ring.payload(@handles[id]) is some(payload) {
+      expect job.state != :acknowledged and payload == job.payload
+    } else {
+      expect job.state == :acknowledged
+    }
+  }
+
+  for state in State.all {
+    expect @ring.count(state) == @plain.jobs.count(job => job.state == state)
+  }
+
+  expect @ring.next_deadline() == @plain.ids(:in_progress).map(id => @plain.jobs[id].deadline).min()
+  expect @ring.used_bytes() == @plain.used_bytes()
+  expect @ring.pinned_bytes() == @plain.pinned_bytes()
+  expect @ring.relocated_bytes() == @plain.relocated_bytes
+
+  var listed = @ring.first_set_aside()
+  for id in @plain.ids(:set_aside) {
+    expect listed == @handles[id]
+    listed = @ring.next_set_aside(@handles[id])
+  }
+
+  expect listed is none
+}
+
+test "a ring agrees with the plain version" (
+  spare_bytes: Small,
+  max_jobs: Small,
+  retries: Small,
+  threshold: Small?,
+  steps: List<Step>,
+) {
+  var pair = Pair.new(spare_bytes, max_jobs, retries, threshold)
+  for step in steps {
+    pair.run(step)
+    pair.compare()
+  }
+}
+
+// Generated lists are too short to go round the ring many times, so this draws its own steps.
+test "it still agrees after many laps" (spare_bytes: Small, threshold: Small?, seed: u32) {
+  var pair = Pair.new(spare_bytes, 9, 3, threshold), rng = random.new(seed)
+  for number in 0..300 {
+    time = number / 4 + rng.below(3)
+    pair.run(match rng.below(16) {
+      0..=4 => :push(rng.below(10))
+      5..=7 => :deliver(time)
+      8 => :expire(time)
+      9..=11 => :acknowledge(rng.below(4))
+      12 => :acknowledge(rng.below(1000))
+      13 => :reject(rng.below(4))
+      14 => :revive(rng.below(12))
+      else => :relocate
+    })
+
+    pair.compare()
+  }
+}

@@ -1,0 +1,126 @@
+// A slow, plain version of the ring, which shares none of its code. It keeps every job for good, in
+// a list that it searches, and a job's id is its position there.
+import jobring { Refusal, Settings, State }
+
+pub data PlainJob {
+  payload: List<u8>,
+  state: State = :waiting,
+  attempts: Int = 0,
+  failures: Int = 0,
+  timed_out: Bool = false,
+  deadline: MonotonicTime = MonotonicTime.distant_past(),
+  // When it entered its state, by a count of such changes.
+  since: Int = 0,
+}
+
+pub data PlainRing {
+  settings: Settings,
+  jobs: List<PlainJob> = [],
+  // The id of each byte's job, from the oldest unfinished byte to the newest.
+  owners: List<Int> = [],
+  changes: Int = 0,
+  relocated_bytes: Int = 0,
+}
+
+pub fn PlainRing.refusal(self, size: Size) -> Refusal? {
+  if size > @settings.max_job_size { return :too_large }
+  if @jobs.count(job => job.state != :acknowledged) == @settings.max_jobs { return :too_many_jobs }
+  in_the_way = if @pins_enough() { @used_bytes() } else { @owners.size }
+  if in_the_way + size > @settings.capacity { :no_room } else { none }
+}
+
+pub fn PlainRing.push(edit self, payload: [u8]) {
+  while @owners.size + payload.size > @settings.capacity { @move_oldest() }
+  id = @jobs.size
+  @owners.grow_by(payload.size, id)
+  @jobs.push(PlainJob { payload: copy payload })
+  @enter(id, :waiting)
+}
+
+pub fn PlainRing.deliver(edit self, now: MonotonicTime) -> Int? {
+  @expire(now)
+  id = try @ids(:waiting).min_by(id => (not @jobs[id].timed_out, @jobs[id].since))
+  @jobs[id].attempts += 1
+  @jobs[id].timed_out = false
+  @jobs[id].deadline = now + @settings.timeout
+  @enter(id, :in_progress)
+  id
+}
+
+pub fn PlainRing.expire(edit self, now: MonotonicTime) {
+  for id in @ids(:in_progress).sorted_by(id => @jobs[id].deadline) {
+    if now < @jobs[id].deadline { continue }
+    @jobs[id].timed_out = true
+    @count_failure(id)
+  }
+}
+
+pub fn PlainRing.acknowledge(edit self, id: Int) -> Bool {
+  if @jobs[id].state == :acknowledged { return false }
+  @enter(id, :acknowledged)
+  @trim()
+  true
+}
+
+pub fn PlainRing.reject(edit self, id: Int, attempt: Int) -> Bool {
+  if @jobs[id].state != :in_progress or @jobs[id].attempts != attempt { return false }
+  @count_failure(id)
+  true
+}
+
+pub fn PlainRing.revive(edit self, id: Int) -> Bool {
+  if @jobs[id].state != :set_aside { return false }
+  @jobs[id].failures = 0
+  @jobs[id].timed_out = false
+  @enter(id, :waiting)
+  true
+}
+
+pub fn PlainRing.relocate(edit self) -> Int? {
+  if not @pins_enough() { return none }
+  id = @owners[0]
+  @move_oldest()
+  id
+}
+
+// The jobs that are in a state, in the order that they entered it.
+pub fn PlainRing.ids(self, state: State) -> List<Int> {
+  List
+    .filled_by(@jobs.size, id => id)
+    .filter(id => @jobs[id].state == state)
+    .sorted_by(id => @jobs[id].since)
+}
+
+pub fn PlainRing.used_bytes(self) -> Int { @owners.count(id => not @is_finished(id)) }
+
+pub fn PlainRing.pinned_bytes(self) -> Int { @owners.count(id => @is_finished(id)) }
+
+fn PlainRing.is_finished(self, id: Int) -> Bool { @jobs[id].state == :acknowledged }
+
+fn PlainRing.pins_enough(self) -> Bool {
+  pinned = @pinned_bytes()
+  pinned > 0 and pinned >= (@settings.relocation_threshold else (@settings.capacity / 8))
+}
+
+fn PlainRing.move_oldest(edit self) {
+  size = @jobs[@owners[0]].payload.size
+  @owners.rotate_left(size)
+  @relocated_bytes += size
+  @trim()
+}
+
+fn PlainRing.trim(edit self) {
+  while @owners.first() is some(id) and @is_finished(id) { _ = @owners.remove(0) }
+  while @owners.last() is some(id) and @is_finished(id) { _ = @owners.pop() }
+}
+
+fn PlainRing.count_failure(edit self, id: Int) {
+  @jobs[id].failures += 1
+  @enter(id, if @jobs[id].failures < @settings.max_attempts { :waiting } else { :set_aside })
+}
+
+fn PlainRing.enter(edit self, id: Int, state: State) {
+  @changes += 1
+  @jobs[id].state = state
+  @jobs[id].since = @changes
+}
