@@ -1,0 +1,87 @@
+// Several tasks use one ring at the same time, and their reports often come too late.
+import jobring { Delivery, Ring, Settings }
+import sim
+import tasks
+
+const jobs_each = 8
+const job_count = 2 * jobs_each
+
+shared port Desk = Office { submit, collect, finish, give_up, is_settled, check_outcome }
+
+unique type Office { ring: Ring, submitted: List<Text> = [], finished: Set<Int> = Set() }
+
+fn Office.submit(edit self, text: Str) -> Bool {
+  _ = @ring.push(text) catch _ {
+    // Jobs that are set aside would fill the ring in the end.
+    if @ring.first_set_aside() is some(job) { expect @ring.revive(job) }
+    return false
+  }
+
+  @submitted.push(text)
+  true
+}
+
+fn Office.collect(edit self, now: MonotonicTime) -> Delivery? {
+  delivery = try @ring.deliver(now)
+  expect not @finished.has(delivery.job.id)
+  expect @ring.payload(delivery.job)?.utf8_lossy() == @submitted[delivery.job.id]
+  delivery
+}
+
+fn Office.finish(edit self, delivery: Delivery) {
+  is_first = @finished.add(delivery.job.id)
+  expect @ring.acknowledge(delivery.job) == is_first
+  expect @ring.count(:acknowledged) == @finished.size
+}
+
+fn Office.give_up(edit self, delivery: Delivery) { _ = @ring.reject(delivery) }
+
+fn Office.is_settled(self) -> Bool {
+  @submitted.size == job_count and @ring.count(:waiting) + @ring.count(:in_progress) == 0
+}
+
+fn Office.check_outcome(self) {
+  var seen = copy @finished, listed = @ring.first_set_aside()
+  while listed is some(job) {
+    expect seen.add(job.id)
+    expect @ring.payload(job)?.utf8_lossy() == @submitted[job.id]
+    listed = @ring.next_set_aside(job)
+  }
+
+  expect seen.size == job_count
+}
+
+fn produce(name: Str) {
+  for number in 0..jobs_each {
+    while not Desk.submit("{name.repeat(number % 5)}{number}") { _ = tasks.sleep(1s) }
+  }
+}
+
+fn work() {
+  while not Desk.is_settled() {
+    collected = Desk.collect(Clock.monotonic())
+    _ = tasks.sleep(Sim.below(5) * 1s + 100ms)
+    delivery = collected else continue
+    match Sim.below(4) {
+      0 => {}  // The report is lost.
+      1 => Desk.give_up(delivery)
+      else => Desk.finish(delivery)
+    }
+  }
+}
+
+test "every job ends up finished or set aside, and never both" {
+  ring =
+    Ring.new(Settings { capacity: 14, max_jobs: 5, max_job_size: 5, timeout: 2s, max_attempts: 2 })
+
+  with Desk = Office { ring } {
+    simulate(only: [], () => {
+      _ = tasks.all(
+        () => tasks.map(["a", "b"], name => produce(name)),
+        () => tasks.map_index(3, _ => work()),
+      )
+    })
+
+    Desk.check_outcome()
+  }
+}
