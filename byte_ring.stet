@@ -30,10 +30,12 @@ pub type ByteRing {
 }
 
 pub fn ByteRing.new(capacity: Size, max_payload_size: Size, slot_count: Size) -> ByteRing {
+  // Neither list is filled with zeros, because the system would then put off providing its pages
+  // until they're used, and could run out of memory long after startup.
   ByteRing {
     capacity,
-    bytes: List.filled(capacity + max_payload_size, u8(0)),
-    extents: List.filled(slot_count, Extent { start: 0, size: 0 }),
+    bytes: List.filled(capacity + max_payload_size, u8(0xff)),
+    extents: List.filled(slot_count, Extent { start: 1, size: 0 }),
     order: Chains.new(slot_count, 1),
   }
 }

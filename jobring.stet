@@ -81,7 +81,8 @@ pub unique type Ring {
   next_id: Int = 0,
 }
 
-// Allocates all the memory that the ring will ever use.
+// Allocates all the memory that the ring will ever use: capacity + max_job_size bytes, and 64 more
+// for each of max_jobs.
 pub fn Ring.new(settings: Settings) -> Ring {
   var lines = Chains.new(settings.max_jobs, line_count), line_sizes = [0; line_count]
   for slot in 0..settings.max_jobs { lines.push_back(Int(Line.vacant), Slot(slot)) }
