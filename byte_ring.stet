@@ -28,6 +28,9 @@ pub type ByteRing {
   extents: List<Extent>,
   order: Chains,
 }
+  claim every extent in @extents { extent.start + extent.size <= @bytes.size }
+
+pub spec fn ByteRing.slot_count(self) -> Int { @extents.size }
 
 pub fn ByteRing.new(capacity: Size, max_payload_size: Size, slot_count: Size) -> ByteRing {
   // Neither list is filled with zeros, because the system would then put off providing its pages
@@ -35,7 +38,7 @@ pub fn ByteRing.new(capacity: Size, max_payload_size: Size, slot_count: Size) ->
   ByteRing {
     capacity,
     bytes: List.filled(capacity + max_payload_size, u8(0xff)),
-    extents: List.filled(slot_count, Extent { start: 1, size: 0 }),
+    extents: List.filled(slot_count, Extent { start: capacity, size: 0 }),
     order: Chains.new(slot_count, 1),
   }
 }

@@ -80,6 +80,9 @@ pub unique type Ring {
   payloads: ByteRing,
   next_id: Int = 0,
 }
+  claim @payloads.capacity == @settings.capacity and @payloads.slot_count() == @jobs.size
+  // Only `push` uses up an id, so no id is given out twice.
+  claim every pub method except [push] { @next_id == old @next_id }
 
 // Allocates all the memory that the ring will ever use: capacity + max_job_size bytes, and 64 more
 // for each of max_jobs.
@@ -100,6 +103,18 @@ pub fn Ring.new(settings: Settings) -> Ring {
 // Copies a job into the ring, at the back of the line. If it needs space that old jobs have pinned,
 // and they pin enough, they're moved first, oldest first and no more of them than it takes.
 pub fn Ring.push(edit self, payload: [u8]) -> Handle fails Refusal {
+  claim if fails { identical(self, old self) }
+  claim if succeeds { result.id == old @next_id and @next_id == result.id + 1 }
+  claim if succeeds {
+    @state(result) == :waiting and @payload(result) == some(payload)
+  }
+
+  // However the finished space is scattered, no more than the threshold is out of reach.
+  spec threshold = (old @settings).relocation_threshold else (old @settings.capacity / 8)
+  spec fits = old @used_bytes() + payload.size + threshold <= old @settings.capacity
+
+  claim if fails :no_room { not fits }
+
   if payload.size > @settings.max_job_size { fail :too_large }
   slot = @first_in(:vacant) else fail :too_many_jobs
   if payload.size > @payloads.room() {
@@ -138,6 +153,14 @@ pub fn Ring.next_deadline(self) -> MonotonicTime? { @jobs[try @first_in(:in_prog
 
 // Removes a job, whatever state it's in. Returns false, and does nothing, if it's already gone.
 pub fn Ring.acknowledge(edit self, job: Handle) -> Bool {
+  claim result == ((old self).payload(job) is not none) and @payload(job) is none
+  claim result or identical(self, old self)
+  claim every other: Handle {
+    if other != job {
+      @state(other) == (old self).state(other) and @payload(other) == (old self).payload(other)
+    }
+  }
+
   slot = @slot_of(job) else return false
   @payloads.remove(slot)
 
@@ -151,6 +174,11 @@ pub fn Ring.acknowledge(edit self, job: Handle) -> Bool {
 // line, or is set aside if that was its last attempt. Returns false, and does nothing, if the
 // delivery has already ended.
 pub fn Ring.reject(edit self, delivery: Delivery) -> Bool {
+  claim result or identical(self, old self)
+  claim every other: Handle {
+    other == delivery.job or @state(other) == (old self).state(other)
+  }
+
   slot = @slot_leased_by(delivery) else return false
   @take_back(slot, :waiting)
   true
@@ -179,6 +207,10 @@ pub fn Ring.next_set_aside(self, job: Handle) -> Handle? {
 // Moves the oldest job to the head if enough finished space is pinned, and returns it. You never
 // have to call this, but doing so when idle leaves less copying for `push`.
 pub fn Ring.relocate(edit self) -> Handle? {
+  // States, turns and deadlines are all kept outside `payloads`.
+  claim identical(self, Ring { ..old self, payloads: @payloads })
+  claim if result is some(job) { @payload(job) == (old self).payload(job) }
+
   if not @pins_enough() { return none }
   slot = @payloads.move_oldest()
   @handle_of(slot)
