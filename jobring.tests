@@ -59,6 +59,12 @@ test "a refusal says which limit was met" {
   expect ring.count(:waiting) == 4
 }
 
+test "a refusal can be printed" {
+  expect "{Refusal.too_large}" == "the job is larger than the ring's max_job_size"
+  expect "{Refusal.too_many_jobs}" == "the ring already holds max_jobs jobs"
+  expect "{Refusal.no_room}" == "the ring has no room for the job"
+}
+
 test "a ring may have no bytes, or no slots" {
   var no_bytes = Ring.new(Settings { ..small, capacity: 0, max_jobs: 1, max_job_size: 0 })
   job = no_bytes.push("")
@@ -161,7 +167,9 @@ test "jobs that are set aside are listed in order, and keep their space until ac
   expect ring.next_set_aside(jobs[1]) == jobs[0] and ring.next_set_aside(jobs[0]) is none
   expect ring.push("x") fails :no_room
   expect ring.acknowledge(jobs[1])
-  expect ring.push("x") succeeds
+  newcomer = ring.push("x")
+  _ = ring.push("y")
+  expect ring.next_set_aside(newcomer) is none
 }
 
 // Fills a ring of 16 bytes with a straggler of 4, a finished job of `pinned` bytes, and a last job.
