@@ -14,3 +14,10 @@
 5. A job that isn't acknowledged in time is offered again, and never before its deadline, until it has used up its attempts. Then it's set aside.
 6. A slow job doesn't keep me from using the finished space behind it, once there's enough of that.
 7. No memory is allocated after startup.
+
+## Other rules
+- A job may be empty. It takes a slot and no bytes.
+- Acknowledging a job that was never delivered cancels it, and it counts as acknowledged.
+- A job times out at its deadline exactly, but only once `deliver` or `expire` is told that time. Until then it's in progress.
+- Jobs that timed out are offered again in the order of their deadlines, and those with the same deadline in the order they were delivered.
+- If a job meets more than one limit, its refusal is the first of `:too_large`, `:too_many_jobs` and `:no_room`.

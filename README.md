@@ -1,2 +1,75 @@
 # jobring
-A fixed byte ring of jobs that workers acknowledge in any order, with timed redelivery and relocation of stragglers that block free space.
+A queue of variable-length jobs in a fixed ring of bytes. Workers acknowledge jobs in any order, and a job that isn't acknowledged in time is offered again. One that keeps failing is set aside. When a slow job pins the finished space behind it, it's copied to the head of the ring, and keeps its handle, its bytes and its turn.
+
+Add the package with `stet add PATH/TO/jobring local/jobring`, and then:
+
+```stet
+import local/jobring { Ring, Settings }
+
+fn main() {
+  var ring = Ring.new(Settings {
+    capacity: 1 << 20,
+    max_jobs: 10_000,
+    max_job_size: 4096,
+    timeout: 30s,
+    max_attempts: 5,
+  })
+
+  _ = ring.push("resize photo 17")  // This fails if the ring is full.
+
+  while ring.deliver(Clock.monotonic()) is some(delivery) {
+    payload = ring.payload(delivery.job) else panic("it was just delivered")
+    Console.print("attempt {delivery.attempt}: {payload.utf8_lossy()}")
+    _ = ring.acknowledge(delivery.job)  // Or ring.reject(delivery), if the work failed.
+  }
+}
+```
+
+The ring reads no clock and takes no lock. demo/main.stet shows several workers sharing one: `stet build demo/main.stet -o tmp/demo && tmp/demo`.
+
+## Calls
+| Call | What it does |
+|-|-|
+| `push(payload)` | Stores a job and returns its handle, or fails with `:too_large`, `:too_many_jobs` or `:no_room`. |
+| `deliver(now)` | Hands out the next job. Those that timed out go first, and the rest in order. |
+| `payload(job)` | Borrows a job's bytes, in one piece. |
+| `acknowledge(job)` | Removes a job in any state, even after its deadline. Returns false if it's already gone. |
+| `reject(delivery)` | Counts a failed attempt, and sends the job to the back. Returns false if that delivery is over. |
+| `expire(now)`, `next_deadline()` | Takes back the jobs that timed out, as `deliver` does, and says when the next one will. |
+| `first_set_aside()`, `next_set_aside(job)` | List the jobs that used up `max_attempts`. They keep their space until you acknowledge or revive them. |
+| `revive(job)` | Sends a job that was set aside to the back, with `max_attempts` more attempts. |
+| `relocate()` | Moves one old job now, if enough is pinned, so that a later `push` has less to do. |
+| `state(job)`, `count(state)` | A job is `:waiting`, `:in_progress`, `:acknowledged` or `:set_aside`. |
+| `used_bytes()`, `pinned_bytes()`, `relocated_bytes()` | Say how the space is used, and how much has been copied. |
+
+A job may be delivered more than once, so its work should be safe to repeat. A handle belongs to the ring that made it. If a program has several rings, or replaces one, give each its own `ring_id`, and they'll ignore each other's handles.
+
+## Space and time
+A ring takes `capacity + max_job_size + 64 * max_jobs` bytes, all at startup.
+
+Jobs are moved when a `push` needs the space and at least `relocation_threshold` finished bytes are pinned. That's an eighth of the capacity unless you set it, so by default there's room for any job that leaves the ring at most 7/8 full. A threshold of 0 lets you use every byte, but a ring that's kept full may then copy most of its contents for each push.
+
+Calls take constant time, apart from copying bytes and taking back jobs that timed out. One `push` may move every job that the ring holds. A `deliver` whose `now` is earlier than that of jobs in progress takes a step for each of them.
+
+These are the times to push, deliver and acknowledge a job on one core, with acknowledgments in random order (`stet build bench/main.stet -o tmp/bench && tmp/bench`):
+
+| Load | A job | Bytes moved for each one pushed |
+|-|-:|-:|
+| Jobs of about 64 bytes, 64 in progress | 45 ns | 0 |
+| The same, with 1,000 that never finish | 45 ns | 0.06 |
+| A ring of 1 MiB that's kept full | 210 ns | 3.2 |
+| A ring of 64 MiB that's kept full | 620 ns | 2.6 |
+| Jobs of about 64 KiB | 8 µs | 0 |
+
+## What's proved, and what's tested
+Proved, for calls that return:
+- An acknowledgment removes its own job, and changes no other job's state or bytes. A late one doesn't touch a newer job in the same slot, and no two pushes return the same id.
+- A job that has just been accepted is waiting, with the bytes that were pushed. A refused push changes nothing.
+- A push is never refused for lack of room if it would leave `relocation_threshold` bytes unused, going by `used_bytes()`. That this total is right is only tested.
+- `relocate` changes no job's state, turn or deadline, nor the bytes of the job that it moves.
+- `reject` changes no other job's state, and changes nothing if it returns false.
+- No call after `Ring.new` allocates or frees memory.
+
+Only tested: that no job is ever lost or in two states, that adding or moving a job never overwrites another, that the moves inside `push` keep every turn, and the order of delivery, the timeouts and setting aside. The tests compare the ring with a plain version on generated steps, share one among tasks whose reports come late or never, and check every byte of three million jobs.
+
+Checked at run time, with a panic: every index and sum that the compiler didn't prove, and that the settings make sense (`max_job_size <= capacity`, `max_jobs <= 2^32 - 8`, `timeout > 0s` and `max_attempts >= 1`).
