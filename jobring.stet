@@ -61,12 +61,13 @@ table Line    | state: State {
 
 const line_count = Line.all.size
 
+// The two small fields are side by side, so that this takes 32 bytes in a development build too.
 data Job {
   id: Int,
-  line: Line,
   // This never starts again, even for a job that's revived, so it tells deliveries apart.
   attempts: Int = 0,
   attempts_left: u32 = 0,
+  line: Line,
   // This only means something while the job is in progress.
   deadline: MonotonicTime = MonotonicTime.distant_past(),
 }

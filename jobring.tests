@@ -1,4 +1,6 @@
 import random
+import sim
+import tasks
 
 const small = Settings { capacity: 16, max_jobs: 4, max_job_size: 8, timeout: 10s, max_attempts: 2 }
 
@@ -73,6 +75,33 @@ test "a ring may have no bytes, or no slots" {
   var no_slots = Ring.new(Settings { ..small, max_jobs: 0 })
   expect no_slots.push("") fails :too_many_jobs
   expect no_slots.deliver(at(0s)) is none
+}
+
+test "settings that make no sense are refused with a panic" {
+  (max_jobs, max_job_size, timeout, max_attempts) = each(
+    (4_294_967_289, 16, 1us, 1),
+    (4, 17, 1us, 1),
+    (4, 16, 0s, 1),
+    (4, 16, -1s, 1),
+    (4, 16, 1us, 0),
+  )
+
+  sim.allow_panics(1)
+  expect tasks.isolated(() => {
+    Settings { ..small, max_jobs, max_job_size, timeout, max_attempts: u32(max_attempts) }
+  }) fails tasks.StopReport(_)
+}
+
+test "settings may be at their limits" {
+  settings = Settings {
+    ..small,
+    max_jobs: 4_294_967_288,
+    max_job_size: 16,
+    timeout: 1us,
+    max_attempts: 1,
+  }
+
+  expect settings.max_job_size == settings.capacity
 }
 
 test "a job is offered again at its deadline, and ahead of the backlog" {
