@@ -1,7 +1,7 @@
 # jobring
 A queue of variable-length jobs in a fixed ring of bytes. Workers acknowledge jobs in any order, and a job that isn't acknowledged in time is offered again. One that keeps failing is set aside. When a slow job pins the finished space behind it, it's copied to the head of the ring, and keeps its handle, its bytes and its turn.
 
-Add the package with `stet add PATH/TO/jobring local/jobring`, and then:
+Add the package with `stet add PATH/TO/jobring local/jobring`, and write `may use Random` below its entry in package.stet, so that each ring can draw an id. Then:
 
 ```stet
 import local/jobring { Ring, Settings }
@@ -42,7 +42,7 @@ The ring reads no clock and takes no lock. demo/main.stet shows several workers 
 | `state(job)`, `count(state)` | A job is `:waiting`, `:in_progress`, `:acknowledged` or `:set_aside`. |
 | `used_bytes()`, `pinned_bytes()`, `relocated_bytes()` | Say how the space is used, and how much has been copied. |
 
-A job may be delivered more than once, so its work should be safe to repeat. A handle belongs to the ring that made it. If a program has several rings, or replaces one, give each its own `ring_id`, and they'll ignore each other's handles.
+A job may be delivered more than once, so its work should be safe to repeat. A handle belongs to the ring that made it, and rings with different ids ignore each other's handles. Each ring draws a random id, so two share one once in 2^32 times. To rule that out, set `ring_id` to a different number for each ring, including one that replaces another. Two rings that you give the same `ring_id` take each other's handles for their own.
 
 ## Space and time
 A ring takes `capacity + max_job_size + 64 * max_jobs` bytes, all at startup.

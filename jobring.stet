@@ -22,9 +22,9 @@ pub data Settings {
   // How many finished bytes have to be pinned before old jobs are moved to free them. None means an
   // eighth of the capacity. With 0, every byte can be used, but a full ring copies much more.
   relocation_threshold: Size? = none,
-  // Rings with different ids ignore each other's handles. Set this if a program has several rings,
-  // or replaces one while workers still hold its handles.
-  ring_id: u32 = 0,
+  // Rings with different ids ignore each other's handles. None means a new random id for each ring,
+  // which two rings share once in 2^32 times. To rule that out, give each ring a number of its own.
+  ring_id: u32? = none,
 } where max_job_size <= capacity and max_jobs <= max_slots and timeout > 0s
 
 // Refers to one job for good. A slot is reused, but an id never is. Ids count up from 0.
@@ -75,6 +75,7 @@ data Job {
 // A copy of a ring would allocate, and would hand out every job a second time, so it's unique.
 pub unique type Ring {
   pub readonly settings: Settings,
+  ring_id: u32,
   jobs: List<Job>,
   lines: Chains,
   line_sizes: [Int; line_count],
@@ -87,13 +88,14 @@ pub unique type Ring {
 
 // Allocates all the memory that the ring will ever use: capacity + max_job_size bytes, and 64 more
 // for each of max_jobs.
-pub fn Ring.new(settings: Settings) -> Ring {
+pub fn Ring.new(settings: Settings) -> Ring uses Random {
   var lines = Chains.new(settings.max_jobs, line_count), line_sizes = [0; line_count]
   for slot in 0..settings.max_jobs { lines.push_back(Int(Line.vacant), Slot(slot)) }
   line_sizes[Int(Line.vacant)] = settings.max_jobs
 
   Ring {
     settings,
+    ring_id: settings.ring_id else u32(Random.below(1 << 32)),
     jobs: List.filled(settings.max_jobs, Job { id: 0, line: :vacant }),
     lines,
     line_sizes,
@@ -223,7 +225,7 @@ pub fn Ring.payload(self, job: Handle) -> [u8]? { @payloads.get(try @slot_of(job
 // Returns none if the handle is from another ring.
 pub fn Ring.state(self, job: Handle) -> State? {
   if @slot_of(job) is some(slot) { return @jobs[slot].line.state }
-  if job.ring_id == @settings.ring_id and job.id < @next_id { :acknowledged } else { none }
+  if job.ring_id == @ring_id and job.id < @next_id { :acknowledged } else { none }
 }
 
 // How many of the jobs that the ring has accepted are in this state.
@@ -254,7 +256,7 @@ fn Ring.pins_enough(self) -> Bool {
 // Returns the job's slot if the ring still holds the job.
 fn Ring.slot_of(self, handle: Handle) -> Slot? {
   job = try @jobs.get(handle.slot)
-  is_held = handle.ring_id == @settings.ring_id and job.id == handle.id and job.line != :vacant
+  is_held = handle.ring_id == @ring_id and job.id == handle.id and job.line != :vacant
   if is_held { handle.slot } else { none }
 }
 
@@ -266,7 +268,7 @@ fn Ring.slot_leased_by(self, delivery: Delivery) -> Slot? {
 }
 
 fn Ring.handle_of(self, slot: Slot) -> Handle {
-  Handle { ring_id: @settings.ring_id, slot, id: @jobs[slot].id }
+  Handle { ring_id: @ring_id, slot, id: @jobs[slot].id }
 }
 
 fn Ring.first_in(self, line: Line) -> Slot? { @lines.first(Int(line)) }

@@ -38,7 +38,8 @@ test "a repeated acknowledgment doesn't remove the job that took over the slot" 
 }
 
 test "a ring ignores another ring's handles" {
-  var ring = Ring.new(small), other = Ring.new(Settings { ..small, max_jobs: 9, ring_id: 1 })
+  var ring = Ring.new(Settings { ..small, ring_id: each(none, some(u32(0))) })
+  var other = Ring.new(Settings { ..small, max_jobs: 9, ring_id: 1 })
   own = ring.push("own")
   for _ in 0..9 {
     foreign = other.push("x")
@@ -47,6 +48,25 @@ test "a ring ignores another ring's handles" {
   }
 
   expect ring.text(own) == "own"
+}
+
+test "a late report doesn't reach a job in the ring that replaced its own" {
+  var ring = Ring.new(small)
+  _ = ring.push("old")
+  late = try ring.deliver(at(0s))
+
+  ring = Ring.new(small)
+  job = ring.push("new")
+  _ = ring.deliver(at(0s))
+  expect not ring.reject(late)
+  expect not ring.acknowledge(late.job)
+  expect ring.state(job) == :in_progress and ring.text(job) == "new"
+}
+
+test "a ring has the id that it's given" {
+  var ring = Ring.new(Settings { ..small, ring_id: 7 })
+  job = ring.push("job")
+  expect job.ring_id == 7
 }
 
 test "a refusal says which limit was met" {
