@@ -1,7 +1,8 @@
 // Laws that take more than one call to state. The package's users can't import this file.
 import ./jobring { Delivery, Handle, Ring, State }
 
-// Once a ring is made, nothing touches the heap. Add each new method of Ring here.
+// Once a ring is made, nothing touches the heap. test/every_call_is_listed.sh fails if a public
+// function is missing here.
 pub fn call_every_method(
   edit ring: Ring,
   payload: [u8],
