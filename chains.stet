@@ -3,6 +3,8 @@
 //
 // Each chain is a circle through a link of its own, which comes after the slots' links. So adding
 // or removing a slot has no special case for either end.
+//
+// The claims say where each slot is by its Place, and the type's claims tie the links to those.
 
 pub type Slot = u32
 
@@ -12,43 +14,207 @@ pub const max_slots = (1 << 32) - max_chains
 
 data Link { previous: u32, next: u32 }
 
-pub type Chains { slot_count: Size, links: List<Link> }
+// A chain has its slots in order of rank. Ranks may have gaps, so a removal changes no other place.
+pub spec data Place { chain: Int, rank: Int }
+
+pub const no_chain = -1
+
+pub type Chains { pub readonly slot_count: Size, links: List<Link>, places: ProofOnly<List<Place>> }
+  claim @slot_count <= @links.size <= 1 << 32 and @places.size == @links.size
+  claim every end in @slot_count..@links.size { @places[end].chain == end - @slot_count }
+  // Neighbors are in the same chain, and point at each other.
+  claim every at in 0..@links.size {
+    @links[at].next < @links.size and @links[at].previous < @links.size
+  }
+  claim every a in 0..@links.size {
+    every b in 0..@links.size {
+      if (@places[a].chain != no_chain and @links[a].next == b)
+          or (@places[b].chain != no_chain and @links[b].previous == a) {
+        @places[a].chain == @places[b].chain
+          and @links[a].next == b
+          and @links[b].previous == a
+          and (a >= @slot_count or b >= @slot_count or @places[a].rank < @places[b].rank)
+      }
+    }
+  }
+  // A link skips no slot of its chain.
+  claim every at in 0..@links.size {
+    every later in 0..@slot_count {
+      if @places[later].chain == @places[at].chain
+          and @places[at].chain != no_chain
+          and (at >= @slot_count or @places[at].rank < @places[later].rank) {
+        @links[at].next < @slot_count and @places[@links[at].next].rank <= @places[later].rank
+      }
+    }
+  }
+  // No two slots have the same place.
+  claim every a in 0..@slot_count {
+    every b in 0..@slot_count {
+      if @places[a].chain == @places[b].chain and @places[b].chain != no_chain and a != b {
+        @places[a].rank != @places[b].rank
+      }
+    }
+  }
+
+pub spec fn Chains.chain_count(self) -> Int { @links.size - @slot_count }
+
+pub spec fn Chains.place(self, slot: Int) -> Place {
+  if 0 <= slot < @slot_count { @places[slot] } else { Place { chain: no_chain, rank: 0 } }
+}
+
+pub spec fn Chains.chain_of(self, slot: Int) -> Int { @place(slot).chain }
+
+pub spec fn Chains.rank(self, slot: Int) -> Int { @place(slot).rank }
+
+// Whether two slots are in one chain, with `a` nearer the front.
+pub spec fn Chains.is_before(self, a: Int, b: Int) -> Bool {
+  @chain_of(a) == @chain_of(b) and @chain_of(a) != no_chain and @rank(a) < @rank(b)
+}
 
 // Makes empty chains, which are numbered from 0.
 pub fn Chains.new(slot_count: Size, chain_count: Size) -> Chains {
   require slot_count <= max_slots, chain_count <= max_chains
+  claim result.slot_count == slot_count and result.chain_count() == chain_count
+  claim every slot in 0..slot_count { result.chain_of(slot) == no_chain }
 
   links = List.filled_by(slot_count + chain_count, i => Link { previous: u32(i), next: u32(i) })
-  Chains { slot_count, links }
+  Chains {
+    slot_count,
+    links,
+    places: proof_only(
+      range_list(0, links.size).map(i => Place { chain: max(i - slot_count, no_chain), rank: 0 })
+    ),
+  }
 }
 
-pub fn Chains.first(self, chain: Size) -> Slot? { @slot_at(@links[@end_of(chain)].next) }
+pub fn Chains.first(self, chain: Size) -> Slot? {
+  proved require chain < @chain_count()
+  claim if result is some(slot) { @chain_of(slot) == chain }
+  claim every other in 0..@slot_count {
+    if @chain_of(other) == chain {
+      result is some(slot) and (slot == other or @is_before(slot, other))
+    }
+  }
 
-pub fn Chains.last(self, chain: Size) -> Slot? { @slot_at(@links[@end_of(chain)].previous) }
+  @slot_at(@links[@end_of(chain)].next)
+}
 
-pub fn Chains.next(self, slot: Slot) -> Slot? { @slot_at(@links[slot].next) }
+pub fn Chains.last(self, chain: Size) -> Slot? {
+  proved require chain < @chain_count()
+  claim if result is some(slot) { @chain_of(slot) == chain }
+  claim every other in 0..@slot_count {
+    if @chain_of(other) == chain {
+      result is some(slot) and (slot == other or @is_before(other, slot))
+    }
+  }
 
-pub fn Chains.previous(self, slot: Slot) -> Slot? { @slot_at(@links[slot].previous) }
+  prove @links[@links[@end_of(chain)].previous].next == @end_of(chain)
+  prove @places[@links[@end_of(chain)].previous].chain == chain
+  @slot_at(@links[@end_of(chain)].previous)
+}
 
-// Adds a slot that's in no chain, as `push_back` and `insert_after` do too.
-pub fn Chains.push_front(edit self, chain: Size, slot: Slot) { @insert_after(@end_of(chain), slot) }
+pub fn Chains.next(self, slot: Slot) -> Slot? {
+  proved require @chain_of(slot) != no_chain
+  claim if result is some(next) { @is_before(slot, next) }
+  claim every other in 0..@slot_count {
+    if @is_before(slot, other) {
+      result is some(next) and (next == other or @is_before(next, other))
+    }
+  }
+
+  @slot_at(@links[slot].next)
+}
+
+pub fn Chains.previous(self, slot: Slot) -> Slot? {
+  proved require @chain_of(slot) != no_chain
+  claim if result is some(previous) { @is_before(previous, slot) }
+  claim every other in 0..@slot_count {
+    if @is_before(other, slot) {
+      result is some(previous) and (previous == other or @is_before(other, previous))
+    }
+  }
+
+  prove @links[@links[slot].previous].next == slot
+  prove @places[@links[slot].previous].chain == @chain_of(slot)
+  @slot_at(@links[slot].previous)
+}
+
+pub fn Chains.push_front(edit self, chain: Size, slot: Slot) {
+  proved require chain < @chain_count(), slot < @slot_count, @chain_of(slot) == no_chain
+  claim @chain_of(slot) == chain and @differs_only_at(old self, slot)
+  claim every other in 0..@slot_count {
+    if other != slot and @chain_of(other) == chain { @is_before(slot, other) }
+  }
+
+  @link_after(@end_of(chain), slot)
+}
 
 pub fn Chains.push_back(edit self, chain: Size, slot: Slot) {
-  @insert_after(@links[@end_of(chain)].previous, slot)
+  proved require chain < @chain_count(), slot < @slot_count, @chain_of(slot) == no_chain
+  claim @chain_of(slot) == chain and @differs_only_at(old self, slot)
+  claim every other in 0..@slot_count {
+    if other != slot and @chain_of(other) == chain { @is_before(other, slot) }
+  }
+
+  @link_after(@links[@end_of(chain)].previous, slot)
 }
 
 pub fn Chains.insert_after(edit self, previous: Slot, slot: Slot) {
-  next = @links[previous].next
-  @links[slot] = Link { previous, next }
-  @links[previous].next = slot
-  @links[next].previous = slot
+  proved require @chain_of(previous) != no_chain, slot < @slot_count, @chain_of(slot) == no_chain
+  claim @chain_of(slot) == @chain_of(previous) and @rank(slot) == @rank(previous) + 1
+  claim every other in 0..@slot_count {
+    if other != slot {
+      @chain_of(other) == (old self).chain_of(other)
+        and @rank(other)
+          == (old self).rank(other) + if (old self).is_before(previous, other) { 1 } else { 0 }
+    }
+  }
+
+  claim @slot_count == old @slot_count and @chain_count() == old @chain_count()
+
+  @link_after(previous, slot)
 }
 
 // Takes a slot out of the chain that it's in.
 pub fn Chains.remove(edit self, slot: Slot) {
+  proved require @chain_of(slot) != no_chain
+  claim @chain_of(slot) == no_chain and @differs_only_at(old self, slot)
+
   Link { previous, next } = @links[slot]
   @links[previous].next = next
   @links[next].previous = previous
+  @places = proof_only(@places.with_item_at(slot, Place { chain: no_chain, rank: 0 }))
+}
+
+pub spec fn Chains.differs_only_at(self, before: Chains, slot: Int) -> Bool {
+  @slot_count == before.slot_count
+    and @chain_count() == before.chain_count()
+    and every other in 0..@slot_count { other == slot or @place(other) == before.place(other) }
+}
+
+// `previous` is a slot, or a chain's own link.
+fn Chains.link_after(edit self, previous: u32, slot: Slot) {
+  proved require previous < @links.size, @places[previous].chain != no_chain
+  proved require slot < @slot_count, @chain_of(slot) == no_chain
+
+  next = @links[previous].next
+  spec Place { chain, rank } = @places[previous]
+  spec is_first = previous >= @slot_count
+  @links[slot] = Link { previous, next }
+  @links[previous].next = slot
+  @links[next].previous = slot
+  @places = proof_only(
+    @places
+      .map(place => if not is_first and place.chain == chain and place.rank > rank {
+        Place { chain, rank: place.rank + 1 }
+      } else {
+        place
+      })
+      .with_item_at(slot, Place {
+        chain,
+        rank: if is_first { @places[next].rank - 1 } else { rank + 1 },
+      })
+  )
 }
 
 fn Chains.end_of(self, chain: Size) -> u32 { u32(@slot_count + chain) }
