@@ -12,7 +12,7 @@
 // A payload is always in one piece. One that crosses the end of the ring runs on into a spare area
 // there, and the bytes at the start that it would have wrapped onto count as its own. So no space
 // is lost to padding, and the oldest payload can always be moved to the head.
-import ./chains { Chains, Slot }
+import ./chains { Chains, Slot, no_chain }
 
 // The only chain, which has the payloads in ring order. An empty payload takes no space and pins
 // none, so it's left out. That also means that a head which meets the oldest payload has no room.
@@ -28,11 +28,65 @@ pub type ByteRing {
   extents: List<Extent>,
   order: Chains,
 }
-  claim every extent in @extents { extent.start + extent.size <= @bytes.size }
+  claim @capacity <= @bytes.size
+    and @order.slot_count == @extents.size
+    and @order.chain_count() == 1
+  // Each payload is inside `bytes`, and is in the chain unless it's empty.
+  claim every slot, extent in @extents {
+    extent.start <= @capacity
+      and extent.size <= @bytes.size - @capacity
+      and @order.chain_of(slot) == (if extent.size > 0 { by_age } else { no_chain })
+      and (extent.size == 0 or extent.start < @capacity)
+  }
+  claim @used == @extents.sum(extent => extent.size)
+  // Going round from the oldest, each payload ends before the next one starts, and within one lap.
+  claim every slot, extent in @extents {
+    extent.size == 0 or @offset(slot) + extent.size <= @capacity
+  }
+  claim every a in 0..@extents.size {
+    every b in 0..@extents.size {
+      if @order.is_before(a, b) { @offset(a) + @extents[a].size <= @offset(b) }
+    }
+  }
 
 pub spec fn ByteRing.slot_count(self) -> Int { @extents.size }
 
+pub spec fn ByteRing.max_payload_size(self) -> Int { @bytes.size - @capacity }
+
+// A slot's payload, which is empty if it has none.
+pub spec fn ByteRing.contents(self, slot: Int) -> [u8] {
+  Extent { start, size } = @extents.get(slot) else return []
+  if start + size <= @bytes.size { @bytes[start..start + size] } else { [] }
+}
+
+pub spec fn ByteRing.has_limits_of(self, other: ByteRing) -> Bool {
+  @capacity == other.capacity
+    and @slot_count() == other.slot_count()
+    and @max_payload_size() == other.max_payload_size()
+}
+
+// How far round the ring a payload starts, from the start of the oldest one.
+spec fn ByteRing.offset(self, slot: Int) -> Int {
+  require 0 <= slot < @extents.size
+
+  distance = @extents[slot].start - @tail()
+  if distance < 0 { distance + @capacity } else { distance }
+}
+
+// Where the oldest payload starts.
+spec fn ByteRing.tail(self) -> Int {
+  if @order.chain_count() == 1 and @order.first(by_age) is some(oldest) and oldest < @extents.size {
+    @extents[oldest].start
+  } else {
+    0
+  }
+}
+
 pub fn ByteRing.new(capacity: Size, max_payload_size: Size, slot_count: Size) -> ByteRing {
+  claim result.capacity == capacity and result.max_payload_size() == max_payload_size
+  claim result.slot_count() == slot_count and result.used == 0
+  claim every slot in 0..slot_count { result.contents(slot).size == 0 }
+
   // Neither list is filled with zeros, because the system would then put off providing its pages
   // until they're used, and could run out of memory long after startup.
   ByteRing {
@@ -44,12 +98,19 @@ pub fn ByteRing.new(capacity: Size, max_payload_size: Size, slot_count: Size) ->
 }
 
 pub fn ByteRing.get(self, slot: Slot) -> [u8] {
+  claim result == @contents(slot)
+
   Extent { start, size } = @extents[slot]
   @bytes[start..start + size]
 }
 
 // How many bytes can be added at the head.
 pub fn ByteRing.room(self) -> Int {
+  claim 0 <= result <= @capacity
+  claim every slot, extent in @extents {
+    extent.size == 0 or @offset(slot) + extent.size <= @capacity - result
+  }
+
   oldest = @order.first(by_age) else return @capacity
   distance = @extents[oldest].start - @head()
   if distance < 0 { distance + @capacity } else { distance }
@@ -61,6 +122,14 @@ pub fn ByteRing.pinned(self) -> Int { @capacity - @used - @room() }
 // Stores a payload for a slot that has none.
 pub fn ByteRing.add(edit self, slot: Slot, payload: [u8]) {
   require payload.size <= @room()
+  proved require slot < @slot_count(),
+    @contents(slot).size == 0,
+    payload.size <= @max_payload_size()
+  claim @contents(slot) == payload
+  claim @used == old @used + payload.size and @has_limits_of(old self)
+  claim every other in 0..@slot_count() {
+    other == slot or @contents(other) == (old self).contents(other)
+  }
 
   start = @head()
   @bytes[start..start + payload.size].copy_from(payload)
@@ -70,7 +139,15 @@ pub fn ByteRing.add(edit self, slot: Slot, payload: [u8]) {
 }
 
 pub fn ByteRing.remove(edit self, slot: Slot) {
+  proved require slot < @slot_count()
+  claim @contents(slot).size == 0 and @used == old @used - (old self).contents(slot).size
+  claim @has_limits_of(old self)
+  claim every other in 0..@slot_count() {
+    other == slot or @contents(other) == (old self).contents(other)
+  }
+
   size = @extents[slot].size
+  @extents[slot].size = 0
   @used -= size
   if size > 0 { @order.remove(slot) }
 }
@@ -80,6 +157,9 @@ pub fn ByteRing.remove(edit self, slot: Slot) {
 // This needs no room of its own. The head is just before the oldest payload, so what doesn't fit
 // in the room lands on that payload's old bytes, and on nothing else.
 pub fn ByteRing.move_oldest(edit self) -> Slot {
+  claim @contents(result).size > 0 and @used == old @used and @has_limits_of(old self)
+  claim every slot in 0..@slot_count() { @contents(slot) == (old self).contents(slot) }
+
   slot = @order.first(by_age) else panic("only called when there are payloads")
   Extent { start, size } = @extents[slot]
   head = @head()
