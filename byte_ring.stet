@@ -172,6 +172,20 @@ pub fn ByteRing.move_oldest(edit self) -> Slot {
   slot
 }
 
+// Moves payloads, oldest first, until there's this much room.
+pub fn ByteRing.make_room(edit self, size: Size) {
+  proved require size <= @capacity - @used
+  claim size <= @room() and @used == old @used and @has_limits_of(old self)
+  claim every slot in 0..@slot_count() { @contents(slot) == (old self).contents(slot) }
+
+  while size > @room() {
+    invariant @used == old @used and @has_limits_of(old self)
+    invariant every slot in 0..@slot_count() { @contents(slot) == (old self).contents(slot) }
+
+    _ = @move_oldest()
+  }
+}
+
 // The head isn't stored, so removing the newest payload frees its space at once.
 fn ByteRing.head(self) -> Size {
   newest = @order.last(by_age) else return 0

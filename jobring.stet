@@ -6,7 +6,7 @@
 pub module
 
 import ./byte_ring { ByteRing }
-import ./chains { Chains, Slot, max_slots }
+import ./chains { Chains, Slot, max_slots, no_chain }
 
 pub type Attempts = u32 where it >= 1
 
@@ -82,7 +82,42 @@ pub unique type Ring {
   payloads: ByteRing,
   next_id: Int = 0,
 }
-  claim @payloads.capacity == @settings.capacity and @payloads.slot_count() == @jobs.size
+  claim @jobs.size == @settings.max_jobs
+    and @lines.slot_count == @jobs.size
+    and @lines.chain_count() == line_count
+  claim @payloads.capacity == @settings.capacity
+    and @payloads.slot_count() == @jobs.size
+    and @payloads.max_payload_size() == @settings.max_job_size
+  // Each slot is linked into the line that it names, and into no other.
+  claim every slot, job in @jobs { @lines.chain_of(slot) == Int(job.line) }
+  claim every line: Line {
+    @line_sizes[Int(line)] == @jobs.count(job => job.line == line)
+  }
+  claim @line_sizes[0] + @line_sizes[1] + @line_sizes[2] + @line_sizes[3] + @line_sizes[4]
+    == @jobs.size
+  // Only a job takes up bytes, and one that's waiting has an attempt left.
+  claim every slot, job in @jobs {
+    if job.line == :vacant { @payloads.contents(slot).size == 0 } else { job.id < @next_id }
+  }
+  claim every job in @jobs {
+    if job.line.state == :waiting { job.attempts_left > 0 }
+  }
+  // No job is in two slots.
+  claim every a in 0..@jobs.size {
+    every b in 0..@jobs.size {
+      if a != b and @jobs[a].line != :vacant and @jobs[b].line != :vacant {
+        @jobs[a].id != @jobs[b].id
+      }
+    }
+  }
+  // The jobs in progress are in order of their deadlines.
+  claim every a in 0..@jobs.size {
+    every b in 0..@jobs.size {
+      if @jobs[a].line == :in_progress and @lines.is_before(a, b) {
+        @jobs[a].deadline <= @jobs[b].deadline
+      }
+    }
+  }
   // Only `push` uses up an id, so no id is given out twice.
   claim every pub method except [push] { @next_id == old @next_id }
 
@@ -90,7 +125,15 @@ pub unique type Ring {
 // for each of max_jobs.
 pub fn Ring.new(settings: Settings) -> Ring uses Random {
   var lines = Chains.new(settings.max_jobs, line_count), line_sizes = [0; line_count]
-  for slot in 0..settings.max_jobs { lines.push_back(Int(Line.vacant), Slot(slot)) }
+  for slot in 0..settings.max_jobs {
+    invariant lines.slot_count == settings.max_jobs and lines.chain_count() == line_count
+    invariant every other in 0..settings.max_jobs {
+      lines.chain_of(other) == if other < slot { Int(Line.vacant) } else { no_chain }
+    }
+
+    lines.push_back(Int(Line.vacant), Slot(slot))
+  }
+
   line_sizes[Int(Line.vacant)] = settings.max_jobs
 
   Ring {
@@ -122,13 +165,13 @@ pub fn Ring.push(edit self, payload: [u8]) -> Handle fails Refusal {
   slot = @first_in(:vacant) else fail :too_many_jobs
   if payload.size > @payloads.room() {
     if payload.size > @settings.capacity - @used_bytes() or not @pins_enough() { fail :no_room }
-    while payload.size > @payloads.room() { _ = @payloads.move_oldest() }
+    @payloads.make_room(payload.size)
   }
 
-  @payloads.add(slot, payload)
   @jobs[slot] = Job { id: @next_id, line: :vacant, attempts_left: @settings.max_attempts }
   @next_id += 1
   @send_to_back(slot, :waiting)
+  @payloads.add(slot, payload)
   @handle_of(slot)
 }
 
@@ -137,9 +180,9 @@ pub fn Ring.push(edit self, payload: [u8]) -> Handle fails Refusal {
 pub fn Ring.deliver(edit self, now: MonotonicTime) -> Delivery? {
   @expire(now)
   slot = try (@first_in(:overdue) else @first_in(:waiting))
+  @lease(slot, now + @settings.timeout)
   @jobs[slot].attempts += 1
   @jobs[slot].attempts_left -= 1
-  @lease(slot, now + @settings.timeout)
   Delivery { job: @handle_of(slot), attempt: @jobs[slot].attempts }
 }
 
@@ -168,7 +211,8 @@ pub fn Ring.acknowledge(edit self, job: Handle) -> Bool {
   @payloads.remove(slot)
 
   // This slot is the first to be reused, while it's still in the processor's cache.
-  @reassign(slot, :vacant)
+  @jobs[slot].reassign(:vacant, edit @line_sizes)
+  @lines.remove(slot)
   @lines.push_front(Int(Line.vacant), slot)
   true
 }
@@ -277,13 +321,26 @@ fn Ring.size_of(self, line: Line) -> Int { @line_sizes[Int(line)] }
 
 // Puts a job in progress until the deadline.
 fn Ring.lease(edit self, slot: Slot, deadline: MonotonicTime) {
-  @reassign(slot, :in_progress)
+  proved require slot < @jobs.size, @jobs[slot].line.state == :waiting
+
+  @jobs[slot].reassign(:in_progress, edit @line_sizes)
   @jobs[slot].deadline = deadline
+  @lines.remove(slot)
 
   // The new deadline is nearly always the latest. But a worker may have read the clock before
   // another one, and reached the ring after it.
   var ahead = @lines.last(Int(Line.in_progress))
-  while ahead is some(other) and @jobs[other].deadline > deadline { ahead = @lines.previous(other) }
+  while ahead is some(other) and @jobs[other].deadline > deadline {
+    invariant if ahead is some(at) { @lines.chain_of(at) == Int(Line.in_progress) }
+    invariant every passed in 0..@jobs.size {
+      if @lines.chain_of(passed) == Int(Line.in_progress)
+          and (if ahead is some(at) { @lines.is_before(at, passed) } else { true }) {
+        @jobs[passed].deadline > deadline
+      }
+    }
+
+    ahead = @lines.previous(other)
+  }
 
   if ahead is some(other) {
     @lines.insert_after(other, slot)
@@ -294,18 +351,26 @@ fn Ring.lease(edit self, slot: Slot, deadline: MonotonicTime) {
 
 // Ends a delivery that failed.
 fn Ring.take_back(edit self, slot: Slot, retry_in: Line) {
+  proved require slot < @jobs.size, @jobs[slot].line == :in_progress, retry_in.state == :waiting
+
   @send_to_back(slot, if @jobs[slot].attempts_left == 0 { :set_aside } else { retry_in })
 }
 
 fn Ring.send_to_back(edit self, slot: Slot, line: Line) {
-  @reassign(slot, line)
+  proved require slot < @jobs.size, @jobs[slot].id < @next_id
+  proved require line == :set_aside or (line.state == :waiting and @jobs[slot].attempts_left > 0)
+  proved require every other, job in @jobs {
+    other == slot or job.line == :vacant or job.id != @jobs[slot].id
+  }
+
+  @jobs[slot].reassign(line, edit @line_sizes)
+  @lines.remove(slot)
   @lines.push_back(Int(line), slot)
 }
 
-// Takes a slot out of its line, and counts it as part of another. The caller links it in there.
-fn Ring.reassign(edit self, slot: Slot, line: Line) {
-  @lines.remove(slot)
-  @line_sizes[Int(@jobs[slot].line)] -= 1
-  @line_sizes[Int(line)] += 1
-  @jobs[slot].line = line
+// Counts a job as part of another line. The caller moves its slot there.
+fn Job.reassign(edit self, line: Line, edit line_sizes: [Int; line_count]) {
+  line_sizes[Int(@line)] -= 1
+  line_sizes[Int(line)] += 1
+  @line = line
 }
