@@ -120,10 +120,30 @@ pub unique type Ring {
   }
   // Only `push` uses up an id, so no id is given out twice.
   claim every pub method except [push] { @next_id == old @next_id }
+  claim every pub method {
+    @ring_id == old @ring_id and identical(@settings, old @settings)
+  }
+  // Only `acknowledge` removes a job, and nothing changes a job's bytes.
+  claim every pub method except [acknowledge] {
+    every job: Handle {
+      if (old self).holds(job) { @payload(job) == (old self).payload(job) }
+    }
+  }
+  // A job that has been acknowledged never comes back.
+  claim every pub method {
+    every job: Handle {
+      if (old self).state(job) == :acknowledged { @state(job) == :acknowledged }
+    }
+  }
+  claim every pub method except [push, acknowledge] { @used_bytes() == old @used_bytes() }
 
 // Allocates all the memory that the ring will ever use: capacity + max_job_size bytes, and 64 more
 // for each of max_jobs.
 pub fn Ring.new(settings: Settings) -> Ring uses Random {
+  claim identical(result.settings, settings) and result.next_id == 0 and result.used_bytes() == 0
+  claim if settings.ring_id is some(id) { result.ring_id == id }
+  claim every job: Handle { not result.holds(job) }
+
   var lines = Chains.new(settings.max_jobs, line_count), line_sizes = [0; line_count]
   for slot in 0..settings.max_jobs {
     invariant lines.slot_count == settings.max_jobs and lines.chain_count() == line_count
@@ -152,7 +172,27 @@ pub fn Ring.push(edit self, payload: [u8]) -> Handle fails Refusal {
   claim if fails { identical(self, old self) }
   claim if succeeds { result.id == old @next_id and @next_id == result.id + 1 }
   claim if succeeds {
-    @state(result) == :waiting and @payload(result) == some(payload)
+    @state(result) == :waiting
+      and @payload(result) == some(payload)
+      and @is_last_in(:waiting, result)
+      and @record(result).attempts == 0
+      and @record(result).attempts_left == @settings.max_attempts
+      and result.ring_id == @ring_id
+      and @used_bytes() == old @used_bytes() + payload.size
+  }
+
+  // However many jobs it moves, it leaves them as they were, and adds just the one.
+  claim every other: Handle {
+    if (old self).state(other) is not none {
+      @leaves_alone(other, old self)
+    } else {
+      not @holds(other) or (succeeds and other == result)
+    }
+  }
+
+  claim (fails :too_large) == (payload.size > @settings.max_job_size)
+  claim if fails :too_many_jobs {
+    @count(:waiting) + @count(:in_progress) + @count(:set_aside) == @settings.max_jobs
   }
 
   // However the finished space is scattered, no more than the threshold is out of reach.
@@ -201,11 +241,13 @@ pub fn Ring.next_deadline(self) -> MonotonicTime? { @jobs[try @first_in(:in_prog
 pub fn Ring.acknowledge(edit self, job: Handle) -> Bool {
   claim result == ((old self).payload(job) is not none) and @payload(job) is none
   claim result or identical(self, old self)
-  claim every other: Handle {
-    if other != job {
-      @state(other) == (old self).state(other) and @payload(other) == (old self).payload(other)
-    }
+  claim if result {
+    job.ring_id == @ring_id
+      and @state(job) == :acknowledged
+      and @used_bytes() == old @used_bytes() - ((old self).payload(job)?.size else 0)
   }
+
+  claim every other: Handle { other == job or @leaves_alone(other, old self) }
 
   slot = @slot_of(job) else return false
   @payloads.remove(slot)
@@ -221,10 +263,16 @@ pub fn Ring.acknowledge(edit self, job: Handle) -> Bool {
 // line, or is set aside if that was its last attempt. Returns false, and does nothing, if the
 // delivery has already ended.
 pub fn Ring.reject(edit self, delivery: Delivery) -> Bool {
+  spec job = delivery.job
+  spec before = (old self).record(job)
+
+  claim result == (before.line == :in_progress and before.attempts == delivery.attempt)
   claim result or identical(self, old self)
-  claim every other: Handle {
-    other == delivery.job or @state(other) == (old self).state(other)
+  claim if result {
+    @record(job) == before.after_failure(:waiting) and @is_last_in(@record(job).line, job)
   }
+
+  claim every other: Handle { other == job or @leaves_alone(other, old self) }
 
   slot = @slot_leased_by(delivery) else return false
   @take_back(slot, :waiting)
@@ -256,7 +304,8 @@ pub fn Ring.next_set_aside(self, job: Handle) -> Handle? {
 pub fn Ring.relocate(edit self) -> Handle? {
   // States, turns and deadlines are all kept outside `payloads`.
   claim identical(self, Ring { ..old self, payloads: @payloads })
-  claim if result is some(job) { @payload(job) == (old self).payload(job) }
+  claim every job: Handle { @leaves_alone(job, old self) }
+  claim if result is some(job) { @holds(job) }
 
   if not @pins_enough() { return none }
   slot = @payloads.move_oldest()
@@ -373,4 +422,36 @@ fn Job.reassign(edit self, line: Line, edit line_sizes: [Int; line_count]) {
   line_sizes[Int(@line)] -= 1
   line_sizes[Int(line)] += 1
   @line = line
+}
+
+// The claims above are written in terms of these definitions, which are never compiled.
+
+spec fn Ring.holds(self, job: Handle) -> Bool { @payload(job) is not none }
+
+// A job's line, attempts and deadline. If the ring doesn't hold the job, its line is `:vacant`.
+spec fn Ring.record(self, job: Handle) -> Job {
+  if @slot_of(job) is some(slot) { @jobs[slot] } else { Job { id: job.id, line: :vacant } }
+}
+
+// Of two jobs in one line, the one with the lower turn is nearer the front.
+spec fn Ring.turn(self, job: Handle) -> Int {
+  if @slot_of(job) is some(slot) { @lines.rank(slot) } else { 0 }
+}
+
+spec fn Ring.is_last_in(self, line: Line, job: Handle) -> Bool {
+  @record(job).line == line and every other: Handle {
+    if other != job and @record(other).line == line { @turn(other) < @turn(job) }
+  }
+}
+
+// Whether a job has the state, bytes, attempts, deadline and turn that it had before.
+spec fn Ring.leaves_alone(self, job: Handle, before: Ring) -> Bool {
+  @state(job) == before.state(job)
+    and @payload(job) == before.payload(job)
+    and @record(job) == before.record(job)
+    and @turn(job) == before.turn(job)
+}
+
+spec fn Job.after_failure(self, retry_in: Line) -> Job {
+  Job { ..self, line: if @attempts_left > 0 { retry_in } else { :set_aside } }
 }
