@@ -135,6 +135,20 @@ pub unique type Ring {
       if (old self).state(job) == :acknowledged { @state(job) == :acknowledged }
     }
   }
+  // A worker keeps its job, and its deadline, until it reports or the ring is told the time.
+  claim every pub method except [acknowledge, reject, deliver, expire] {
+    every job: Handle {
+      if (old self).state(job) == :in_progress { @record(job) == (old self).record(job) }
+    }
+  }
+  // A job is never set aside while it has attempts left.
+  claim every pub method {
+    every job: Handle {
+      if @state(job) == :set_aside and (old self).state(job) != :set_aside {
+        (old self).record(job).attempts_left == 0
+      }
+    }
+  }
   claim every pub method except [push, acknowledge] { @used_bytes() == old @used_bytes() }
 
 // Allocates all the memory that the ring will ever use: capacity + max_job_size bytes, and 64 more
@@ -218,6 +232,36 @@ pub fn Ring.push(edit self, payload: [u8]) -> Handle fails Refusal {
 // Hands out the job whose turn it is, or returns none if no job is waiting. It first takes back the
 // jobs that have timed out.
 pub fn Ring.deliver(edit self, now: MonotonicTime) -> Delivery? {
+  // It hands out a job if any is ready, and that uses up one of the job's attempts.
+  claim every job: Handle {
+    if (old self).record(job).is_ready(now) { result is not none }
+  }
+
+  claim if result is some(Delivery { job, attempt }) {
+    before = (old self).record(job)
+    before.is_ready(now)
+      and attempt == before.attempts + 1
+      and @record(job) == Job {
+        ..before,
+        line: :in_progress,
+        attempts: attempt,
+        attempts_left: u32(before.attempts_left - 1),
+        deadline: now + @settings.timeout,
+      }
+  }
+
+  // No job that's ready is passed over.
+  claim if result is some(delivery) {
+    every other: Handle {
+      if other != delivery.job and (old self).record(other).is_ready(now) {
+        (old self).is_ahead(delivery.job, other)
+      }
+    }
+  }
+
+  claim every other: Handle { other == result?.job or @has_only_aged(other, old self, now) }
+  claim @keeps_the_order_of(old self)
+
   @expire(now)
   slot = try (@first_in(:overdue) else @first_in(:waiting))
   @lease(slot, now + @settings.timeout)
@@ -229,7 +273,30 @@ pub fn Ring.deliver(edit self, now: MonotonicTime) -> Delivery? {
 // Takes back each job in progress whose deadline is `now` or earlier. It waits again, or is set
 // aside if that was its last attempt.
 pub fn Ring.expire(edit self, now: MonotonicTime) {
+  claim every job: Handle { @has_only_aged(job, old self, now) }
+  claim @keeps_the_order_of(old self)
+
   while @first_in(:in_progress) is some(slot) and @jobs[slot].deadline <= now {
+    invariant @ring_id == old @ring_id
+      and @next_id == old @next_id
+      and identical(@settings, old @settings)
+    invariant identical(@payloads, old @payloads)
+    invariant every at, job in @jobs {
+      before = (old @jobs)[at]
+      (job == before and @lines.rank(at) == (old @lines).rank(at))
+        or (before.is_due(now) and job == before.after_failure(:overdue))
+    }
+
+    invariant every a in 0..@jobs.size {
+      every b in 0..@jobs.size {
+        if (old @jobs)[b].line == :in_progress
+            and @jobs[b].line == :overdue
+            and ((old @jobs)[a].line == :overdue or (old @lines).is_before(a, b)) {
+          @jobs[a].line == :set_aside or @lines.is_before(a, b)
+        }
+      }
+    }
+
     @take_back(slot, :overdue)
   }
 }
@@ -282,6 +349,17 @@ pub fn Ring.reject(edit self, delivery: Delivery) -> Bool {
 // Sends a job that was set aside to the back of the line, with max_attempts more attempts. Returns
 // false, and does nothing, for any other job.
 pub fn Ring.revive(edit self, job: Handle) -> Bool {
+  spec before = (old self).record(job)
+
+  claim result == ((old self).state(job) == :set_aside)
+  claim result or identical(self, old self)
+  claim if result {
+    @record(job) == Job { ..before, line: :waiting, attempts_left: @settings.max_attempts }
+      and @is_last_in(:waiting, job)
+  }
+
+  claim every other: Handle { other == job or @leaves_alone(other, old self) }
+
   slot = @slot_of(job) else return false
   if @jobs[slot].line != :set_aside { return false }
   @jobs[slot].attempts_left = @settings.max_attempts
@@ -450,6 +528,45 @@ spec fn Ring.leaves_alone(self, job: Handle, before: Ring) -> Bool {
     and @payload(job) == before.payload(job)
     and @record(job) == before.record(job)
     and @turn(job) == before.turn(job)
+}
+
+// Whether a job has timed out if it was due, and is otherwise as it was. A job in progress may have
+// another turn, since those are kept in order of their deadlines.
+spec fn Ring.has_only_aged(self, job: Handle, before: Ring, now: MonotonicTime) -> Bool {
+  was = before.record(job)
+  if was.is_due(now) {
+    @record(job) == was.after_failure(:overdue)
+  } else {
+    @record(job) == was and (was.line == :in_progress or @turn(job) == before.turn(job))
+  }
+}
+
+// The order in which jobs that are ready are delivered: those that have already timed out, then
+// those that are about to, and then the rest.
+spec fn Ring.is_ahead(self, a: Handle, b: Handle) -> Bool {
+  match (@record(a).line, @record(b).line) {
+    (:overdue, :overdue) | (:in_progress, :in_progress) | (:waiting, :waiting) =>
+      @turn(a) < @turn(b)
+    (:overdue, :in_progress | :waiting) | (:in_progress, :waiting) => true
+    else => false
+  }
+}
+
+// Whether the jobs that are waiting are in the order that they were in before.
+spec fn Ring.keeps_the_order_of(self, before: Ring) -> Bool {
+  every a: Handle {
+    every b: Handle {
+      if @state(a) == :waiting and @state(b) == :waiting and before.is_ahead(a, b) {
+        @is_ahead(a, b)
+      }
+    }
+  }
+}
+
+spec fn Job.is_due(self, now: MonotonicTime) -> Bool { @line == :in_progress and @deadline <= now }
+
+spec fn Job.is_ready(self, now: MonotonicTime) -> Bool {
+  @line == :waiting or @line == :overdue or (@is_due(now) and @attempts_left > 0)
 }
 
 spec fn Job.after_failure(self, retry_in: Line) -> Job {
