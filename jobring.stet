@@ -302,7 +302,19 @@ pub fn Ring.expire(edit self, now: MonotonicTime) {
 }
 
 // When the next job will time out. An idle worker can sleep until then, or until a job is added.
-pub fn Ring.next_deadline(self) -> MonotonicTime? { @jobs[try @first_in(:in_progress)].deadline }
+pub fn Ring.next_deadline(self) -> MonotonicTime? {
+  claim every job: Handle {
+    if @state(job) == :in_progress {
+      result is some(deadline) and deadline <= @record(job).deadline
+    }
+  }
+
+  claim if result is some(deadline) {
+    any job in @jobs { job.line == :in_progress and job.deadline == deadline }
+  }
+
+  @jobs[try @first_in(:in_progress)].deadline
+}
 
 // Removes a job, whatever state it's in. Returns false, and does nothing, if it's already gone.
 pub fn Ring.acknowledge(edit self, job: Handle) -> Bool {
@@ -368,11 +380,30 @@ pub fn Ring.revive(edit self, job: Handle) -> Bool {
 }
 
 // The job that has been set aside the longest.
-pub fn Ring.first_set_aside(self) -> Handle? { @handle_of(try @first_in(:set_aside)) }
+pub fn Ring.first_set_aside(self) -> Handle? {
+  claim if result is some(first) { @state(first) == :set_aside }
+  claim every job: Handle {
+    if @state(job) == :set_aside {
+      result is some(first) and (first == job or @turn(first) < @turn(job))
+    }
+  }
+
+  @handle_of(try @first_in(:set_aside))
+}
 
 // The job that was set aside after this one. Ask for it before you acknowledge or revive this one,
 // since it's none for a job that isn't set aside.
 pub fn Ring.next_set_aside(self, job: Handle) -> Handle? {
+  claim if result is some(next) {
+    @state(next) == :set_aside and @state(job) == :set_aside and @turn(job) < @turn(next)
+  }
+
+  claim every later: Handle {
+    if @state(job) == :set_aside and @state(later) == :set_aside and @turn(job) < @turn(later) {
+      result is some(next) and (next == later or @turn(next) < @turn(later))
+    }
+  }
+
   slot = try @slot_of(job)
   if @jobs[slot].line == :set_aside { @handle_of(try @lines.next(slot)) } else { none }
 }
@@ -395,12 +426,28 @@ pub fn Ring.payload(self, job: Handle) -> [u8]? { @payloads.get(try @slot_of(job
 
 // Returns none if the handle is from another ring.
 pub fn Ring.state(self, job: Handle) -> State? {
+  claim (result is some(:waiting | :in_progress | :set_aside)) == @holds(job)
+  claim if job.ring_id != @ring_id {
+    result is none
+  } else if job.id < @next_id {
+    result is not none
+  }
+
   if @slot_of(job) is some(slot) { return @jobs[slot].line.state }
   if job.ring_id == @ring_id and job.id < @next_id { :acknowledged } else { none }
 }
 
 // How many of the jobs that the ring has accepted are in this state.
 pub fn Ring.count(self, state: State) -> Int {
+  spec held = @jobs.count(job => job.line != :vacant)
+
+  claim result
+    == if state == :acknowledged {
+      @next_id - held
+    } else {
+      @jobs.count(job => job.line.state == state)
+    }
+
   match state {
     :waiting => @size_of(:waiting) + @size_of(:overdue)
     :in_progress => @size_of(:in_progress)
@@ -410,7 +457,11 @@ pub fn Ring.count(self, state: State) -> Int {
 }
 
 // The total size of the jobs that the ring holds.
-pub fn Ring.used_bytes(self) -> Int { @payloads.used }
+pub fn Ring.used_bytes(self) -> Int {
+  claim result == range_list(0, @jobs.size).sum(slot => @payloads.contents(slot).size)
+
+  @payloads.used
+}
 
 // The finished space that lies between the jobs that the ring holds.
 pub fn Ring.pinned_bytes(self) -> Int { @payloads.pinned() }
@@ -503,6 +554,11 @@ fn Job.reassign(edit self, line: Line, edit line_sizes: [Int; line_count]) {
 }
 
 // The claims above are written in terms of these definitions, which are never compiled.
+
+pub spec fn Ring.id(self) -> u32 { @ring_id }
+
+// How many jobs the ring has accepted.
+pub spec fn Ring.accepted(self) -> Int { @next_id }
 
 spec fn Ring.holds(self, job: Handle) -> Bool { @payload(job) is not none }
 

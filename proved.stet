@@ -33,3 +33,44 @@ pub fn acknowledge_late(edit ring: Ring, late: Handle, payload: [u8]) -> Handle 
   _ = ring.acknowledge(late)
   newer
 }
+
+// Nor does it remove a job from another ring, such as the one that replaced its own.
+pub fn acknowledge_elsewhere(edit home: Ring, edit other: Ring, payload: [u8]) {
+  claim if (old home).id() != (old other).id() { identical(other, old other) }
+
+  job = home.push(payload)
+  _ = other.acknowledge(job)
+}
+
+// Each job that was accepted is counted in one state.
+pub proof fn counts_add_up(ring: Ring) {
+  claim ring.count(:waiting)
+      + ring.count(:in_progress)
+      + ring.count(:acknowledged)
+      + ring.count(:set_aside)
+    == ring.accepted()
+}
+
+// A worker has the whole timeout to itself, even if its job is moved in the meantime. After that,
+// the job is no longer its own.
+pub fn deliver_then_wait(
+  edit ring: Ring,
+  start: MonotonicTime,
+  payload: [u8],
+  now: MonotonicTime,
+) -> Bool {
+  claim result
+
+  first = ring.deliver(start) else return true
+  _ = ring.push(payload) catch _ { first.job }
+  _ = ring.relocate()
+  second = ring.deliver(now)
+
+  is_offered_again = second?.job == first.job
+  if now < start + ring.settings.timeout {
+    not is_offered_again and ring.state(first.job) == :in_progress
+  } else {
+    ring.state(first.job) == :set_aside
+      or (second is not none and (is_offered_again or ring.state(first.job) == :waiting))
+  }
+}
