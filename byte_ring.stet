@@ -73,6 +73,12 @@ spec fn ByteRing.offset(self, slot: Int) -> Int {
   if distance < 0 { distance + @capacity } else { distance }
 }
 
+spec fn ByteRing.distance_to_head(self, slot: Int) -> Int {
+  require 0 <= slot < @extents.size
+
+  @capacity - @room() - @offset(slot)
+}
+
 // Where the oldest payload starts.
 spec fn ByteRing.tail(self) -> Int {
   if @order.chain_count() == 1 and @order.first(by_age) is some(oldest) and oldest < @extents.size {
@@ -157,6 +163,15 @@ pub fn ByteRing.remove(edit self, slot: Slot) {
 // This needs no room of its own. The head is just before the oldest payload, so what doesn't fit
 // in the room lands on that payload's old bytes, and on nothing else.
 pub fn ByteRing.move_oldest(edit self) -> Slot {
+  claim @moved_bytes == old @moved_bytes + @contents(result).size
+  claim (old self).offset(result) == 0
+  claim every slot, extent in @extents {
+    extent.size == 0
+      or @distance_to_head(slot)
+        == @contents(result).size
+          + if slot == result { 0 } else { (old self).distance_to_head(slot) }
+  }
+
   claim @contents(result).size > 0 and @used == old @used and @has_limits_of(old self)
   claim every slot in 0..@slot_count() { @contents(slot) == (old self).contents(slot) }
 
@@ -175,14 +190,27 @@ pub fn ByteRing.move_oldest(edit self) -> Slot {
 // Moves payloads, oldest first, until there's this much room.
 pub fn ByteRing.make_room(edit self, size: Size) {
   proved require size <= @capacity - @used
+  claim @moved_bytes - old @moved_bytes <= @used
   claim size <= @room() and @used == old @used and @has_limits_of(old self)
   claim every slot in 0..@slot_count() { @contents(slot) == (old self).contents(slot) }
 
+  // The sizes of the payloads that haven't been moved yet. The others lie just behind the head,
+  // with no holes between them, so none of those is the oldest until all the holes are gone.
+  spec var left = @extents.map(extent => extent.size)
   while size > @room() {
+    decreases left.sum()
+    invariant left.size == @slot_count() and every size_left in left { size_left >= 0 }
+    invariant @moved_bytes - old @moved_bytes == @used - left.sum()
+    invariant every slot, extent in @extents {
+      left[slot] == extent.size
+        or (extent.size > 0 and @distance_to_head(slot) <= @used - left.sum())
+    }
+
     invariant @used == old @used and @has_limits_of(old self)
     invariant every slot in 0..@slot_count() { @contents(slot) == (old self).contents(slot) }
 
-    _ = @move_oldest()
+    moved = @move_oldest()
+    spec left = left.with_item_at(moved, 0)
   }
 }
 

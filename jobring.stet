@@ -204,6 +204,7 @@ pub fn Ring.push(edit self, payload: [u8]) -> Handle fails Refusal {
     }
   }
 
+  claim @relocated_bytes() - old @relocated_bytes() <= old @used_bytes()
   claim (fails :too_large) == (payload.size > @settings.max_job_size)
   claim if fails :too_many_jobs {
     @count(:waiting) + @count(:in_progress) + @count(:set_aside) == @settings.max_jobs
@@ -277,6 +278,7 @@ pub fn Ring.expire(edit self, now: MonotonicTime) {
   claim @keeps_the_order_of(old self)
 
   while @first_in(:in_progress) is some(slot) and @jobs[slot].deadline <= now {
+    decreases @size_of(:in_progress)
     invariant @ring_id == old @ring_id
       and @next_id == old @next_id
       and identical(@settings, old @settings)
@@ -509,6 +511,12 @@ fn Ring.lease(edit self, slot: Slot, deadline: MonotonicTime) {
   // another one, and reached the ring after it.
   var ahead = @lines.last(Int(Line.in_progress))
   while ahead is some(other) and @jobs[other].deadline > deadline {
+    decreases if ahead is some(at) and @lines.first(Int(Line.in_progress)) is some(front) {
+      @lines.rank(at) - @lines.rank(front) + 1
+    } else {
+      0
+    }
+
     invariant if ahead is some(at) { @lines.chain_of(at) == Int(Line.in_progress) }
     invariant every passed in 0..@jobs.size {
       if @lines.chain_of(passed) == Int(Line.in_progress)

@@ -1,8 +1,8 @@
 // Laws that take more than one call to state. The package's users can't import this file.
 import ./jobring { Delivery, Handle, Ring, State }
 
-// Once a ring is made, nothing touches the heap. test/every_call_is_listed.sh fails if a public
-// function is missing here.
+// Once a ring is made, nothing touches the heap, and every call ends. test/every_call_is_listed.sh
+// fails if a public function is missing here.
 pub fn call_every_method(
   edit ring: Ring,
   payload: [u8],
@@ -12,6 +12,7 @@ pub fn call_every_method(
 ) {
   claim never allocates
   claim never frees
+  claim terminates
 
   job = delivery.job
   _ = ring.deliver(now)

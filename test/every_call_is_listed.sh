@@ -4,7 +4,7 @@
 set -eu
 
 calls=$(sed -n '/^pub fn call_every_method/,/^}/p' proved.stet | sed 's|//.*||')
-for claim in 'claim never allocates' 'claim never frees'; do
+for claim in 'claim never allocates' 'claim never frees' 'claim terminates'; do
   echo "$calls" | grep -qx "  $claim" || { echo "call_every_method has lost its \`$claim\`"; exit 1; }
 done
 
