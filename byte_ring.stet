@@ -12,7 +12,7 @@
 // A payload is always in one piece. One that crosses the end of the ring runs on into a spare area
 // there, and the bytes at the start that it would have wrapped onto count as its own. So no space
 // is lost to padding, and the oldest payload can always be moved to the head.
-import ./chains { Chains, Slot, no_chain }
+import ./chains { Chains, Slot, max_slots, no_chain }
 
 // The only chain, which has the payloads in ring order. An empty payload takes no space and pins
 // none, so it's left out. That also means that a head which meets the oldest payload has no room.
@@ -89,6 +89,7 @@ spec fn ByteRing.tail(self) -> Int {
 }
 
 pub fn ByteRing.new(capacity: Size, max_payload_size: Size, slot_count: Size) -> ByteRing {
+  proved require slot_count <= max_slots
   claim result.capacity == capacity and result.max_payload_size() == max_payload_size
   claim result.slot_count() == slot_count and result.used == 0
   claim every slot in 0..slot_count { result.contents(slot).size == 0 }
@@ -104,6 +105,7 @@ pub fn ByteRing.new(capacity: Size, max_payload_size: Size, slot_count: Size) ->
 }
 
 pub fn ByteRing.get(self, slot: Slot) -> [u8] {
+  proved require slot < @slot_count()
   claim result == @contents(slot)
 
   Extent { start, size } = @extents[slot]
@@ -123,7 +125,12 @@ pub fn ByteRing.room(self) -> Int {
 }
 
 // How many bytes are in the holes between payloads.
-pub fn ByteRing.pinned(self) -> Int { @capacity - @used - @room() }
+pub fn ByteRing.pinned(self) -> Int {
+  claim 0 <= result <= @capacity - @used
+
+  proof payloads_fit(self)
+  @capacity - @used - @room()
+}
 
 // Stores a payload for a slot that has none.
 pub fn ByteRing.add(edit self, slot: Slot, payload: [u8]) {
@@ -137,6 +144,7 @@ pub fn ByteRing.add(edit self, slot: Slot, payload: [u8]) {
     other == slot or @contents(other) == (old self).contents(other)
   }
 
+  proof payloads_fit(self)
   start = @head()
   @bytes[start..start + payload.size].copy_from(payload)
   @extents[slot] = Extent { start, size: payload.size }
@@ -163,6 +171,7 @@ pub fn ByteRing.remove(edit self, slot: Slot) {
 // This needs no room of its own. The head is just before the oldest payload, so what doesn't fit
 // in the room lands on that payload's old bytes, and on nothing else.
 pub fn ByteRing.move_oldest(edit self) -> Slot {
+  proved require @room() < @capacity
   claim @moved_bytes == old @moved_bytes + @contents(result).size
   claim (old self).offset(result) == 0
   claim every slot, extent in @extents {
@@ -175,12 +184,12 @@ pub fn ByteRing.move_oldest(edit self) -> Slot {
   claim @contents(result).size > 0 and @used == old @used and @has_limits_of(old self)
   claim every slot in 0..@slot_count() { @contents(slot) == (old self).contents(slot) }
 
-  slot = @order.first(by_age) else panic("only called when there are payloads")
+  slot = @order.first(by_age) else never
   Extent { start, size } = @extents[slot]
   head = @head()
   @bytes.copy_items(start, head, size)
   @extents[slot].start = head
-  @moved_bytes += size
+  @moved_bytes = @moved_bytes.checked_add(size) else panic("2^63 bytes have been moved")
 
   @order.remove(slot)
   @order.push_back(by_age, slot)
@@ -219,4 +228,45 @@ fn ByteRing.head(self) -> Size {
   newest = @order.last(by_age) else return 0
   end = @extents[newest].start + @extents[newest].size
   if end >= @capacity { end - @capacity } else { end }
+}
+
+// The payloads and the room together take no more than the capacity.
+proof fn payloads_fit(ring: ByteRing) {
+  claim ring.used + ring.room() <= ring.capacity
+
+  end = ring.capacity - ring.room()
+  slots = range_list(0, ring.slot_count())
+  no_byte_is_shared(ring, end)
+  sum_same(slots, slot => ring.bytes_before(slot, end), slot => ring.contents(slot).size)
+}
+
+// How many of a payload's bytes are at offsets below `end`.
+spec fn ByteRing.bytes_before(self, slot: Int, end: Int) -> Int {
+  if 0 <= slot < @extents.size { max(0, min(end - @offset(slot), @extents[slot].size)) } else { 0 }
+}
+
+// At most one payload has the byte before `end`, so each step back takes at most 1 from the total.
+proof fn no_byte_is_shared(ring: ByteRing, end: Int) {
+  require end >= 0
+  decreases end
+  claim range_list(0, ring.slot_count()).sum(slot => ring.bytes_before(slot, end)) <= end
+
+  slots = range_list(0, ring.slot_count())
+  if end == 0 {
+    sum_bounds(slots, slot => ring.bytes_before(slot, end), 0, 0)
+    return
+  }
+
+  no_byte_is_shared(ring, end - 1)
+  if slots.find_where(slot => ring.bytes_before(slot, end) != ring.bytes_before(slot, end - 1))
+      is some(owner) {
+    sum_differs_at(
+      slots,
+      owner,
+      slot => ring.bytes_before(slot, end),
+      slot => ring.bytes_before(slot, end - 1),
+    )
+  } else {
+    sum_same(slots, slot => ring.bytes_before(slot, end), slot => ring.bytes_before(slot, end - 1))
+  }
 }

@@ -217,7 +217,11 @@ fn Chains.link_after(edit self, previous: u32, slot: Slot) {
   )
 }
 
-fn Chains.end_of(self, chain: Size) -> u32 { u32(@slot_count + chain) }
+fn Chains.end_of(self, chain: Size) -> u32 {
+  proved require chain < @chain_count()
+
+  u32(@slot_count + chain)
+}
 
 fn Chains.slot_at(self, link: u32) -> Slot? {
   if link < @slot_count { link } else { none }

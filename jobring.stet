@@ -5,6 +5,9 @@
 
 pub module
 
+// Every index, sum and conversion has to be proved, here and in the modules that this imports.
+must only panic explicitly
+
 import ./byte_ring { ByteRing }
 import ./chains { Chains, Slot, max_slots, no_chain }
 
@@ -102,6 +105,7 @@ pub unique type Ring {
   claim every job in @jobs {
     if job.line.state == :waiting { job.attempts_left > 0 }
   }
+  claim @jobs.size - @line_sizes[Int(Line.vacant)] <= @next_id
   // No job is in two slots.
   claim every a in 0..@jobs.size {
     every b in 0..@jobs.size {
@@ -443,6 +447,7 @@ pub fn Ring.state(self, job: Handle) -> State? {
 pub fn Ring.count(self, state: State) -> Int {
   spec held = @jobs.count(job => job.line != :vacant)
 
+  claim never panics
   claim result
     == if state == :acknowledged {
       @next_id - held
@@ -466,7 +471,11 @@ pub fn Ring.used_bytes(self) -> Int {
 }
 
 // The finished space that lies between the jobs that the ring holds.
-pub fn Ring.pinned_bytes(self) -> Int { @payloads.pinned() }
+pub fn Ring.pinned_bytes(self) -> Int {
+  claim 0 <= result <= @settings.capacity - @used_bytes()
+
+  @payloads.pinned()
+}
 
 // How many bytes have been copied to move jobs, since the ring was made.
 pub fn Ring.relocated_bytes(self) -> Int { @payloads.moved_bytes }
@@ -492,6 +501,8 @@ fn Ring.slot_leased_by(self, delivery: Delivery) -> Slot? {
 }
 
 fn Ring.handle_of(self, slot: Slot) -> Handle {
+  proved require slot < @jobs.size
+
   Handle { ring_id: @ring_id, slot, id: @jobs[slot].id }
 }
 
@@ -544,6 +555,7 @@ fn Ring.take_back(edit self, slot: Slot, retry_in: Line) {
 
 fn Ring.send_to_back(edit self, slot: Slot, line: Line) {
   proved require slot < @jobs.size, @jobs[slot].id < @next_id
+  proved require @jobs[slot].line != :vacant or @jobs.size - @size_of(:vacant) < @next_id
   proved require line == :set_aside or (line.state == :waiting and @jobs[slot].attempts_left > 0)
   proved require every other, job in @jobs {
     other == slot or job.line == :vacant or job.id != @jobs[slot].id
@@ -556,6 +568,8 @@ fn Ring.send_to_back(edit self, slot: Slot, line: Line) {
 
 // Counts a job as part of another line. The caller moves its slot there.
 fn Job.reassign(edit self, line: Line, edit line_sizes: [Int; line_count]) {
+  proved require every size in line_sizes { 0 <= size <= max_slots }
+
   line_sizes[Int(@line)] -= 1
   line_sizes[Int(line)] += 1
   @line = line
