@@ -73,6 +73,7 @@ spec fn ByteRing.offset(self, slot: Int) -> Int {
   if distance < 0 { distance + @capacity } else { distance }
 }
 
+// How far round the ring it is from a payload's start to the head.
 spec fn ByteRing.distance_to_head(self, slot: Int) -> Int {
   require 0 <= slot < @extents.size
 
@@ -215,9 +216,6 @@ pub fn ByteRing.make_room(edit self, size: Size) {
         or (extent.size > 0 and @distance_to_head(slot) <= @used - left.sum())
     }
 
-    invariant @used == old @used and @has_limits_of(old self)
-    invariant every slot in 0..@slot_count() { @contents(slot) == (old self).contents(slot) }
-
     moved = @move_oldest()
     spec left = left.with_item_at(moved, 0)
   }
@@ -252,10 +250,7 @@ proof fn no_byte_is_shared(ring: ByteRing, end: Int) {
   claim range_list(0, ring.slot_count()).sum(slot => ring.bytes_before(slot, end)) <= end
 
   slots = range_list(0, ring.slot_count())
-  if end == 0 {
-    sum_bounds(slots, slot => ring.bytes_before(slot, end), 0, 0)
-    return
-  }
+  if end == 0 { return }
 
   no_byte_is_shared(ring, end - 1)
   if slots.find_where(slot => ring.bytes_before(slot, end) != ring.bytes_before(slot, end - 1))
@@ -266,7 +261,5 @@ proof fn no_byte_is_shared(ring: ByteRing, end: Int) {
       slot => ring.bytes_before(slot, end),
       slot => ring.bytes_before(slot, end - 1),
     )
-  } else {
-    sum_same(slots, slot => ring.bytes_before(slot, end), slot => ring.bytes_before(slot, end - 1))
   }
 }

@@ -108,8 +108,8 @@ pub fn Chains.last(self, chain: Size) -> Slot? {
     }
   }
 
+  // The type's claims say what `next` can't skip, so look at this link from its other end.
   prove @links[@links[@end_of(chain)].previous].next == @end_of(chain)
-  prove @places[@links[@end_of(chain)].previous].chain == chain
   @slot_at(@links[@end_of(chain)].previous)
 }
 
@@ -135,7 +135,6 @@ pub fn Chains.previous(self, slot: Slot) -> Slot? {
   }
 
   prove @links[@links[slot].previous].next == slot
-  prove @places[@links[slot].previous].chain == @chain_of(slot)
   @slot_at(@links[slot].previous)
 }
 

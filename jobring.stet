@@ -105,6 +105,7 @@ pub unique type Ring {
   claim every job in @jobs {
     if job.line.state == :waiting { job.attempts_left > 0 }
   }
+  // It holds no more jobs than it has accepted.
   claim @jobs.size - @line_sizes[Int(Line.vacant)] <= @next_id
   // No job is in two slots.
   claim every a in 0..@jobs.size {
@@ -164,7 +165,6 @@ pub fn Ring.new(settings: Settings) -> Ring uses Random {
 
   var lines = Chains.new(settings.max_jobs, line_count), line_sizes = [0; line_count]
   for slot in 0..settings.max_jobs {
-    invariant lines.slot_count == settings.max_jobs and lines.chain_count() == line_count
     invariant every other in 0..settings.max_jobs {
       lines.chain_of(other) == if other < slot { Int(Line.vacant) } else { no_chain }
     }
@@ -293,6 +293,7 @@ pub fn Ring.expire(edit self, now: MonotonicTime) {
         or (before.is_due(now) and job == before.after_failure(:overdue))
     }
 
+    // The jobs that time out go behind those that already had, and stay in order.
     invariant every a in 0..@jobs.size {
       every b in 0..@jobs.size {
         if (old @jobs)[b].line == :in_progress
