@@ -62,14 +62,23 @@ These are the times to push, deliver and acknowledge a job on one core, with ack
 | Jobs of about 64 KiB | 8 µs | 0 |
 
 ## What's proved, and what's tested
-Proved, for calls that return:
-- An acknowledgment removes its own job, and changes no other job's state or bytes. A late one doesn't touch a newer job in the same slot, and no two pushes return the same id.
-- A job that has just been accepted is waiting, with the bytes that were pushed. A refused push changes nothing.
-- A push is never refused for lack of room if it would leave `relocation_threshold` bytes unused, going by `used_bytes()`. That this total is right is only tested.
-- `relocate` changes no job's state, turn or deadline, nor the bytes of the job that it moves.
-- `reject` changes no other job's state, and changes nothing if it returns false.
-- No call after `Ring.new` allocates or frees memory.
+Proved, for any settings and any order of calls:
+- **No job is lost.** Each job that was accepted is in one state, and `count` gives the number in each. Only `acknowledge` removes a job, and that job never comes back. A job that's set aside is in the list that starts at `first_set_aside()`.
+- **A job's bytes are the ones that were pushed,** until it's acknowledged. No method changes them, whatever it adds, moves or removes.
+- **Moving a job keeps its turn.** `push` and `relocate` leave every job that was there with its state, bytes, attempts, deadline and turn. `acknowledge`, `reject` and `revive` do the same for every job but their own. A refused push changes nothing, and nor does a call that returns false.
+- **An acknowledgment removes its own job or none.** A late one doesn't touch a newer job in the same slot, since no two pushes to a ring return the same id. Nor does it touch a ring with another `ring_id`. This stops at two rings that have the same id, because you gave it to both or by a chance of 1 in 2^32. There it can remove a different job.
+- **A job times out at its deadline, and never before.** That's `timeout` after the `now` that it was delivered at. Once `deliver` or `expire` is told that time, the job waits again, or is set aside if that was the last of its `max_attempts`. `reject` ends just the delivery that it's given, and `revive` gives `max_attempts` more. `next_deadline()` is the earliest deadline.
+- **`deliver` hands out a job whenever one is waiting, and passes none over.** Jobs that timed out go first, and the rest in the order that they were pushed, rejected or revived.
+- **A slow job doesn't block the space behind it.** A push is accepted if the job is no larger than `max_job_size`, the ring holds fewer than `max_jobs`, and it would leave `relocation_threshold` bytes unused. `used_bytes()` is the total size of the jobs held, and one push moves no more bytes than that.
+- **After `Ring.new`, no method allocates or frees memory, and every call ends.** The proof is about a list of the methods, in proved.stet, and a test fails if a public function is missing from that list. Turning a refusal into text does allocate.
+- **No index, sum or conversion fails,** apart from the counters below.
 
-Only tested: that no job is ever lost or in two states, that adding or moving a job never overwrites another, that the moves inside `push` keep every turn, and the order of delivery, the timeouts and setting aside. The tests compare the ring with a plain version on generated steps, share one among tasks whose reports come late or never, and check every byte of three million jobs.
+Only tested:
+- That rings draw different ids when you give them none.
+- That the system provides all of a ring's pages at startup, and that it takes the memory stated above (test/memory.stet).
+- The order of jobs that have the same deadline, and of those that are set aside by timing out.
+- Which jobs are moved and when, the exact value of `pinned_bytes()`, and whether a push is accepted once it would leave less than the threshold unused.
 
-Checked at run time, with a panic: every index and sum that the compiler didn't prove, and that the settings make sense (`max_job_size <= capacity`, `max_jobs <= 2^32 - 8`, `timeout > 0s` and `max_attempts >= 1`).
+The tests also compare the ring with a plain version on generated steps, share one among tasks whose reports come late or never, check every byte of three million jobs, and fill a ring of more than 4 GiB. That last one is skipped on a machine with less than about 9 GiB free. How long calls take is only measured, by the benchmark.
+
+Checked at run time, with a panic: that the settings make sense (`max_job_size <= capacity`, `max_jobs <= 2^32 - 8`, `timeout > 0s` and `max_attempts >= 1`), that there's memory for the ring, and that the counts of jobs, of a job's attempts and of bytes moved stay below 2^63.
