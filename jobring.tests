@@ -63,6 +63,16 @@ test "a late report doesn't reach a job in the ring that replaced its own" {
   expect ring.state(job) == :in_progress and ring.text(job) == "new"
 }
 
+test "nor does it if the new ring was made from the old one's settings, id and all" {
+  var ring = Ring.new(Settings { ..small, ring_id: 1 })
+  late = ring.push("old")
+
+  ring = Ring.new(ring.settings)
+  job = ring.push("new")
+  expect not ring.acknowledge(late)
+  expect ring.text(job) == "new"
+}
+
 test "a ring has the id that it's given" {
   var ring = Ring.new(Settings { ..small, ring_id: 7 })
   job = ring.push("job")
