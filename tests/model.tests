@@ -1,4 +1,5 @@
 // Runs the same steps on a ring and on the plain version, and compares all that a user can see.
+import clock { FakeRandom }
 import jobring { Delivery, Handle, Ring, Settings, State }
 import random
 import ./plain { PlainRing }
@@ -23,7 +24,13 @@ unique type Pair {
   deliveries: List<Delivery> = [],
 }
 
-fn Pair.new(spare_bytes: Small, max_jobs: Small, retries: Small, threshold: Small?) -> Pair {
+fn Pair.new(
+  spare_bytes: Small,
+  max_jobs: Small,
+  retries: Small,
+  threshold: Small?,
+  ring_id: u32? = none,
+) -> Pair {
   settings = Settings {
     capacity: 8 + 3 * spare_bytes,
     max_jobs,
@@ -31,6 +38,7 @@ fn Pair.new(spare_bytes: Small, max_jobs: Small, retries: Small, threshold: Smal
     timeout: 5s,
     max_attempts: u32(1 + retries / 3),
     relocation_threshold: threshold,
+    ring_id,
   }
 
   Pair { ring: Ring.new(settings), plain: PlainRing { settings } }
@@ -140,5 +148,28 @@ test "it still agrees after many laps" (spare_bytes: Small, threshold: Small?, s
     })
 
     pair.compare()
+  }
+}
+
+// Both rings take the same steps, so each handle of one has a twin in the other. They draw from a
+// fake, since generated numbers repeat as real ones wouldn't.
+test "whatever their ids, a ring does nothing with another's handles and deliveries" (
+  ids: (u32?, u32?),
+  is_same_id: Bool,
+  steps: List<Step>,
+) with Random = FakeRandom.new() {
+  var home = Pair.new(9, 9, 0, none, ids.0)
+  var other = Pair.new(9, 9, 0, none, if is_same_id { ids.0 } else { ids.1 })
+  for step in steps {
+    home.run(step)
+    other.run(step)
+    for delivery in home.deliveries { expect not other.ring.reject(delivery) }
+    for job in home.handles {
+      expect other.ring.state(job) is none and other.ring.payload(job) is none
+      expect other.ring.next_set_aside(job) is none
+      expect not other.ring.revive(job) and not other.ring.acknowledge(job)
+    }
+
+    other.compare()
   }
 }
