@@ -2,7 +2,7 @@
 
 ## Open questions about the spec
 - **Does a late acknowledgment count for its own job?** Here it does, even if the job has since been offered to another worker or set aside, because the work is done. It does nothing once the job is gone.
-- **Does "a different job" include one in another ring?** Here it does, so each ring draws a random id unless it's given one. The price is that a program has to grant the package `may use Random`. Rings that have the same id, by a chance of 1 in 2^32 or because they were given it, can't tell each other's handles apart.
+- **Does "a different job" include one in another ring?** Here it does, so each ring draws 128 random bits, even if it's given a `ring_id`. The price is that a program has to grant the package `may use Random`, and that a handle takes 40 bytes, where 16 would do within one ring.
 - **When is a straggler moved, and how much finished space is "enough"?** It's moved when a new job needs the space, or when the caller asks, since until then it may finish by itself. "Enough" is a setting, which is an eighth of the ring by default and counts all the finished space that lies between unfinished jobs.
 - **Where does a job that timed out stand in line?** Ahead of all other waiting jobs, so that a backlog doesn't put off its redelivery. A job that its worker rejects goes to the back.
 - **What becomes of a job that's set aside?** It keeps its bytes and its handle, and counts against the ring's limits, until it's acknowledged or revived. A ring that's full of such jobs refuses new ones, and drops none.
@@ -11,7 +11,7 @@
 1. Every job that was accepted is waiting, in progress, acknowledged or set aside, and only ever one of these. None is lost.
 2. A job's bytes are the ones that I pushed, however often it or any other job has been moved.
 3. Moving a job doesn't change its turn.
-4. A late or repeated acknowledgment never removes a different job. That includes a job in another ring, unless the two rings have the same id: I gave them the same one, or they drew it, by a chance of 1 in 2^32.
+4. A late or repeated acknowledgment never removes a different job. That includes a job in another ring, even one that was made from the same settings.
 5. A job that isn't acknowledged in time is offered again, and never before its deadline, until it has used up its attempts. Then it's set aside.
 6. A slow job doesn't keep me from using the finished space behind it, once there's enough of that.
 7. No memory is allocated after startup.

@@ -42,7 +42,7 @@ The ring reads no clock and takes no lock. demo/main.stet shows several workers 
 | `state(job)`, `count(state)` | A job is `:waiting`, `:in_progress`, `:acknowledged` or `:set_aside`. |
 | `used_bytes()`, `pinned_bytes()`, `relocated_bytes()` | Say how the space is used, and how much has been copied. |
 
-A job may be delivered more than once, so its work should be safe to repeat. A handle belongs to the ring that made it, and rings with different ids ignore each other's handles. Each ring draws a random id, so two share one once in 2^32 times. To rule that out, set `ring_id` to a different number for each ring, including one that replaces another. Two rings that you give the same `ring_id` take each other's handles for their own.
+A job may be delivered more than once, so its work should be safe to repeat. A handle belongs to the ring that made it, and every other ring ignores it, since each draws 128 random bits to tell itself apart. That needs a `Random` that doesn't repeat itself, and the one in a test with generated inputs does. So if such a test has several rings, say `with Random = FakeRandom.new()`, or give each ring a different `ring_id`.
 
 ## Space and time
 A ring takes `capacity + max_job_size + 64 * max_jobs` bytes, all at startup.
@@ -66,7 +66,7 @@ Proved, for any settings and any order of calls:
 - **No job is lost.** Each job that was accepted is in one state, and `count` gives the number in each. Only `acknowledge` removes a job, and that job never comes back. A job that's set aside is in the list that starts at `first_set_aside()`.
 - **A job's bytes are the ones that were pushed,** until it's acknowledged. No method changes them, whatever it adds, moves or removes.
 - **Moving a job keeps its turn.** `push` and `relocate` leave every job that was there with its state, bytes, attempts, deadline and turn. `acknowledge`, `reject` and `revive` do the same for every job but their own. A refused push changes nothing, and nor does a call that returns false.
-- **An acknowledgment removes its own job or none.** A late one doesn't touch a newer job in the same slot, since no two pushes to a ring return the same id. Nor does it touch a ring with another `ring_id`. This stops at two rings that have the same id, because you gave it to both or by a chance of 1 in 2^32. There it can remove a different job.
+- **An acknowledgment removes its own job or none.** A late one doesn't touch a newer job in the same slot, since no two pushes to a ring return the same id. Nor does it touch a ring that drew other random bits, or was given another `ring_id`. Each ring keeps all 128 bits of a draw of its own, whatever its settings.
 - **A job times out at its deadline, and never before.** That's `timeout` after the `now` that it was delivered at. Once `deliver` or `expire` is told that time, the job waits again, or is set aside if that was the last of its `max_attempts`. `reject` ends just the delivery that it's given, and `revive` gives `max_attempts` more. `next_deadline()` is the earliest deadline.
 - **`deliver` hands out a job whenever one is waiting, and passes none over.** Jobs that timed out go first, and the rest in the order that they were pushed, rejected or revived.
 - **A slow job doesn't block the space behind it.** A push is accepted if the job is no larger than `max_job_size`, the ring holds fewer than `max_jobs`, and it would leave `relocation_threshold` bytes unused. `used_bytes()` is the total size of the jobs held, and one push moves no more bytes than that.
@@ -74,7 +74,7 @@ Proved, for any settings and any order of calls:
 - **No index, sum or conversion fails,** apart from the counters below.
 
 Only tested:
-- That rings draw different ids when you give them none.
+- That rings draw different bits (test/many_rings.stet makes a million).
 - That the system provides all of a ring's pages at startup, and that it takes the memory stated above (test/memory.stet).
 - The order of jobs that have the same deadline, and of those that are set aside by timing out.
 - Which jobs are moved and when, the exact value of `pinned_bytes()`, and whether a push is accepted once it would leave less than the threshold unused.

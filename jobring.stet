@@ -25,13 +25,17 @@ pub data Settings {
   // How many finished bytes have to be pinned before old jobs are moved to free them. None means an
   // eighth of the capacity. With 0, every byte can be used, but a full ring copies much more.
   relocation_threshold: Size? = none,
-  // Rings with different ids ignore each other's handles. None means a new random id for each ring,
-  // which two rings share once in 2^32 times. To rule that out, give each ring a number of its own.
+  // Rings ignore each other's handles with or without this, since each draws 128 random bits. Those
+  // that are given different numbers do so even if they draw the same bits, as in a generated test.
   ring_id: u32? = none,
 } where max_job_size <= capacity and max_jobs <= max_slots and timeout > 0s
 
+// Tells a ring from every other, including one that was made from the same settings.
+pub type Identity { given: u32, drawn: (u64, u64) }
+Identity is Equal
+
 // Refers to one job for good. A slot is reused, but an id never is. Ids count up from 0.
-pub type Handle { ring_id: u32, slot: Slot, pub readonly id: Int }
+pub type Handle { ring_id: Identity, slot: Slot, pub readonly id: Int }
 Handle is Equal
 
 pub type State = waiting | in_progress | acknowledged | set_aside
@@ -78,7 +82,7 @@ data Job {
 // A copy of a ring would allocate, and would hand out every job a second time, so it's unique.
 pub unique type Ring {
   pub readonly settings: Settings,
-  ring_id: u32,
+  ring_id: Identity,
   jobs: List<Job>,
   lines: Chains,
   line_sizes: [Int; line_count],
@@ -88,6 +92,7 @@ pub unique type Ring {
   claim @jobs.size == @settings.max_jobs
     and @lines.slot_count == @jobs.size
     and @lines.chain_count() == line_count
+  claim if @settings.ring_id is some(id) { @ring_id.given == id }
   claim @payloads.capacity == @settings.capacity
     and @payloads.slot_count() == @jobs.size
     and @payloads.max_payload_size() == @settings.max_job_size
@@ -160,7 +165,8 @@ pub unique type Ring {
 // for each of max_jobs.
 pub fn Ring.new(settings: Settings) -> Ring uses Random {
   claim identical(result.settings, settings) and result.next_id == 0 and result.used_bytes() == 0
-  claim if settings.ring_id is some(id) { result.ring_id == id }
+  claim last Random.bytes(16) returned bytes
+    and result.ring_id.drawn == (bytes.load_le64(0), bytes.load_le64(8))
   claim every job: Handle { not result.holds(job) }
 
   var lines = Chains.new(settings.max_jobs, line_count), line_sizes = [0; line_count]
@@ -174,9 +180,12 @@ pub fn Ring.new(settings: Settings) -> Ring uses Random {
 
   line_sizes[Int(Line.vacant)] = settings.max_jobs
 
+  noise = Random.bytes(16)
+  drawn = (noise.load_le64(0), noise.load_le64(8))
+
   Ring {
     settings,
-    ring_id: settings.ring_id else u32(Random.below(1 << 32)),
+    ring_id: Identity { given: settings.ring_id else 0, drawn },
     jobs: List.filled(settings.max_jobs, Job { id: 0, line: :vacant }),
     lines,
     line_sizes,
@@ -578,7 +587,7 @@ fn Job.reassign(edit self, line: Line, edit line_sizes: [Int; line_count]) {
 
 // The claims above are written in terms of these definitions, which are never compiled.
 
-pub spec fn Ring.id(self) -> u32 { @ring_id }
+pub spec fn Ring.id(self) -> Identity { @ring_id }
 
 // How many jobs the ring has accepted.
 pub spec fn Ring.accepted(self) -> Int { @next_id }

@@ -76,7 +76,7 @@ test "nor does it if the new ring was made from the old one's settings, id and a
 test "a ring has the id that it's given" {
   var ring = Ring.new(Settings { ..small, ring_id: 7 })
   job = ring.push("job")
-  expect job.ring_id == 7
+  expect job.ring_id.given == 7
 }
 
 test "a refusal says which limit was met" {

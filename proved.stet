@@ -38,6 +38,9 @@ pub fn acknowledge_late(edit ring: Ring, late: Handle, payload: [u8]) -> Handle 
 // Nor does it remove a job from another ring, such as the one that replaced its own.
 pub fn acknowledge_elsewhere(edit home: Ring, edit other: Ring, payload: [u8]) {
   claim if (old home).id() != (old other).id() { identical(other, old other) }
+  claim if (old home).settings.ring_id is some(a) and (old other).settings.ring_id is some(b) {
+    a == b or identical(other, old other)
+  }
 
   job = home.push(payload)
   _ = other.acknowledge(job)
