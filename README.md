@@ -69,7 +69,7 @@ Proved, for any settings and any order of calls:
 - **An acknowledgment removes its own job or none.** A late one doesn't touch a newer job in the same slot, since no two pushes to a ring return the same id. Nor does it touch a ring that drew other random bits, or was given another `ring_id`. Each ring keeps all 128 bits of a draw of its own, whatever its settings.
 - **A job times out at its deadline, and never before.** That's `timeout` after the `now` that it was delivered at. Once `deliver` or `expire` is told that time, the job waits again, or is set aside if that was the last of its `max_attempts`. `reject` ends just the delivery that it's given, and `revive` gives `max_attempts` more. `next_deadline()` is the earliest deadline.
 - **`deliver` hands out a job whenever one is waiting, and passes none over.** Jobs that timed out go first, and the rest in the order that they were pushed, rejected or revived.
-- **A slow job doesn't block the space behind it.** A push is accepted if the job is no larger than `max_job_size`, the ring holds fewer than `max_jobs`, and it would leave `relocation_threshold` bytes unused. `used_bytes()` is the total size of the jobs held, and one push moves no more bytes than that.
+- **A slow job doesn't block the space behind it.** A push is accepted if the job is no larger than `max_job_size`, the ring holds fewer than `max_jobs`, and it would leave `relocation_threshold` bytes unused. One that would leave less is accepted just when it fits without the pinned bytes, or fits with them and `pinned_bytes()` has reached the threshold. So an empty ring has room for any job. A push moves jobs only if it needs pinned bytes, and `relocate` moves one just when enough are pinned. `used_bytes()` is the total size of the jobs held, and one push moves no more bytes than that.
 - **After `Ring.new`, no method allocates or frees memory, and every call ends.** The proof is about a list of the methods, in proved.stet, and a test fails if a public function is missing from that list. Turning a refusal into text does allocate.
 - **No index, sum or conversion fails,** apart from the counters below.
 
@@ -77,7 +77,7 @@ Only tested:
 - That rings draw different bits (test/many_rings.stet makes a million).
 - That the system provides all of a ring's pages at startup, and that it takes the memory stated above (test/memory.stet).
 - The order of jobs that have the same deadline, and of those that are set aside by timing out.
-- Which jobs are moved and when, the exact value of `pinned_bytes()`, and whether a push is accepted once it would leave less than the threshold unused.
+- Which jobs are moved, that a push moves no more of them than it takes, and the exact value of `pinned_bytes()`.
 
 The tests also compare the ring with a plain version on generated steps, share one among tasks whose reports come late or never, check every byte of three million jobs, and fill a ring of more than 4 GiB. That last one is skipped on a machine with less than about 9 GiB free. How long calls take is only measured, by the benchmark.
 

@@ -128,6 +128,7 @@ pub fn ByteRing.room(self) -> Int {
 // How many bytes are in the holes between payloads.
 pub fn ByteRing.pinned(self) -> Int {
   claim 0 <= result <= @capacity - @used
+  claim if @used == 0 { result == 0 }
 
   proof payloads_fit(self)
   @capacity - @used - @room()
@@ -201,6 +202,7 @@ pub fn ByteRing.move_oldest(edit self) -> Slot {
 pub fn ByteRing.make_room(edit self, size: Size) {
   proved require size <= @capacity - @used
   claim @moved_bytes - old @moved_bytes <= @used
+  claim (@moved_bytes > old @moved_bytes) == (size > old @room())
   claim size <= @room() and @used == old @used and @has_limits_of(old self)
   claim every slot in 0..@slot_count() { @contents(slot) == (old self).contents(slot) }
 
@@ -211,6 +213,12 @@ pub fn ByteRing.make_room(edit self, size: Size) {
     decreases left.sum()
     invariant left.size == @slot_count() and every size_left in left { size_left >= 0 }
     invariant @moved_bytes - old @moved_bytes == @used - left.sum()
+    invariant if @moved_bytes > old @moved_bytes {
+      size > old @room()
+    } else {
+      identical(self, old self)
+    }
+
     invariant every slot, extent in @extents {
       left[slot] == extent.size
         or (extent.size > 0 and @distance_to_head(slot) <= @used - left.sum())

@@ -224,10 +224,21 @@ pub fn Ring.push(edit self, payload: [u8]) -> Handle fails Refusal {
   }
 
   // However the finished space is scattered, no more than the threshold is out of reach.
-  spec threshold = (old @settings).relocation_threshold else (old @settings.capacity / 8)
-  spec fits = old @used_bytes() + payload.size + threshold <= old @settings.capacity
+  spec threshold = (old @settings).threshold()
+  spec unused = old @settings.capacity - old @used_bytes()
 
-  claim if fails :no_room { not fits }
+  claim if fails :no_room { payload.size + threshold > unused }
+
+  // Once enough is pinned, a job may have all of it. Nothing is moved before then, or needlessly.
+  spec pinned = old @pinned_bytes()
+  spec needs_pinned_space = payload.size > unused - pinned
+
+  claim if fails :no_room {
+    payload.size > unused or (needs_pinned_space and pinned < threshold)
+  }
+
+  claim (@relocated_bytes() > old @relocated_bytes()) == (succeeds and needs_pinned_space)
+  claim if succeeds and needs_pinned_space { pinned >= threshold }
 
   if payload.size > @settings.max_job_size { fail :too_large }
   slot = @first_in(:vacant) else fail :too_many_jobs
@@ -432,6 +443,13 @@ pub fn Ring.relocate(edit self) -> Handle? {
   claim every job: Handle { @leaves_alone(job, old self) }
   claim if result is some(job) { @holds(job) }
 
+  // It moves a job just when enough is pinned, and counts the bytes.
+  spec pinned = old @pinned_bytes()
+
+  claim (result is not none) == (pinned > 0 and pinned >= @settings.threshold())
+  claim @relocated_bytes() - old @relocated_bytes()
+    == if result is some(job) { @payload(job)?.size else 0 } else { 0 }
+
   if not @pins_enough() { return none }
   slot = @payloads.move_oldest()
   @handle_of(slot)
@@ -483,6 +501,7 @@ pub fn Ring.used_bytes(self) -> Int {
 // The finished space that lies between the jobs that the ring holds.
 pub fn Ring.pinned_bytes(self) -> Int {
   claim 0 <= result <= @settings.capacity - @used_bytes()
+  claim if @used_bytes() == 0 { result == 0 }
 
   @payloads.pinned()
 }
@@ -591,6 +610,8 @@ pub spec fn Ring.id(self) -> Identity { @ring_id }
 
 // How many jobs the ring has accepted.
 pub spec fn Ring.accepted(self) -> Int { @next_id }
+
+spec fn Settings.threshold(self) -> Int { @relocation_threshold else (@capacity / 8) }
 
 spec fn Ring.holds(self, job: Handle) -> Bool { @payload(job) is not none }
 
