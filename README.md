@@ -71,7 +71,7 @@ Proved, for any settings and any order of calls:
 - **`deliver` hands out a job whenever one is waiting, and passes none over.** Jobs that timed out go first, and the rest in the order that they were pushed, rejected or revived.
 - **A slow job doesn't block the space behind it.** A push is accepted if the job is no larger than `max_job_size`, the ring holds fewer than `max_jobs`, and it would leave `relocation_threshold` bytes unused. One that would leave less is accepted just when it fits without the pinned bytes, or fits with them and `pinned_bytes()` has reached the threshold. So an empty ring has room for any job. A push moves jobs only if it needs pinned bytes, and `relocate` moves one just when enough are pinned. `used_bytes()` is the total size of the jobs held, and one push moves no more bytes than that.
 - **After `Ring.new`, no method allocates or frees memory, and every call ends.** The proof is about a list of the methods, in proved.stet, and a test fails if a public function is missing from that list. Turning a refusal into text does allocate.
-- **No index, sum or conversion fails,** apart from the counters below.
+- **No index, sum or conversion fails,** apart from the counters below. Only `Ring.new`, `push`, `deliver` and `relocate` can panic at all. That's proved of another list in proved.stet, which is kept by hand.
 
 Only tested:
 - That rings draw different bits (test/many_rings.stet makes a million).

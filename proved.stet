@@ -24,6 +24,25 @@ pub fn call_every_method(
   _ = ring.push(payload)
 }
 
+// The other claims are about calls that return, so a panic would satisfy them. Of the ring's
+// methods, only `push`, `deliver` and `relocate` can panic, when a counter is full.
+pub fn call_without_panic(
+  edit ring: Ring,
+  jobs: [Handle; 4],
+  delivery: Delivery,
+  state: State,
+  now: MonotonicTime,
+) {
+  claim never panics
+
+  // Each call has a job of its own, so that an earlier one hasn't always removed it.
+  _ = (ring.first_set_aside(), ring.next_set_aside(jobs[0]), ring.next_deadline())
+  _ = (ring.payload(jobs[1]), ring.state(jobs[1]), ring.count(state))
+  _ = (ring.used_bytes(), ring.pinned_bytes(), ring.relocated_bytes())
+  _ = (ring.reject(delivery), ring.revive(jobs[2]), ring.acknowledge(jobs[3]))
+  ring.expire(now)
+}
+
 // A late acknowledgment doesn't remove a newer job, even one that has taken over its slot.
 pub fn acknowledge_late(edit ring: Ring, late: Handle, payload: [u8]) -> Handle {
   claim if succeeds and (old ring).state(late) == :acknowledged {
