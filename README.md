@@ -49,7 +49,7 @@ A ring takes `capacity + max_job_size + 64 * max_jobs` bytes, all at startup.
 
 Jobs are moved when a `push` needs the space and at least `relocation_threshold` finished bytes are pinned. That's an eighth of the capacity unless you set it, so by default there's room for any job that leaves the ring at most 7/8 full. A threshold of 0 lets you use every byte, but a ring that's kept full may then copy most of its contents for each push.
 
-Calls take constant time, apart from copying bytes and taking back jobs that timed out. One `push` may move every job that the ring holds. A `deliver` whose `now` is earlier than that of jobs in progress takes a step for each of them.
+Calls take constant time, apart from copying bytes and taking back jobs that timed out. One `push` may move every job that the ring holds. A `deliver` whose `now` is earlier than that of jobs in progress takes a step for each of them. So read the clock for each delivery: if two workers each use one reading for a batch of 80,000, and the earlier reading arrives second, that takes 13 s.
 
 These are the times to push, deliver and acknowledge a job on one core, with acknowledgments in random order (`stet build bench/main.stet -o tmp/bench && tmp/bench`):
 
@@ -67,7 +67,7 @@ Proved, for any settings and any order of calls:
 - **A job's bytes are the ones that were pushed,** until it's acknowledged. No method changes them, whatever it adds, moves or removes.
 - **Moving a job keeps its turn.** `push` and `relocate` leave every job that was there with its state, bytes, attempts, deadline and turn. `acknowledge`, `reject` and `revive` do the same for every job but their own. A refused push changes nothing, and nor does a call that returns false.
 - **An acknowledgment removes its own job or none.** A late one doesn't touch a newer job in the same slot, since no two pushes to a ring return the same id. Nor does it touch a ring that drew other random bits, or was given another `ring_id`. Each ring keeps all 128 bits of a draw of its own, whatever its settings.
-- **A job times out at its deadline, and never before.** That's `timeout` after the `now` that it was delivered at. Once `deliver` or `expire` is told that time, the job waits again, or is set aside if that was the last of its `max_attempts`. `reject` ends just the delivery that it's given, and `revive` gives `max_attempts` more. `next_deadline()` is the earliest deadline.
+- **A job times out at its deadline, and never before.** That's `timeout` after the `now` that it was delivered at, or `MonotonicTime.distant_future()` if that's sooner. Once `deliver` or `expire` is told that time, the job waits again, or is set aside if that was the last of its `max_attempts`. `reject` ends just the delivery that it's given, and `revive` gives `max_attempts` more. `next_deadline()` is the earliest deadline.
 - **`deliver` hands out a job whenever one is waiting, and passes none over.** Jobs that timed out go first, and the rest in the order that they were pushed, rejected or revived.
 - **A slow job doesn't block the space behind it.** A push is accepted if the job is no larger than `max_job_size`, the ring holds fewer than `max_jobs`, and it would leave `relocation_threshold` bytes unused. One that would leave less is accepted just when it fits without the pinned bytes, or fits with them and `pinned_bytes()` has reached the threshold. So an empty ring has room for any job. A push moves jobs only if it needs pinned bytes, and `relocate` moves one just when enough are pinned. `used_bytes()` is the total size of the jobs held, and one push moves no more bytes than that.
 - **After `Ring.new`, no method allocates or frees memory, and every call ends.** The proof is about a list of the methods, in proved.stet, and a test fails if a public function is missing from that list. Turning a refusal into text does allocate.
@@ -81,4 +81,4 @@ Only tested:
 
 The tests also compare the ring with a plain version on generated steps, share one among tasks whose reports come late or never, check every byte of three million jobs, and fill a ring of more than 4 GiB. That last one is skipped on a machine with less than about 9 GiB free. How long calls take is only measured, by the benchmark.
 
-Checked at run time, with a panic: that the settings make sense (`max_job_size <= capacity`, `max_jobs <= 2^32 - 8`, `timeout > 0s` and `max_attempts >= 1`), that there's memory for the ring, and that the counts of jobs, of a job's attempts and of bytes moved stay below 2^63.
+Checked at run time, with a panic: that the settings make sense (`max_job_size <= capacity`, `max_jobs <= 2^32 - 8`, `timeout > 0s` and `max_attempts >= 1`), and that the counts of jobs, of a job's attempts and of bytes moved stay below 2^63. If the system refuses the ring's memory, `Ring.new` stops with Stet's out-of-memory error.
