@@ -1,26 +1,46 @@
 # Notes
 
 ## Open questions about the spec
-- **Does a late acknowledgment count for its own job?** Here it does, even if the job has since been offered to another worker or set aside, because the work is done. It does nothing once the job is gone.
-- **Does "a different job" include one in another ring?** Here it does, so each ring draws 128 random bits, even if it's given a `ring_id`. The price is that a program has to grant the package `may use Random`, and that a handle takes 40 bytes, where 16 would do within one ring.
-- **When is a straggler moved, and how much finished space is "enough"?** It's moved when a new job needs the space, or when the caller asks, since until then it may finish by itself. "Enough" is a setting, which is an eighth of the ring by default and counts all the finished space that lies between unfinished jobs. Less than that stays out of reach, even for `relocate`: a ring of 1,000 bytes refuses a job of 900 while two jobs of 1 byte lie 124 apart. The alternative is to move jobs whenever that's cheap, however little they pin.
-- **What if `deliver` is told an earlier time than it was before?** Here each job gets its exact deadline, which costs a step for each job in progress that has a later one, so batches with stale times take quadratic time. The alternative is to round such a deadline up to the latest one. That takes constant time, but one time that's far in the future would then put off every later redelivery.
-- **Where does a job that timed out stand in line?** Ahead of all other waiting jobs, so that a backlog doesn't put off its redelivery. A job that its worker rejects goes to the back.
-- **What becomes of a job that's set aside?** It keeps its bytes and its handle, and counts against the ring's limits, until it's acknowledged or revived. A ring that's full of such jobs refuses new ones, and drops none.
+None.
 
 ## Rules that must always hold
+These hold for delayed jobs too.
+
 1. Every job that was accepted is waiting, in progress, acknowledged or set aside, and only ever one of these. None is lost.
 2. A job's bytes are the ones that I pushed, however often it or any other job has been moved.
-3. Moving a job doesn't change its turn.
+3. Moving a job doesn't change its turn, or its start time.
 4. A late or repeated acknowledgment never removes a different job. That includes a job in another ring, even one that was made from the same settings.
 5. A job that isn't acknowledged in time is offered again, and never before its deadline, until it has used up its attempts. Then it's set aside.
 6. A slow job doesn't keep me from using the finished space behind it, once there's enough of that.
 7. No memory is allocated after startup.
+8. A delayed job is never handed out before the ring is told its start time. Until then it holds up no other job, and from then on it's in line.
+9. Asking for more time never shortens a deadline, and never affects another delivery.
 
 ## Other rules
 - A job may be empty. It takes a slot and no bytes.
-- Acknowledging a job that was never delivered cancels it, and it counts as acknowledged.
-- A job times out at its deadline exactly, but only once `deliver` or `expire` is told that time. Until then it's in progress.
-- A job that's delivered at `MonotonicTime.distant_future()` is due at once, since no deadline is later than that.
-- Jobs that timed out are offered again in the order of their deadlines, and those with the same deadline in the order they were delivered.
 - If a job meets more than one limit, its refusal is the first of `:too_large`, `:too_many_jobs` and `:no_room`.
+- Acknowledging a job that was never delivered cancels it, and it counts as acknowledged.
+- A late acknowledgment counts for its own job, even if that has since been offered to another worker, delayed or set aside. It does nothing once the job is gone.
+- Each ring draws 128 random bits, even if it's given a `ring_id`. So a program has to grant the package `may use Random`, and a handle takes 40 bytes.
+- A straggler is moved when a new job needs the space, or when the caller asks, and only once enough is pinned. "Enough" is a setting, which is an eighth of the ring by default and counts all the finished space that lies between unfinished jobs. Less than that stays out of reach, even for `relocate`: a ring of 1,000 bytes refuses a job of 900 while two jobs of 1 byte lie 124 apart.
+- A job that's set aside keeps its bytes and its handle, and counts against the ring's limits, until it's acknowledged or revived. A ring that's full of such jobs refuses new ones, and drops none.
+
+### Deadlines
+- Each delivery gets its exact deadline, even if `deliver` is told an earlier time than it was before.
+- A job times out at its deadline exactly, but only once `deliver` or `expire` is told that time. Until then it's in progress, and its worker may still reject it or ask for more time.
+- A job that's delivered at `MonotonicTime.distant_future()` is due at once, since no deadline is later than that.
+- A job that timed out goes ahead of all other waiting jobs. Those that time out together are offered again in the order of their deadlines, and those with the same deadline in the order they were delivered, even if one was given more time.
+- Asking for more time makes the deadline the later of the old and the new, and uses no attempt. It works just when rejecting that delivery would, and otherwise returns false and changes nothing.
+- The next deadline is the earliest of all deadlines and start times.
+
+### Start times
+- A job that's given a start time is delayed until `deliver` or `expire` is next told that time or a later one. That's so even if the ring was told a later time before.
+- A delayed job is waiting, and counts as waiting. It takes its space, and can be moved or acknowledged. Only a delayed job has a start time.
+- When its time comes it joins the back of the line, and stays there even if a later call gives an earlier time. Jobs that join together go in order of their start times, and equal ones in the order that they were delayed.
+- A rejected job is set aside at once if that was its last attempt. Otherwise it's delayed until the start time that the rejection names, or else by the ring's back-off. With neither, it goes to the back of the line.
+- Back-off delays a job until the time of the rejected delivery plus a pause. That's the first pause for its first attempt, doubled for each further attempt, up to the longest. Start times stop at `MonotonicTime.distant_future()`.
+- Attempts that timed out count towards the doubling, but a timeout brings no pause. Nor does reviving, which starts the doubling again.
+- The first pause must be above zero, and the longest no shorter. Other pauses are refused with a panic, as other bad settings are.
+
+### Cost
+- A call may take logarithmic time for each job that it acts on, but never a step for each job that's delayed or in progress, whatever order the times come in.
