@@ -10,6 +10,7 @@ must only panic explicitly
 
 import ./byte_ring { ByteRing }
 import ./chains { Chains, Slot, max_slots, no_chain }
+import ./timers { Timers }
 
 pub type Attempts = u32 where it >= 1
 
@@ -57,26 +58,24 @@ Refusal is Shown {
 }
 
 // Every slot is in exactly one line. Overdue jobs are those that timed out, and they go before the
-// other waiting ones. The jobs in progress are in order of their deadlines.
-table Line    | state: State {
-  vacant      | :acknowledged
-  waiting     | :waiting
-  overdue     | :waiting
-  in_progress | :in_progress
-  set_aside   | :set_aside
+// other waiting ones. A timed line is in order of its jobs' timers, and any other is a chain.
+table Line    | state: State  | is_timed: Bool {
+  vacant      | :acknowledged | false
+  waiting     | :waiting      | false
+  overdue     | :waiting      | false
+  in_progress | :in_progress  | true
+  set_aside   | :set_aside    | false
 }
 
 const line_count = Line.all.size
 
-// The two small fields are side by side, so that this takes 32 bytes in a development build too.
+// The two small fields are side by side, so that this takes 24 bytes in a development build too.
 data Job {
   id: Int,
   // This never starts again, even for a job that's revived, so it tells deliveries apart.
   attempts: Int = 0,
   attempts_left: u32 = 0,
   line: Line,
-  // This only means something while the job is in progress.
-  deadline: MonotonicTime = MonotonicTime.distant_past(),
 }
 
 // A copy of a ring would allocate, and would hand out every job a second time, so it's unique.
@@ -85,6 +84,7 @@ pub unique type Ring {
   ring_id: Identity,
   jobs: List<Job>,
   lines: Chains,
+  deadlines: Timers,
   line_sizes: [Int; line_count],
   payloads: ByteRing,
   next_id: Int = 0,
@@ -92,12 +92,16 @@ pub unique type Ring {
   claim @jobs.size == @settings.max_jobs
     and @lines.slot_count == @jobs.size
     and @lines.chain_count() == line_count
+    and @deadlines.slot_count() == @jobs.size
   claim if @settings.ring_id is some(id) { @ring_id.given == id }
   claim @payloads.capacity == @settings.capacity
     and @payloads.slot_count() == @jobs.size
     and @payloads.max_payload_size() == @settings.max_job_size
-  // Each slot is linked into the line that it names, and into no other.
-  claim every slot, job in @jobs { @lines.chain_of(slot) == Int(job.line) }
+  // Each slot is in the line that it names, and in no other.
+  claim every slot, job in @jobs {
+    @lines.chain_of(slot) == (if job.line.is_timed { no_chain } else { Int(job.line) })
+      and @deadlines.has(slot) == (job.line == :in_progress)
+  }
   claim every line: Line {
     @line_sizes[Int(line)] == @jobs.count(job => job.line == line)
   }
@@ -117,14 +121,6 @@ pub unique type Ring {
     every b in 0..@jobs.size {
       if a != b and @jobs[a].line != :vacant and @jobs[b].line != :vacant {
         @jobs[a].id != @jobs[b].id
-      }
-    }
-  }
-  // The jobs in progress are in order of their deadlines.
-  claim every a in 0..@jobs.size {
-    every b in 0..@jobs.size {
-      if @jobs[a].line == :in_progress and @lines.is_before(a, b) {
-        @jobs[a].deadline <= @jobs[b].deadline
       }
     }
   }
@@ -148,7 +144,9 @@ pub unique type Ring {
   // A worker keeps its job, and its deadline, until it reports or the ring is told the time.
   claim every pub method except [acknowledge, reject, deliver, expire] {
     every job: Handle {
-      if (old self).state(job) == :in_progress { @record(job) == (old self).record(job) }
+      if (old self).state(job) == :in_progress {
+        @record(job) == (old self).record(job) and @deadline(job) == (old self).deadline(job)
+      }
     }
   }
   // A job is never set aside while it has attempts left.
@@ -161,7 +159,7 @@ pub unique type Ring {
   }
   claim every pub method except [push, acknowledge] { @used_bytes() == old @used_bytes() }
 
-// Allocates all the memory that the ring will ever use: capacity + max_job_size bytes, and 64 more
+// Allocates all the memory that the ring will ever use: capacity + max_job_size bytes, and 88 more
 // for each of max_jobs.
 pub fn Ring.new(settings: Settings) -> Ring uses Random {
   claim identical(result.settings, settings) and result.next_id == 0 and result.used_bytes() == 0
@@ -188,6 +186,7 @@ pub fn Ring.new(settings: Settings) -> Ring uses Random {
     ring_id: Identity { given: settings.ring_id else 0, drawn },
     jobs: List.filled(settings.max_jobs, Job { id: 0, line: :vacant }),
     lines,
+    deadlines: Timers.new(settings.max_jobs),
     line_sizes,
     payloads: ByteRing.new(settings.capacity, settings.max_job_size, settings.max_jobs),
   }
@@ -259,26 +258,26 @@ pub fn Ring.push(edit self, payload: [u8]) -> Handle fails Refusal {
 pub fn Ring.deliver(edit self, now: MonotonicTime) -> Delivery? {
   // It hands out a job if any is ready, and that uses up one of the job's attempts.
   claim every job: Handle {
-    if (old self).record(job).is_ready(now) { result is not none }
+    if (old self).is_ready(job, now) { result is not none }
   }
 
   claim if result is some(Delivery { job, attempt }) {
     before = (old self).record(job)
-    before.is_ready(now)
+    (old self).is_ready(job, now)
       and attempt == before.attempts + 1
       and @record(job) == Job {
         ..before,
         line: :in_progress,
         attempts: attempt,
         attempts_left: u32(before.attempts_left - 1),
-        deadline: now + @settings.timeout,
       }
+      and @deadline(job) == now + @settings.timeout
   }
 
   // No job that's ready is passed over.
   claim if result is some(delivery) {
     every other: Handle {
-      if other != delivery.job and (old self).record(other).is_ready(now) {
+      if other != delivery.job and (old self).is_ready(other, now) {
         (old self).is_ahead(delivery.job, other)
       }
     }
@@ -301,28 +300,8 @@ pub fn Ring.expire(edit self, now: MonotonicTime) {
   claim every job: Handle { @has_only_aged(job, old self, now) }
   claim @keeps_the_order_of(old self)
 
-  while @first_in(:in_progress) is some(slot) and @jobs[slot].deadline <= now {
+  while @deadlines.first_due(now) is some(slot) {
     decreases @size_of(:in_progress)
-    invariant @ring_id == old @ring_id
-      and @next_id == old @next_id
-      and identical(@settings, old @settings)
-    invariant identical(@payloads, old @payloads)
-    invariant every at, job in @jobs {
-      before = (old @jobs)[at]
-      (job == before and @lines.rank(at) == (old @lines).rank(at))
-        or (before.is_due(now) and job == before.after_failure(:overdue))
-    }
-
-    // The jobs that time out go behind those that already had, and stay in order.
-    invariant every a in 0..@jobs.size {
-      every b in 0..@jobs.size {
-        if (old @jobs)[b].line == :in_progress
-            and @jobs[b].line == :overdue
-            and ((old @jobs)[a].line == :overdue or (old @lines).is_before(a, b)) {
-          @jobs[a].line == :set_aside or @lines.is_before(a, b)
-        }
-      }
-    }
 
     @take_back(slot, :overdue)
   }
@@ -331,16 +310,14 @@ pub fn Ring.expire(edit self, now: MonotonicTime) {
 // When the next job will time out. An idle worker can sleep until then, or until a job is added.
 pub fn Ring.next_deadline(self) -> MonotonicTime? {
   claim every job: Handle {
-    if @state(job) == :in_progress {
-      result is some(deadline) and deadline <= @record(job).deadline
-    }
+    if @deadline(job) is some(deadline) { result is some(next) and next <= deadline }
   }
 
   claim if result is some(deadline) {
-    any job in @jobs { job.line == :in_progress and job.deadline == deadline }
+    any slot in 0..@jobs.size { @deadline(@handle_of(Slot(slot))) == deadline }
   }
 
-  @jobs[try @first_in(:in_progress)].deadline
+  @deadlines.time(try @deadlines.first())
 }
 
 // Removes a job, whatever state it's in. Returns false, and does nothing, if it's already gone.
@@ -359,8 +336,8 @@ pub fn Ring.acknowledge(edit self, job: Handle) -> Bool {
   @payloads.remove(slot)
 
   // This slot is the first to be reused, while it's still in the processor's cache.
+  leave(@jobs[slot].line, slot, edit @lines, edit @deadlines)
   @jobs[slot].reassign(:vacant, edit @line_sizes)
-  @lines.remove(slot)
   @lines.push_front(Int(Line.vacant), slot)
   true
 }
@@ -543,36 +520,9 @@ fn Ring.size_of(self, line: Line) -> Int { @line_sizes[Int(line)] }
 fn Ring.lease(edit self, slot: Slot, deadline: MonotonicTime) {
   proved require slot < @jobs.size, @jobs[slot].line.state == :waiting
 
-  @jobs[slot].reassign(:in_progress, edit @line_sizes)
-  @jobs[slot].deadline = deadline
   @lines.remove(slot)
-
-  // The new deadline is nearly always the latest. But a worker may have read the clock before
-  // another one, and reached the ring after it.
-  var ahead = @lines.last(Int(Line.in_progress))
-  while ahead is some(other) and @jobs[other].deadline > deadline {
-    decreases if ahead is some(at) and @lines.first(Int(Line.in_progress)) is some(front) {
-      @lines.rank(at) - @lines.rank(front) + 1
-    } else {
-      0
-    }
-
-    invariant if ahead is some(at) { @lines.chain_of(at) == Int(Line.in_progress) }
-    invariant every passed in 0..@jobs.size {
-      if @lines.chain_of(passed) == Int(Line.in_progress)
-          and (if ahead is some(at) { @lines.is_before(at, passed) } else { true }) {
-        @jobs[passed].deadline > deadline
-      }
-    }
-
-    ahead = @lines.previous(other)
-  }
-
-  if ahead is some(other) {
-    @lines.insert_after(other, slot)
-  } else {
-    @lines.push_front(Int(Line.in_progress), slot)
-  }
+  @jobs[slot].reassign(:in_progress, edit @line_sizes)
+  @deadlines.add(slot, deadline)
 }
 
 // Ends a delivery that failed.
@@ -590,9 +540,22 @@ fn Ring.send_to_back(edit self, slot: Slot, line: Line) {
     other == slot or job.line == :vacant or job.id != @jobs[slot].id
   }
 
+  leave(@jobs[slot].line, slot, edit @lines, edit @deadlines)
   @jobs[slot].reassign(line, edit @line_sizes)
-  @lines.remove(slot)
   @lines.push_back(Int(line), slot)
+}
+
+// Takes a slot out of the line that it's in. The caller puts it in another.
+fn leave(line: Line, slot: Slot, edit lines: Chains, edit deadlines: Timers) {
+  proved require match line {
+    :in_progress => deadlines.has(slot)
+    :vacant | :waiting | :overdue | :set_aside => lines.chain_of(slot) != no_chain
+  }
+
+  match line {
+    :in_progress => deadlines.remove(slot)
+    :vacant | :waiting | :overdue | :set_aside => lines.remove(slot)
+  }
 }
 
 // Counts a job as part of another line. The caller moves its slot there.
@@ -615,14 +578,23 @@ spec fn Settings.threshold(self) -> Int { @relocation_threshold else (@capacity 
 
 spec fn Ring.holds(self, job: Handle) -> Bool { @payload(job) is not none }
 
-// A job's line, attempts and deadline. If the ring doesn't hold the job, its line is `:vacant`.
+// A job's line and attempts. If the ring doesn't hold the job, its line is `:vacant`.
 spec fn Ring.record(self, job: Handle) -> Job {
   if @slot_of(job) is some(slot) { @jobs[slot] } else { Job { id: job.id, line: :vacant } }
 }
 
-// Of two jobs in one line, the one with the lower turn is nearer the front.
+spec fn Ring.deadline(self, job: Handle) -> MonotonicTime? {
+  if @record(job).line == :in_progress { @deadlines.time(job.slot) } else { none }
+}
+
+// Of two jobs in one line, the one with the lower turn is nearer the front. In a timed line, that's
+// only so if they have the same time.
 spec fn Ring.turn(self, job: Handle) -> Int {
-  if @slot_of(job) is some(slot) { @lines.rank(slot) } else { 0 }
+  match @record(job).line {
+    :vacant => 0
+    :in_progress => @deadlines.turn(job.slot)
+    :waiting | :overdue | :set_aside => @lines.rank(job.slot)
+  }
 }
 
 spec fn Ring.is_last_in(self, line: Line, job: Handle) -> Bool {
@@ -635,18 +607,21 @@ spec fn Ring.is_last_in(self, line: Line, job: Handle) -> Bool {
 spec fn Ring.leaves_alone(self, job: Handle, before: Ring) -> Bool {
   @state(job) == before.state(job)
     and @payload(job) == before.payload(job)
-    and @record(job) == before.record(job)
+    and @keeps_its_place(job, before)
+}
+
+spec fn Ring.keeps_its_place(self, job: Handle, before: Ring) -> Bool {
+  @record(job) == before.record(job)
+    and @deadline(job) == before.deadline(job)
     and @turn(job) == before.turn(job)
 }
 
-// Whether a job has timed out if it was due, and is otherwise as it was. A job in progress may have
-// another turn, since those are kept in order of their deadlines.
+// Whether a job has timed out if it was due, and is otherwise as it was.
 spec fn Ring.has_only_aged(self, job: Handle, before: Ring, now: MonotonicTime) -> Bool {
-  was = before.record(job)
-  if was.is_due(now) {
-    @record(job) == was.after_failure(:overdue)
+  if before.is_due(job, now) {
+    @record(job) == before.record(job).after_failure(:overdue)
   } else {
-    @record(job) == was and (was.line == :in_progress or @turn(job) == before.turn(job))
+    @keeps_its_place(job, before)
   }
 }
 
@@ -654,8 +629,8 @@ spec fn Ring.has_only_aged(self, job: Handle, before: Ring, now: MonotonicTime) 
 // those that are about to, and then the rest.
 spec fn Ring.is_ahead(self, a: Handle, b: Handle) -> Bool {
   match (@record(a).line, @record(b).line) {
-    (:overdue, :overdue) | (:in_progress, :in_progress) | (:waiting, :waiting) =>
-      @turn(a) < @turn(b)
+    (:overdue, :overdue) | (:waiting, :waiting) => @turn(a) < @turn(b)
+    (:in_progress, :in_progress) => @deadlines.is_before(a.slot, b.slot)
     (:overdue, :in_progress | :waiting) | (:in_progress, :waiting) => true
     else => false
   }
@@ -672,10 +647,12 @@ spec fn Ring.keeps_the_order_of(self, before: Ring) -> Bool {
   }
 }
 
-spec fn Job.is_due(self, now: MonotonicTime) -> Bool { @line == :in_progress and @deadline <= now }
+spec fn Ring.is_due(self, job: Handle, now: MonotonicTime) -> Bool {
+  @deadline(job) is some(deadline) and deadline <= now
+}
 
-spec fn Job.is_ready(self, now: MonotonicTime) -> Bool {
-  @line == :waiting or @line == :overdue or (@is_due(now) and @attempts_left > 0)
+spec fn Ring.is_ready(self, job: Handle, now: MonotonicTime) -> Bool {
+  @record(job).line is :waiting | :overdue or (@is_due(job, now) and @record(job).attempts_left > 0)
 }
 
 spec fn Job.after_failure(self, retry_in: Line) -> Job {

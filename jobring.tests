@@ -170,6 +170,13 @@ test "deadlines are kept even if the times arrive out of order" {
   expect ring.next_deadline() == at(12s)
 }
 
+test "jobs with the same deadline time out in the order that they were delivered" {
+  var ring = Ring.new(small)
+  jobs = [ring.push("a"), ring.push("b"), ring.push("c"), ring.push("d")]
+  for time in [1s, 2s, 1s, 1s] { _ = ring.deliver(at(time)) }
+  for index in [0, 2, 3, 1] { expect ring.deliver(at(12s))?.job == jobs[index] }
+}
+
 test "a timeout may be as good as forever" {
   var ring = Ring.new(Settings { ..small, timeout: Duration.from_ms(Int.max_value()) })
   _ = ring.push("job")

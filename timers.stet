@@ -26,6 +26,15 @@ pub spec fn Timers.has(self, slot: Int) -> Bool {
   0 <= slot < @timers.size and (@chain.chain_of(slot) != no_chain or @heap.has(Slot(slot)))
 }
 
+pub spec fn Timers.turn(self, slot: Int) -> Int {
+  if @has(slot) { @timers[slot].turn } else { 0 }
+}
+
+// Whether both slots have timers, and `a`'s comes first.
+pub spec fn Timers.is_before(self, a: Int, b: Int) -> Bool {
+  @has(a) and @has(b) and @timers[a].is_before(@timers[b])
+}
+
 pub fn Timers.new(slot_count: Size) -> Timers {
   proved require slot_count <= max_slots
 

@@ -10,7 +10,7 @@ const job_size = 64
 const capacity = max_jobs * job_size + 1
 const max_job_size = 16 << 20
 
-// This is far less than any of the ring's lists, the smallest of which takes 16 MiB.
+// This is less than any of the ring's lists, the smallest of which takes 8 MiB.
 const slack = 4 << 20
 
 fn resident_bytes() -> Int {
@@ -37,7 +37,7 @@ fn main() {
   at_last = resident_bytes()
 
   taken = at_startup - at_first
-  promised = capacity + max_job_size + 64 * max_jobs
+  promised = capacity + max_job_size + 88 * max_jobs
   grown = at_last - at_startup
   Console.print("{taken} bytes at startup, and {grown} more with {ring.count(:waiting)} jobs")
   if grown > slack { panic("the ring's memory grew after startup") }

@@ -1,0 +1,34 @@
+// Gives large rings their times out of order. If a call took a step for each job that has a timer,
+// these would take many times their limits, which leave room for a slow machine.
+import jobring { Handle, Ring, Settings }
+
+fn ring_for(max_jobs: Size) -> Ring {
+  Ring.new(Settings { capacity: 0, max_jobs, max_job_size: 0, timeout: 30s, max_attempts: 5 })
+}
+
+fn check_time(name: Str, began: MonotonicTime, limit: Duration) {
+  taken = Clock.monotonic() - began
+  Console.print("{name}: {taken}")
+  if taken > limit { panic("that took too long") }
+}
+
+fn deliver_with_stale_times() {
+  batch = 80_000
+  var ring = ring_for(2 * batch), jobs = List<Handle>()
+  for _ in 0..2 * batch { jobs.push(ring.push("")) }
+
+  began = Clock.monotonic()
+  for now in [began, began - 1us] {
+    for _ in 0..batch { _ = ring.deliver(now) }
+  }
+
+  ring.expire(began + 30s - 1us)
+  if ring.count(:in_progress) != batch { panic("a deadline wasn't exact") }
+  for job in jobs[batch..] + jobs[..batch] {
+    if ring.deliver(began + 30s)?.job != job { panic("a job timed out in the wrong order") }
+  }
+
+  check_time("stale times", began, 1s)
+}
+
+fn main() { deliver_with_stale_times() }
