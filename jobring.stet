@@ -184,7 +184,8 @@ pub fn Ring.new(settings: Settings) -> Ring uses Random {
   Ring {
     settings,
     ring_id: Identity { given: settings.ring_id else 0, drawn },
-    jobs: List.filled(settings.max_jobs, Job { id: 0, line: :vacant }),
+    // If these were all zeros, the system would put off providing their pages.
+    jobs: List.filled(settings.max_jobs, Job { id: -1, line: :vacant }),
     lines,
     deadlines: Timers.new(settings.max_jobs),
     line_sizes,
