@@ -58,11 +58,13 @@ Refusal is Shown {
 }
 
 // Every slot is in exactly one line. Overdue jobs are those that timed out, and they go before the
-// other waiting ones. A timed line is in order of its jobs' timers, and any other is a chain.
+// other waiting ones. Delayed jobs haven't reached their start times. A timed line is in order of
+// its jobs' timers, and any other is a chain.
 table Line    | state: State  | is_timed: Bool {
   vacant      | :acknowledged | false
   waiting     | :waiting      | false
   overdue     | :waiting      | false
+  delayed     | :waiting      | true
   in_progress | :in_progress  | true
   set_aside   | :set_aside    | false
 }
@@ -85,6 +87,7 @@ pub unique type Ring {
   jobs: List<Job>,
   lines: Chains,
   deadlines: Timers,
+  starts: Timers,
   line_sizes: [Int; line_count],
   payloads: ByteRing,
   next_id: Int = 0,
@@ -93,6 +96,7 @@ pub unique type Ring {
     and @lines.slot_count == @jobs.size
     and @lines.chain_count() == line_count
     and @deadlines.slot_count() == @jobs.size
+    and @starts.slot_count() == @jobs.size
   claim if @settings.ring_id is some(id) { @ring_id.given == id }
   claim @payloads.capacity == @settings.capacity
     and @payloads.slot_count() == @jobs.size
@@ -101,11 +105,17 @@ pub unique type Ring {
   claim every slot, job in @jobs {
     @lines.chain_of(slot) == (if job.line.is_timed { no_chain } else { Int(job.line) })
       and @deadlines.has(slot) == (job.line == :in_progress)
+      and @starts.has(slot) == (job.line == :delayed)
   }
   claim every line: Line {
     @line_sizes[Int(line)] == @jobs.count(job => job.line == line)
   }
-  claim @line_sizes[0] + @line_sizes[1] + @line_sizes[2] + @line_sizes[3] + @line_sizes[4]
+  claim @line_sizes[0]
+      + @line_sizes[1]
+      + @line_sizes[2]
+      + @line_sizes[3]
+      + @line_sizes[4]
+      + @line_sizes[5]
     == @jobs.size
   // Only a job takes up bytes, and one that's waiting has an attempt left.
   claim every slot, job in @jobs {
@@ -149,6 +159,12 @@ pub unique type Ring {
       }
     }
   }
+  // A delayed job keeps its start time until it's acknowledged or the ring is told the time.
+  claim every pub method except [acknowledge, deliver, expire] {
+    every job: Handle {
+      if (old self).start_time(job) is some(start) { @start_time(job) == start }
+    }
+  }
   // A job is never set aside while it has attempts left.
   claim every pub method {
     every job: Handle {
@@ -159,7 +175,7 @@ pub unique type Ring {
   }
   claim every pub method except [push, acknowledge] { @used_bytes() == old @used_bytes() }
 
-// Allocates all the memory that the ring will ever use: capacity + max_job_size bytes, and 88 more
+// Allocates all the memory that the ring will ever use: capacity + max_job_size bytes, and 120 more
 // for each of max_jobs.
 pub fn Ring.new(settings: Settings) -> Ring uses Random {
   claim identical(result.settings, settings) and result.next_id == 0 and result.used_bytes() == 0
@@ -188,6 +204,7 @@ pub fn Ring.new(settings: Settings) -> Ring uses Random {
     jobs: List.filled(settings.max_jobs, Job { id: -1, line: :vacant }),
     lines,
     deadlines: Timers.new(settings.max_jobs),
+    starts: Timers.new(settings.max_jobs),
     line_sizes,
     payloads: ByteRing.new(settings.capacity, settings.max_job_size, settings.max_jobs),
   }
@@ -195,13 +212,16 @@ pub fn Ring.new(settings: Settings) -> Ring uses Random {
 
 // Copies a job into the ring, at the back of the line. If it needs space that old jobs have pinned,
 // and they pin enough, they're moved first, oldest first and no more of them than it takes.
-pub fn Ring.push(edit self, payload: [u8]) -> Handle fails Refusal {
+//
+// With a `start`, the job is delayed until `deliver` or `expire` is next told that time or a later
+// one, and only then joins the line.
+pub fn Ring.push(edit self, payload: [u8], start: MonotonicTime? = none) -> Handle fails Refusal {
   claim if fails { identical(self, old self) }
   claim if succeeds { result.id == old @next_id and @next_id == result.id + 1 }
   claim if succeeds {
     @state(result) == :waiting
       and @payload(result) == some(payload)
-      and @is_last_in(:waiting, result)
+      and @waits_for(start, result)
       and @record(result).attempts == 0
       and @record(result).attempts_left == @settings.max_attempts
       and result.ring_id == @ring_id
@@ -249,13 +269,13 @@ pub fn Ring.push(edit self, payload: [u8]) -> Handle fails Refusal {
 
   @jobs[slot] = Job { id: @next_id, line: :vacant, attempts_left: @settings.max_attempts }
   @next_id += 1
-  @send_to_back(slot, :waiting)
+  if start is some(time) { @delay(slot, time) } else { @send_to_back(slot, :waiting) }
   @payloads.add(slot, payload)
   @handle_of(slot)
 }
 
-// Hands out the job whose turn it is, or returns none if no job is waiting. It first takes back the
-// jobs that have timed out.
+// Hands out the job whose turn it is, or returns none if no job is in line. It first does what
+// `expire` does.
 pub fn Ring.deliver(edit self, now: MonotonicTime) -> Delivery? {
   // It hands out a job if any is ready, and that uses up one of the job's attempts.
   claim every job: Handle {
@@ -296,7 +316,8 @@ pub fn Ring.deliver(edit self, now: MonotonicTime) -> Delivery? {
 }
 
 // Takes back each job in progress whose deadline is `now` or earlier. It waits again, or is set
-// aside if that was its last attempt.
+// aside if that was its last attempt. Each delayed job whose start time is `now` or earlier goes to
+// the back of the line.
 pub fn Ring.expire(edit self, now: MonotonicTime) {
   claim every job: Handle { @has_only_aged(job, old self, now) }
   claim @keeps_the_order_of(old self)
@@ -306,19 +327,28 @@ pub fn Ring.expire(edit self, now: MonotonicTime) {
 
     @take_back(slot, :overdue)
   }
+
+  while @starts.first_due(now) is some(slot) {
+    decreases @size_of(:delayed)
+
+    @send_to_back(slot, :waiting)
+  }
 }
 
-// When the next job will time out. An idle worker can sleep until then, or until a job is added.
+// The earliest of all deadlines and start times. An idle worker can sleep until then, or until a
+// job is pushed, rejected or revived.
 pub fn Ring.next_deadline(self) -> MonotonicTime? {
   claim every job: Handle {
-    if @deadline(job) is some(deadline) { result is some(next) and next <= deadline }
+    if @due_time(job) is some(time) { result is some(next) and next <= time }
   }
 
-  claim if result is some(deadline) {
-    any slot in 0..@jobs.size { @deadline(@handle_of(Slot(slot))) == deadline }
+  claim if result is some(next) {
+    any slot in 0..@jobs.size { @due_time(@handle_of(Slot(slot))) == next }
   }
 
-  @deadlines.time(try @deadlines.first())
+  deadline = @deadlines.first_time() else return @starts.first_time()
+  start = @starts.first_time() else return deadline
+  min(deadline, start)
 }
 
 // Removes a job, whatever state it's in. Returns false, and does nothing, if it's already gone.
@@ -337,7 +367,7 @@ pub fn Ring.acknowledge(edit self, job: Handle) -> Bool {
   @payloads.remove(slot)
 
   // This slot is the first to be reused, while it's still in the processor's cache.
-  leave(@jobs[slot].line, slot, edit @lines, edit @deadlines)
+  leave(@jobs[slot].line, slot, edit @lines, edit @deadlines, edit @starts)
   @jobs[slot].reassign(:vacant, edit @line_sizes)
   @lines.push_front(Int(Line.vacant), slot)
   true
@@ -449,6 +479,21 @@ pub fn Ring.state(self, job: Handle) -> State? {
   if job.ring_id == @ring_id and job.id < @next_id { :acknowledged } else { none }
 }
 
+// When a delayed job may join the line. It's none for any other job.
+pub fn Ring.start_time(self, job: Handle) -> MonotonicTime? {
+  claim (result is not none) == (@record(job).line == :delayed)
+
+  slot = try @slot_of(job)
+  if @jobs[slot].line == :delayed { @starts.time(slot) } else { none }
+}
+
+// How many of the waiting jobs are delayed.
+pub fn Ring.delayed_count(self) -> Int {
+  claim result == @jobs.count(job => job.line == :delayed)
+
+  @size_of(:delayed)
+}
+
 // How many of the jobs that the ring has accepted are in this state.
 pub fn Ring.count(self, state: State) -> Int {
   spec held = @jobs.count(job => job.line != :vacant)
@@ -462,7 +507,7 @@ pub fn Ring.count(self, state: State) -> Int {
     }
 
   match state {
-    :waiting => @size_of(:waiting) + @size_of(:overdue)
+    :waiting => @size_of(:waiting) + @size_of(:overdue) + @size_of(:delayed)
     :in_progress => @size_of(:in_progress)
     :acknowledged => @next_id - (@settings.max_jobs - @size_of(:vacant))
     :set_aside => @size_of(:set_aside)
@@ -541,20 +586,31 @@ fn Ring.send_to_back(edit self, slot: Slot, line: Line) {
     other == slot or job.line == :vacant or job.id != @jobs[slot].id
   }
 
-  leave(@jobs[slot].line, slot, edit @lines, edit @deadlines)
+  leave(@jobs[slot].line, slot, edit @lines, edit @deadlines, edit @starts)
   @jobs[slot].reassign(line, edit @line_sizes)
   @lines.push_back(Int(line), slot)
 }
 
+// Keeps a job out of line until its start time.
+fn Ring.delay(edit self, slot: Slot, start: MonotonicTime) {
+  proved require slot < @jobs.size
+
+  leave(@jobs[slot].line, slot, edit @lines, edit @deadlines, edit @starts)
+  @jobs[slot].reassign(:delayed, edit @line_sizes)
+  @starts.add(slot, start)
+}
+
 // Takes a slot out of the line that it's in. The caller puts it in another.
-fn leave(line: Line, slot: Slot, edit lines: Chains, edit deadlines: Timers) {
+fn leave(line: Line, slot: Slot, edit lines: Chains, edit deadlines: Timers, edit starts: Timers) {
   proved require match line {
     :in_progress => deadlines.has(slot)
+    :delayed => starts.has(slot)
     :vacant | :waiting | :overdue | :set_aside => lines.chain_of(slot) != no_chain
   }
 
   match line {
     :in_progress => deadlines.remove(slot)
+    :delayed => starts.remove(slot)
     :vacant | :waiting | :overdue | :set_aside => lines.remove(slot)
   }
 }
@@ -588,12 +644,16 @@ spec fn Ring.deadline(self, job: Handle) -> MonotonicTime? {
   if @record(job).line == :in_progress { @deadlines.time(job.slot) } else { none }
 }
 
+// A job's deadline or its start time, whichever it has.
+spec fn Ring.due_time(self, job: Handle) -> MonotonicTime? { @deadline(job) else @start_time(job) }
+
 // Of two jobs in one line, the one with the lower turn is nearer the front. In a timed line, that's
 // only so if they have the same time.
 spec fn Ring.turn(self, job: Handle) -> Int {
   match @record(job).line {
     :vacant => 0
     :in_progress => @deadlines.turn(job.slot)
+    :delayed => @starts.turn(job.slot)
     :waiting | :overdue | :set_aside => @lines.rank(job.slot)
   }
 }
@@ -604,7 +664,12 @@ spec fn Ring.is_last_in(self, line: Line, job: Handle) -> Bool {
   }
 }
 
-// Whether a job has the state, bytes, attempts, deadline and turn that it had before.
+// Whether a job is the latest to be delayed, until `start`, or else the last in line.
+spec fn Ring.waits_for(self, start: MonotonicTime?, job: Handle) -> Bool {
+  @start_time(job) == start and @is_last_in(if start is none { :waiting } else { :delayed }, job)
+}
+
+// Whether a job has the state, bytes, attempts, times and turn that it had before.
 spec fn Ring.leaves_alone(self, job: Handle, before: Ring) -> Bool {
   @state(job) == before.state(job)
     and @payload(job) == before.payload(job)
@@ -613,26 +678,34 @@ spec fn Ring.leaves_alone(self, job: Handle, before: Ring) -> Bool {
 
 spec fn Ring.keeps_its_place(self, job: Handle, before: Ring) -> Bool {
   @record(job) == before.record(job)
-    and @deadline(job) == before.deadline(job)
+    and @due_time(job) == before.due_time(job)
     and @turn(job) == before.turn(job)
 }
 
-// Whether a job has timed out if it was due, and is otherwise as it was.
+// Whether a job has timed out or joined the line if it was due, and is otherwise as it was.
 spec fn Ring.has_only_aged(self, job: Handle, before: Ring, now: MonotonicTime) -> Bool {
   if before.is_due(job, now) {
-    @record(job) == before.record(job).after_failure(:overdue)
+    was = before.record(job)
+    @record(job)
+      == if was.line == :delayed {
+        Job { ..was, line: :waiting }
+      } else {
+        was.after_failure(:overdue)
+      }
   } else {
     @keeps_its_place(job, before)
   }
 }
 
 // The order in which jobs that are ready are delivered: those that have already timed out, then
-// those that are about to, and then the rest.
+// those that are about to, then the rest of the line, and then those that are about to join it.
 spec fn Ring.is_ahead(self, a: Handle, b: Handle) -> Bool {
   match (@record(a).line, @record(b).line) {
     (:overdue, :overdue) | (:waiting, :waiting) => @turn(a) < @turn(b)
     (:in_progress, :in_progress) => @deadlines.is_before(a.slot, b.slot)
-    (:overdue, :in_progress | :waiting) | (:in_progress, :waiting) => true
+    (:delayed, :delayed) => @starts.is_before(a.slot, b.slot)
+    (:overdue, :in_progress | :waiting | :delayed) => true
+    (:in_progress, :waiting | :delayed) | (:waiting, :delayed) => true
     else => false
   }
 }
@@ -649,7 +722,7 @@ spec fn Ring.keeps_the_order_of(self, before: Ring) -> Bool {
 }
 
 spec fn Ring.is_due(self, job: Handle, now: MonotonicTime) -> Bool {
-  @deadline(job) is some(deadline) and deadline <= now
+  @due_time(job) is some(time) and time <= now
 }
 
 spec fn Ring.is_ready(self, job: Handle, now: MonotonicTime) -> Bool {

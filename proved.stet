@@ -9,6 +9,7 @@ pub fn call_every_method(
   delivery: Delivery,
   state: State,
   now: MonotonicTime,
+  start: MonotonicTime?,
 ) {
   claim never allocates
   claim never frees
@@ -20,8 +21,9 @@ pub fn call_every_method(
   _ = (ring.acknowledge(job), ring.reject(delivery), ring.revive(job), ring.relocate())
   _ = (ring.first_set_aside(), ring.next_set_aside(job), ring.next_deadline())
   _ = (ring.payload(job), ring.state(job), ring.count(state))
+  _ = (ring.start_time(job), ring.delayed_count())
   _ = (ring.used_bytes(), ring.pinned_bytes(), ring.relocated_bytes())
-  _ = ring.push(payload)
+  _ = ring.push(payload, start)
 }
 
 // The other claims are about calls that return, so a panic would satisfy them. Of the ring's
@@ -38,6 +40,7 @@ pub fn call_without_panic(
   // Each call has a job of its own, so that an earlier one hasn't always removed it.
   _ = (ring.first_set_aside(), ring.next_set_aside(jobs[0]), ring.next_deadline())
   _ = (ring.payload(jobs[1]), ring.state(jobs[1]), ring.count(state))
+  _ = (ring.start_time(jobs[1]), ring.delayed_count())
   _ = (ring.used_bytes(), ring.pinned_bytes(), ring.relocated_bytes())
   _ = (ring.reject(delivery), ring.revive(jobs[2]), ring.acknowledge(jobs[3]))
   ring.expire(now)

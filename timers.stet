@@ -59,6 +59,8 @@ pub fn Timers.first(self) -> Slot? {
   if @timers[heaped].is_before(@timers[chained]) { heaped } else { chained }
 }
 
+pub fn Timers.first_time(self) -> MonotonicTime? { @timers[try @first()].time }
+
 // The first slot, if its time is `now` or earlier.
 pub fn Timers.first_due(self, now: MonotonicTime) -> Slot? {
   slot = try @first()

@@ -1,6 +1,7 @@
 // Gives large rings their times out of order. If a call took a step for each job that has a timer,
 // these would take many times their limits, which leave room for a slow machine.
 import jobring { Handle, Ring, Settings }
+import random
 
 fn ring_for(max_jobs: Size) -> Ring {
   Ring.new(Settings { capacity: 0, max_jobs, max_job_size: 0, timeout: 30s, max_attempts: 5 })
@@ -31,4 +32,23 @@ fn deliver_with_stale_times() {
   check_time("stale times", began, 1s)
 }
 
-fn main() { deliver_with_stale_times() }
+fn start_in_shuffled_order() {
+  count = 1_000_000
+  var offsets = List.filled_by(count, offset => offset), rng = random.new(1)
+  rng.shuffle(edit offsets)
+
+  began = Clock.monotonic()
+  var ring = ring_for(count)
+  for offset in offsets { _ = ring.push("", began + offset * 1ms) }
+  for offset in 0..count {
+    delivery = ring.deliver(began + (count - 1) * 1ms) else panic("a job was lost")
+    if offsets[delivery.job.id] != offset { panic("a job started out of order") }
+  }
+
+  check_time("shuffled start times", began, 10s)
+}
+
+fn main() {
+  deliver_with_stale_times()
+  start_in_shuffled_order()
+}

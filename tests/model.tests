@@ -9,7 +9,7 @@ type Small = Int where 0 <= it <= 9
 // A step picks a handle or a delivery by counting back from the latest, whether or not it has
 // ended. A time is a number of seconds, and may be earlier than the last one.
 type Step =
-  | push(Small)
+  | push(Small, Int?)
   | deliver(Int)
   | expire(Int)
   | acknowledge(Size)
@@ -54,15 +54,16 @@ fn picked<T: Copy>(items: [T], back: Size) -> T? {
 
 fn Pair.run(edit self, step: Step) {
   match step {
-    :push(size) => {
+    :push(size, seconds) => {
+      start = seconds.map(time => at(time))
       payload = List.filled_by(size, i => u8.wrap(@handles.size * 11 + i))
-      job = @ring.push(payload) catch refusal {
+      job = @ring.push(payload, start) catch refusal {
         expect @plain.refusal(size) == refusal
         return
       }
 
       expect @plain.refusal(size) is none and job.id == @handles.size
-      @plain.push(payload)
+      @plain.push(payload, start)
       @handles.push(job)
     }
     :deliver(time) => {
@@ -92,6 +93,7 @@ fn Pair.run(edit self, step: Step) {
 fn Pair.compare(self) {
   for id, job in @plain.jobs {
     expect @ring.state(@handles[id]) == job.state
+    expect @ring.start_time(@handles[id]) == job.start
     if @ring.payload(@handles[id]) is some(payload) {
       expect job.state != :acknowledged and payload == job.payload
     } else {
@@ -103,7 +105,10 @@ fn Pair.compare(self) {
     expect @ring.count(state) == @plain.jobs.count(job => job.state == state)
   }
 
-  expect @ring.next_deadline() == @plain.ids(:in_progress).map(id => @plain.jobs[id].deadline).min()
+  deadlines = @plain.ids(:in_progress).map(id => @plain.jobs[id].deadline)
+  starts = @plain.jobs.filter_map(job => job.start)
+  expect @ring.next_deadline() == (deadlines + starts).min()
+  expect @ring.delayed_count() == starts.size
   expect @ring.used_bytes() == @plain.used_bytes()
   expect @ring.pinned_bytes() == @plain.pinned_bytes()
   expect @ring.relocated_bytes() == @plain.relocated_bytes
@@ -136,8 +141,9 @@ test "it still agrees after many laps" (spare_bytes: Small, threshold: Small?, s
   var pair = Pair.new(spare_bytes, 9, 3, threshold), rng = random.new(seed)
   for number in 0..300 {
     time = number / 4 + rng.below(3)
+    start: Int? = if rng.below(3) == 0 { time - 2 + rng.below(10) } else { none }
     pair.run(match rng.below(16) {
-      0..=4 => :push(rng.below(10))
+      0..=4 => :push(rng.below(10), start)
       5..=7 => :deliver(time)
       8 => :expire(time)
       9..=11 => :acknowledge(rng.below(4))
@@ -166,7 +172,7 @@ test "whatever their ids, a ring does nothing with another's handles and deliver
     for delivery in home.deliveries { expect not other.ring.reject(delivery) }
     for job in home.handles {
       expect other.ring.state(job) is none and other.ring.payload(job) is none
-      expect other.ring.next_set_aside(job) is none
+      expect other.ring.next_set_aside(job) is none and other.ring.start_time(job) is none
       expect not other.ring.revive(job) and not other.ring.acknowledge(job)
     }
 

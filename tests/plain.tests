@@ -9,6 +9,7 @@ pub data PlainJob {
   failures: Int = 0,
   timed_out: Bool = false,
   deadline: MonotonicTime = MonotonicTime.distant_past(),
+  start: MonotonicTime? = none,
   // When it entered its state, by a count of such changes.
   since: Int = 0,
 }
@@ -29,17 +30,18 @@ pub fn PlainRing.refusal(self, size: Size) -> Refusal? {
   if in_the_way + size > @settings.capacity { :no_room } else { none }
 }
 
-pub fn PlainRing.push(edit self, payload: [u8]) {
+pub fn PlainRing.push(edit self, payload: [u8], start: MonotonicTime?) {
   while @owners.size + payload.size > @settings.capacity { @move_oldest() }
   id = @jobs.size
   @owners.grow_by(payload.size, id)
-  @jobs.push(PlainJob { payload: copy payload })
+  @jobs.push(PlainJob { payload: copy payload, start })
   @enter(id, :waiting)
 }
 
 pub fn PlainRing.deliver(edit self, now: MonotonicTime) -> Int? {
   @expire(now)
-  id = try @ids(:waiting).min_by(id => (not @jobs[id].timed_out, @jobs[id].since))
+  in_line = @ids(:waiting).filter(id => @jobs[id].start is none)
+  id = try in_line.min_by(id => (not @jobs[id].timed_out, @jobs[id].since))
   @jobs[id].attempts += 1
   @jobs[id].timed_out = false
   @jobs[id].deadline = now + @settings.timeout
@@ -53,10 +55,17 @@ pub fn PlainRing.expire(edit self, now: MonotonicTime) {
     @jobs[id].timed_out = true
     @count_failure(id)
   }
+
+  due = @ids(:waiting).filter(id => @jobs[id].start is some(start) and start <= now)
+  for id in due.sorted_by(id => @jobs[id].start else now) {
+    @jobs[id].start = none
+    @enter(id, :waiting)
+  }
 }
 
 pub fn PlainRing.acknowledge(edit self, id: Int) -> Bool {
   if @jobs[id].state == :acknowledged { return false }
+  @jobs[id].start = none
   @enter(id, :acknowledged)
   @trim()
   true

@@ -1,0 +1,92 @@
+// Jobs that wait for their time, as a program that imports the package sees them.
+import jobring { Handle, Ring, Settings }
+
+const usual = Settings {
+  capacity: 1000,
+  max_jobs: 10,
+  max_job_size: 60,
+  timeout: 30s,
+  max_attempts: 5,
+}
+
+fn at(seconds: Int) -> MonotonicTime { MonotonicTime.distant_past() + seconds * 1s }
+
+// Delivers jobs until there are none, and returns them.
+fn drain(edit ring: Ring, now: MonotonicTime) -> List<Handle> {
+  var jobs = List<Handle>()
+  while ring.deliver(now) is some(delivery) { jobs.push(delivery.job) }
+  jobs
+}
+
+test "delayed jobs join the back of the line, in order of their start times" {
+  var ring = Ring.new(usual)
+  a = ring.push("A", at(10))
+  b = ring.push("B")
+  c = ring.push("C", at(5))
+  d = ring.push("D", start: at(10))
+  expect ring.count(:waiting) == 4 and ring.delayed_count() == 3 and ring.next_deadline() == at(5)
+  expect ring.state(a) == :waiting and ring.start_time(a) == at(10) and ring.start_time(b) is none
+
+  expect ring.deliver(at(0))?.job == b
+  expect ring.deliver(at(4)) is none
+  e = ring.push("E")
+  expect drain(edit ring, at(10)) == [e, c, a, d]
+  expect ring.delayed_count() == 0 and ring.next_deadline() == at(30)
+}
+
+test "a delayed job keeps its start time and its bytes when it's moved" {
+  var ring = Ring.new(Settings { ..usual, capacity: 100 })
+  a = ring.push("0123456789", at(50))
+  b = ring.push("b".repeat(60))
+  c = ring.push("c".repeat(10))
+  expect ring.acknowledge(b)
+  d = ring.push("d".repeat(60))
+  expect ring.relocated_bytes() == 10 and ring.start_time(a) == at(50)
+
+  expect drain(edit ring, at(49)) == [c, d]
+  expect ring.deliver(at(50))?.job == a
+  expect ring.payload(a)?.utf8_lossy() == "0123456789"
+}
+
+test "a start time goes with its job, and a job that has joined the line stays there" {
+  var ring = Ring.new(usual)
+  a = ring.push("A", at(10))
+  expect ring.acknowledge(a)
+  b = ring.push("B", at(20))
+  expect not ring.acknowledge(a)
+  expect ring.start_time(a) is none and ring.next_deadline() == at(20)
+  expect ring.deliver(at(10)) is none
+
+  ring.expire(at(20))
+  expect ring.start_time(b) is none
+  expect ring.deliver(at(19))?.job == b
+  expect ring.next_deadline() == at(49)
+}
+
+test "a start time that has passed only counts once the ring is next told so" {
+  var ring = Ring.new(usual)
+  ring.expire(at(100))
+  late = ring.push("late", at(10))
+  expect ring.start_time(late) == at(10)
+  expect ring.deliver(at(10) - 1us) is none
+
+  plain = ring.push("plain")
+  expect drain(edit ring, at(10)) == [plain, late]
+}
+
+test "a job that timed out goes before one that started earlier" {
+  var ring = Ring.new(usual)
+  slow = ring.push("slow")
+  _ = ring.deliver(at(0))
+  delayed = ring.push("delayed", at(1))
+  if each(false, true) { ring.expire(at(1)) }
+  expect drain(edit ring, at(30)) == [slow, delayed]
+}
+
+test "a job may start at the latest possible time" {
+  var ring = Ring.new(usual)
+  job = ring.push("job", MonotonicTime.distant_future())
+  expect not ring.revive(job)
+  expect ring.deliver(MonotonicTime.distant_future() - 1us) is none
+  expect ring.deliver(MonotonicTime.distant_future())?.job == job
+}
