@@ -374,22 +374,29 @@ pub fn Ring.acknowledge(edit self, job: Handle) -> Bool {
 }
 
 // Reports that a delivery failed, without waiting for its deadline. The job goes to the back of the
-// line, or is set aside if that was its last attempt. Returns false, and does nothing, if the
-// delivery has already ended.
-pub fn Ring.reject(edit self, delivery: Delivery) -> Bool {
+// line, or is delayed until `start` if that's given. If that was its last attempt, it's set aside
+// at once. Returns false, and does nothing, if the delivery has already ended.
+pub fn Ring.reject(edit self, delivery: Delivery, start: MonotonicTime? = none) -> Bool {
   spec job = delivery.job
   spec before = (old self).record(job)
 
   claim result == (before.line == :in_progress and before.attempts == delivery.attempt)
   claim result or identical(self, old self)
   claim if result {
-    @record(job) == before.after_failure(:waiting) and @is_last_in(@record(job).line, job)
+    @record(job) == before.after_failure(if start is none { :waiting } else { :delayed })
+      and @is_last_in(@record(job).line, job)
+      and @start_time(job) == if before.attempts_left > 0 { start } else { none }
   }
 
   claim every other: Handle { other == job or @leaves_alone(other, old self) }
 
   slot = @slot_leased_by(delivery) else return false
-  @take_back(slot, :waiting)
+  if @jobs[slot].attempts_left > 0 and start is some(time) {
+    @delay(slot, time)
+  } else {
+    @take_back(slot, :waiting)
+  }
+
   true
 }
 

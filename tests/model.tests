@@ -13,7 +13,7 @@ type Step =
   | deliver(Int)
   | expire(Int)
   | acknowledge(Size)
-  | reject(Size)
+  | reject(Size, Int?)
   | revive(Size)
   | relocate
 
@@ -80,8 +80,10 @@ fn Pair.run(edit self, step: Step) {
     :acknowledge(back) => if picked(@handles, back) is some(job) {
       expect @ring.acknowledge(job) == @plain.acknowledge(job.id)
     }
-    :reject(back) => if picked(@deliveries, back) is some(delivery) {
-      expect @ring.reject(delivery) == @plain.reject(delivery.job.id, delivery.attempt)
+    :reject(back, seconds) => if picked(@deliveries, back) is some(delivery) {
+      start = seconds.map(time => at(time))
+      expect @ring.reject(delivery, start)
+        == @plain.reject(delivery.job.id, delivery.attempt, start)
     }
     :revive(back) => if picked(@handles, back) is some(job) {
       expect @ring.revive(job) == @plain.revive(job.id)
@@ -148,7 +150,7 @@ test "it still agrees after many laps" (spare_bytes: Small, threshold: Small?, s
       8 => :expire(time)
       9..=11 => :acknowledge(rng.below(4))
       12 => :acknowledge(rng.below(1000))
-      13 => :reject(rng.below(4))
+      13 => :reject(rng.below(4), start)
       14 => :revive(rng.below(12))
       else => :relocate
     })

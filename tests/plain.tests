@@ -71,9 +71,10 @@ pub fn PlainRing.acknowledge(edit self, id: Int) -> Bool {
   true
 }
 
-pub fn PlainRing.reject(edit self, id: Int, attempt: Int) -> Bool {
+pub fn PlainRing.reject(edit self, id: Int, attempt: Int, start: MonotonicTime?) -> Bool {
   if @jobs[id].state != :in_progress or @jobs[id].attempts != attempt { return false }
   @count_failure(id)
+  if @jobs[id].state == :waiting { @jobs[id].start = start }
   true
 }
 

@@ -90,3 +90,28 @@ test "a job may start at the latest possible time" {
   expect ring.deliver(MonotonicTime.distant_future() - 1us) is none
   expect ring.deliver(MonotonicTime.distant_future())?.job == job
 }
+
+test "a rejection may name a start time, unless that was the last attempt" {
+  var ring = Ring.new(Settings { ..usual, max_attempts: 2 })
+  job = ring.push("job")
+  first = try ring.deliver(at(0))
+  expect ring.reject(first, at(100))
+  expect not ring.reject(first, at(200))
+  expect ring.start_time(job) == at(100) and ring.deliver(at(99)) is none
+
+  expect ring.reject(try ring.deliver(at(100)), at(200))
+  expect ring.state(job) == :set_aside and ring.start_time(job) is none
+  expect ring.next_deadline() is none
+}
+
+test "equal start times go in the order of the delays, and not of the pushes" {
+  var ring = Ring.new(usual)
+  a = ring.push("A")
+  b = ring.push("B")
+  (first, second) = (try ring.deliver(at(0)), try ring.deliver(at(0)))
+  expect ring.reject(second, at(10))
+  c = ring.push("C", at(10))
+  later = ring.push("later", at(11))
+  expect ring.reject(first, at(10))
+  expect drain(edit ring, at(11)) == [b, c, a, later]
+}
