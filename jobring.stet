@@ -14,6 +14,11 @@ import ./timers { Timers }
 
 pub type Attempts = u32 where it >= 1
 
+// How long a rejected job is delayed, from the time of that delivery. The pause after its first
+// attempt is doubled for each further one, up to the longest.
+pub data BackOff { first_pause: Duration, longest_pause: Duration }
+  where 0s < first_pause <= longest_pause
+
 pub data Settings {
   // How many bytes of jobs the ring can hold. Jobs have no headers or padding.
   capacity: Size,
@@ -29,6 +34,8 @@ pub data Settings {
   // Rings ignore each other's handles with or without this, since each draws 128 random bits. Those
   // that are given different numbers do so even if they draw the same bits, as in a generated test.
   ring_id: u32? = none,
+  // With none, a rejected job goes straight to the back of the line.
+  back_off: BackOff? = none,
 } where max_job_size <= capacity and max_jobs <= max_slots and timeout > 0s
 
 // Tells a ring from every other, including one that was made from the same settings.
@@ -71,13 +78,15 @@ table Line    | state: State  | is_timed: Bool {
 
 const line_count = Line.all.size
 
-// The two small fields are side by side, so that this takes 24 bytes in a development build too.
+// The two small fields are side by side, so that this takes 32 bytes in a development build too.
 data Job {
   id: Int,
   // This never starts again, even for a job that's revived, so it tells deliveries apart.
   attempts: Int = 0,
   attempts_left: u32 = 0,
   line: Line,
+  // The time of its latest delivery, which a pause is counted from.
+  delivered_at: MonotonicTime = MonotonicTime.distant_past(),
 }
 
 // A copy of a ring would allocate, and would hand out every job a second time, so it's unique.
@@ -175,7 +184,7 @@ pub unique type Ring {
   }
   claim every pub method except [push, acknowledge] { @used_bytes() == old @used_bytes() }
 
-// Allocates all the memory that the ring will ever use: capacity + max_job_size bytes, and 120 more
+// Allocates all the memory that the ring will ever use: capacity + max_job_size bytes, and 128 more
 // for each of max_jobs.
 pub fn Ring.new(settings: Settings) -> Ring uses Random {
   claim identical(result.settings, settings) and result.next_id == 0 and result.used_bytes() == 0
@@ -291,6 +300,7 @@ pub fn Ring.deliver(edit self, now: MonotonicTime) -> Delivery? {
         line: :in_progress,
         attempts: attempt,
         attempts_left: u32(before.attempts_left - 1),
+        delivered_at: now,
       }
       and @deadline(job) == now + @settings.timeout
   }
@@ -309,9 +319,7 @@ pub fn Ring.deliver(edit self, now: MonotonicTime) -> Delivery? {
 
   @expire(now)
   slot = try (@first_in(:overdue) else @first_in(:waiting))
-  @lease(slot, now + @settings.timeout)
-  @jobs[slot].attempts += 1
-  @jobs[slot].attempts_left -= 1
+  @lease(slot, now)
   Delivery { job: @handle_of(slot), attempt: @jobs[slot].attempts }
 }
 
@@ -373,25 +381,27 @@ pub fn Ring.acknowledge(edit self, job: Handle) -> Bool {
   true
 }
 
-// Reports that a delivery failed, without waiting for its deadline. The job goes to the back of the
-// line, or is delayed until `start` if that's given. If that was its last attempt, it's set aside
-// at once. Returns false, and does nothing, if the delivery has already ended.
+// Reports that a delivery failed, without waiting for its deadline. The job is delayed until
+// `start`, or else by the ring's back-off. With neither, it goes to the back of the line. If that
+// was its last attempt, it's set aside at once. Returns false, and does nothing, if the delivery
+// has already ended.
 pub fn Ring.reject(edit self, delivery: Delivery, start: MonotonicTime? = none) -> Bool {
   spec job = delivery.job
   spec before = (old self).record(job)
+  spec retry_at = start else (old @settings).end_of_pause(before)
 
   claim result == (before.line == :in_progress and before.attempts == delivery.attempt)
   claim result or identical(self, old self)
   claim if result {
-    @record(job) == before.after_failure(if start is none { :waiting } else { :delayed })
+    @record(job) == before.after_failure(if retry_at is none { :waiting } else { :delayed })
       and @is_last_in(@record(job).line, job)
-      and @start_time(job) == if before.attempts_left > 0 { start } else { none }
+      and @start_time(job) == if before.attempts_left > 0 { retry_at } else { none }
   }
 
   claim every other: Handle { other == job or @leaves_alone(other, old self) }
 
   slot = @slot_leased_by(delivery) else return false
-  if @jobs[slot].attempts_left > 0 and start is some(time) {
+  if @jobs[slot].attempts_left > 0 and (start else @backed_off_start(slot)) is some(time) {
     @delay(slot, time)
   } else {
     @take_back(slot, :waiting)
@@ -545,6 +555,30 @@ fn Ring.pins_enough(self) -> Bool {
   @pinned_bytes() >= max(threshold, 1)
 }
 
+// When a job that's rejected may start again, if the ring has a back-off.
+fn Ring.backed_off_start(self, slot: Slot) -> MonotonicTime? {
+  proved require slot < @jobs.size
+
+  back_off = try @settings.back_off
+  job = @jobs[slot]
+
+  // Unlike `job.attempts`, this starts again when the job is revived.
+  attempt = Int(@settings.max_attempts) - job.attempts_left
+  job.delivered_at + back_off.pause_after(attempt)
+}
+
+// No pause can be doubled more than 60 times before it's the longest, however many attempts there
+// are.
+fn BackOff.pause_after(self, attempt: Int) -> Duration {
+  var pause = @first_pause, reached = 1
+  while reached < attempt and pause < @longest_pause {
+    pause = min(pause * 2, @longest_pause)
+    reached += 1
+  }
+
+  pause
+}
+
 // Returns the job's slot if the ring still holds the job.
 fn Ring.slot_of(self, handle: Handle) -> Slot? {
   job = try @jobs.get(handle.slot)
@@ -569,13 +603,16 @@ fn Ring.first_in(self, line: Line) -> Slot? { @lines.first(Int(line)) }
 
 fn Ring.size_of(self, line: Line) -> Int { @line_sizes[Int(line)] }
 
-// Puts a job in progress until the deadline.
-fn Ring.lease(edit self, slot: Slot, deadline: MonotonicTime) {
+// Starts a job's next attempt.
+fn Ring.lease(edit self, slot: Slot, now: MonotonicTime) {
   proved require slot < @jobs.size, @jobs[slot].line.state == :waiting
 
   @lines.remove(slot)
   @jobs[slot].reassign(:in_progress, edit @line_sizes)
-  @deadlines.add(slot, deadline)
+  @jobs[slot].attempts += 1
+  @jobs[slot].attempts_left -= 1
+  @jobs[slot].delivered_at = now
+  @deadlines.add(slot, now + @settings.timeout)
 }
 
 // Ends a delivery that failed.
@@ -639,6 +676,16 @@ pub spec fn Ring.id(self) -> Identity { @ring_id }
 pub spec fn Ring.accepted(self) -> Int { @next_id }
 
 spec fn Settings.threshold(self) -> Int { @relocation_threshold else (@capacity / 8) }
+
+// The time of a job's latest delivery plus the pause for that attempt, if there's a back-off.
+spec fn Settings.end_of_pause(self, job: Job) -> MonotonicTime? {
+  back_off = try @back_off
+  job.delivered_at + back_off.pause(@max_attempts - job.attempts_left)
+}
+
+spec fn BackOff.pause(self, attempt: Int) -> Duration {
+  if attempt <= 1 { @first_pause } else { min(@pause(attempt - 1) * 2, @longest_pause) }
+}
 
 spec fn Ring.holds(self, job: Handle) -> Bool { @payload(job) is not none }
 

@@ -122,6 +122,22 @@ test "settings that make no sense are refused with a panic" {
   }) fails tasks.StopReport(_)
 }
 
+test "so are pauses that make no sense" {
+  (first_pause, longest_pause) = each((0s, 1s), (-1s, 1s), (0s, 0s), (1s, 1s - 1us))
+
+  sim.allow_panics(1)
+  expect tasks.isolated(() => {
+    Settings { ..small, back_off: BackOff { first_pause, longest_pause } }
+  }) fails tasks.StopReport(_)
+}
+
+test "a pause is worked out at once, however many attempts there have been" {
+  forever = Duration.from_ms(Int.max_value())
+  back_off = BackOff { first_pause: 1us, longest_pause: forever }
+  expect back_off.pause_after(60) == (1 << 59) * 1us
+  expect back_off.pause_after(each(61, 62, 64, 65, 4_294_967_295)) == forever
+}
+
 test "settings may be at their limits" {
   settings = Settings {
     ..small,
@@ -129,6 +145,7 @@ test "settings may be at their limits" {
     max_job_size: 16,
     timeout: 1us,
     max_attempts: 1,
+    back_off: BackOff { first_pause: 1us, longest_pause: 1us },
   }
 
   expect settings.max_job_size == settings.capacity

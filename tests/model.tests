@@ -1,6 +1,6 @@
 // Runs the same steps on a ring and on the plain version, and compares all that a user can see.
 import clock { FakeRandom }
-import jobring { Delivery, Handle, Ring, Settings, State }
+import jobring { BackOff, Delivery, Handle, Ring, Settings, State }
 import random
 import ./plain { PlainRing }
 
@@ -29,6 +29,7 @@ fn Pair.new(
   max_jobs: Small,
   retries: Small,
   threshold: Small?,
+  pauses: (Small, Small)?,
   ring_id: u32? = none,
 ) -> Pair {
   settings = Settings {
@@ -39,6 +40,10 @@ fn Pair.new(
     max_attempts: u32(1 + retries / 3),
     relocation_threshold: threshold,
     ring_id,
+    back_off: pauses.map(((first, more)) => BackOff {
+      first_pause: (1 + first) * 500ms,
+      longest_pause: (1 + first + more) * 500ms,
+    }),
   }
 
   Pair { ring: Ring.new(settings), plain: PlainRing { settings } }
@@ -129,9 +134,10 @@ test "a ring agrees with the plain version" (
   max_jobs: Small,
   retries: Small,
   threshold: Small?,
+  pauses: (Small, Small)?,
   steps: List<Step>,
 ) {
-  var pair = Pair.new(spare_bytes, max_jobs, retries, threshold)
+  var pair = Pair.new(spare_bytes, max_jobs, retries, threshold, pauses)
   for step in steps {
     pair.run(step)
     pair.compare()
@@ -139,8 +145,14 @@ test "a ring agrees with the plain version" (
 }
 
 // Generated lists are too short to go round the ring many times, so this draws its own steps.
-test "it still agrees after many laps" (spare_bytes: Small, threshold: Small?, seed: u32) {
-  var pair = Pair.new(spare_bytes, 9, 3, threshold), rng = random.new(seed)
+test "it still agrees after many laps" (
+  spare_bytes: Small,
+  threshold: Small?,
+  retries: Small,
+  pauses: (Small, Small)?,
+  seed: u32,
+) {
+  var pair = Pair.new(spare_bytes, 9, retries, threshold, pauses), rng = random.new(seed)
   for number in 0..300 {
     time = number / 4 + rng.below(3)
     start: Int? = if rng.below(3) == 0 { time - 2 + rng.below(10) } else { none }
@@ -166,8 +178,8 @@ test "whatever their ids, a ring does nothing with another's handles and deliver
   is_same_id: Bool,
   steps: List<Step>,
 ) with Random = FakeRandom.new() {
-  var home = Pair.new(9, 9, 0, none, ids.0)
-  var other = Pair.new(9, 9, 0, none, if is_same_id { ids.0 } else { ids.1 })
+  var home = Pair.new(9, 9, 0, none, none, ids.0)
+  var other = Pair.new(9, 9, 0, none, none, if is_same_id { ids.0 } else { ids.1 })
   for step in steps {
     home.run(step)
     other.run(step)

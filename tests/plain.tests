@@ -9,6 +9,7 @@ pub data PlainJob {
   failures: Int = 0,
   timed_out: Bool = false,
   deadline: MonotonicTime = MonotonicTime.distant_past(),
+  delivered_at: MonotonicTime = MonotonicTime.distant_past(),
   start: MonotonicTime? = none,
   // When it entered its state, by a count of such changes.
   since: Int = 0,
@@ -44,6 +45,7 @@ pub fn PlainRing.deliver(edit self, now: MonotonicTime) -> Int? {
   id = try in_line.min_by(id => (not @jobs[id].timed_out, @jobs[id].since))
   @jobs[id].attempts += 1
   @jobs[id].timed_out = false
+  @jobs[id].delivered_at = now
   @jobs[id].deadline = now + @settings.timeout
   @enter(id, :in_progress)
   id
@@ -74,7 +76,7 @@ pub fn PlainRing.acknowledge(edit self, id: Int) -> Bool {
 pub fn PlainRing.reject(edit self, id: Int, attempt: Int, start: MonotonicTime?) -> Bool {
   if @jobs[id].state != :in_progress or @jobs[id].attempts != attempt { return false }
   @count_failure(id)
-  if @jobs[id].state == :waiting { @jobs[id].start = start }
+  if @jobs[id].state == :waiting { @jobs[id].start = start else @end_of_pause(@jobs[id]) }
   true
 }
 
@@ -104,6 +106,12 @@ pub fn PlainRing.ids(self, state: State) -> List<Int> {
 pub fn PlainRing.used_bytes(self) -> Int { @owners.count(id => not @is_finished(id)) }
 
 pub fn PlainRing.pinned_bytes(self) -> Int { @owners.count(id => @is_finished(id)) }
+
+fn PlainRing.end_of_pause(self, job: PlainJob) -> MonotonicTime? {
+  back_off = try @settings.back_off
+  job.delivered_at
+    + min(back_off.first_pause * Int(2).pow(job.failures - 1), back_off.longest_pause)
+}
 
 fn PlainRing.is_finished(self, id: Int) -> Bool { @jobs[id].state == :acknowledged }
 

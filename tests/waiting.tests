@@ -1,5 +1,5 @@
 // Jobs that wait for their time, as a program that imports the package sees them.
-import jobring { Handle, Ring, Settings }
+import jobring { BackOff, Handle, Ring, Settings }
 
 const usual = Settings {
   capacity: 1000,
@@ -10,6 +10,10 @@ const usual = Settings {
 }
 
 fn at(seconds: Int) -> MonotonicTime { MonotonicTime.distant_past() + seconds * 1s }
+
+fn with_pauses(first_pause: Duration, longest_pause: Duration) -> Settings {
+  Settings { ..usual, back_off: BackOff { first_pause, longest_pause } }
+}
 
 // Delivers jobs until there are none, and returns them.
 fn drain(edit ring: Ring, now: MonotonicTime) -> List<Handle> {
@@ -92,7 +96,8 @@ test "a job may start at the latest possible time" {
 }
 
 test "a rejection may name a start time, unless that was the last attempt" {
-  var ring = Ring.new(Settings { ..usual, max_attempts: 2 })
+  var ring =
+    Ring.new(Settings { ..each(usual, with_pauses(1s, 1h), with_pauses(1h, 1h)), max_attempts: 2 })
   job = ring.push("job")
   first = try ring.deliver(at(0))
   expect ring.reject(first, at(100))
@@ -114,4 +119,61 @@ test "equal start times go in the order of the delays, and not of the pushes" {
   later = ring.push("later", at(11))
   expect ring.reject(first, at(10))
   expect drain(edit ring, at(11)) == [b, c, a, later]
+}
+
+test "the pause doubles up to the longest, and starts again when the job is revived" {
+  var ring = Ring.new(with_pauses(1s, 5s)), delivered_at = List<Int>()
+  job = ring.push("job")
+  for second in 0..=12 {
+    delivery = ring.deliver(at(second)) else continue
+    delivered_at.push(second)
+    expect ring.reject(delivery)
+  }
+
+  expect delivered_at == [0, 1, 3, 7, 12] and ring.state(job) == :set_aside
+  expect ring.revive(job) and ring.start_time(job) is none
+  delivery = try ring.deliver(at(20))
+  expect delivery.attempt == 6
+  expect ring.reject(delivery)
+  expect ring.start_time(job) == at(21)
+}
+
+test "a timeout brings no pause, but counts towards the doubling" {
+  var ring = Ring.new(with_pauses(1s, 60s))
+  job = ring.push("A")
+  _ = ring.deliver(at(0))
+  second = try ring.deliver(at(30))
+  expect second.attempt == 2
+  expect ring.reject(second)
+  expect ring.start_time(job) == at(32)
+
+  expect ring.reject(try ring.deliver(at(32)), at(100))
+  expect ring.deliver(at(99)) is none
+  expect ring.deliver(at(100))?.attempt == 4
+}
+
+test "the pause stays at the longest for any number of attempts" {
+  var ring = Ring.new(Settings { ..with_pauses(1s, 3600s), max_attempts: 100 })
+  var now = at(0), pauses = List<Duration>()
+  job = ring.push("job")
+  for _ in 1..=99 {
+    expect ring.reject(try ring.deliver(now))
+    start = try ring.start_time(job)
+    pauses.push(start - now)
+    now = start
+  }
+
+  expect pauses[11] == 2048s and pauses[12..].all(pause => pause == 3600s)
+  expect ring.reject(try ring.deliver(now))
+  expect ring.state(job) == :set_aside
+}
+
+test "a pause is counted from the delivery even if its deadline was cut short, and stops too" {
+  var ring = Ring.new(with_pauses(2s, 60s))
+  latest = MonotonicTime.distant_future()
+  job = ring.push("job")
+  expect ring.reject(try ring.deliver(latest - 3s))
+  expect ring.start_time(job) == latest - 1s
+  expect ring.reject(try ring.deliver(latest - 1s))
+  expect ring.start_time(job) == latest
 }
