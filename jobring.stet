@@ -160,11 +160,22 @@ pub unique type Ring {
       if (old self).state(job) == :acknowledged { @state(job) == :acknowledged }
     }
   }
-  // A worker keeps its job, and its deadline, until it reports or the ring is told the time.
-  claim every pub method except [acknowledge, reject, deliver, expire] {
+  // A worker keeps its job, and its deadline, until it reports, asks for more time or the ring is
+  // told the time.
+  claim every pub method except [acknowledge, reject, extend, deliver, expire] {
     every job: Handle {
       if (old self).state(job) == :in_progress {
         @record(job) == (old self).record(job) and @deadline(job) == (old self).deadline(job)
+      }
+    }
+  }
+  // No deadline is ever shortened.
+  claim every pub method {
+    every job: Handle {
+      if (old self).deadline(job) is some(before)
+          and @deadline(job) is some(after)
+          and @record(job).attempts == (old self).record(job).attempts {
+        before <= after
       }
     }
   }
@@ -407,6 +418,26 @@ pub fn Ring.reject(edit self, delivery: Delivery, start: MonotonicTime? = none) 
     @take_back(slot, :waiting)
   }
 
+  true
+}
+
+// Gives a delivery more time: its deadline becomes the later of its own and this one. That uses no
+// attempt. Returns false, and does nothing, if the delivery has already ended.
+pub fn Ring.extend(edit self, delivery: Delivery, deadline: MonotonicTime) -> Bool {
+  spec job = delivery.job
+  spec before = (old self).record(job)
+
+  claim result == (before.line == :in_progress and before.attempts == delivery.attempt)
+  claim result or identical(self, old self)
+  claim if result {
+    (old self).deadline(job) is some(was) and @deadline(job) == max(was, deadline)
+  }
+
+  claim @record(job) == before and @turn(job) == (old self).turn(job)
+  claim every other: Handle { other == job or @leaves_alone(other, old self) }
+
+  slot = @slot_leased_by(delivery) else return false
+  @deadlines.postpone(slot, deadline)
   true
 }
 

@@ -18,6 +18,7 @@ pub fn call_every_method(
   job = delivery.job
   _ = ring.deliver(now)
   ring.expire(now)
+  _ = ring.extend(delivery, now)
   _ = (ring.acknowledge(job), ring.reject(delivery, start), ring.revive(job), ring.relocate())
   _ = (ring.first_set_aside(), ring.next_set_aside(job), ring.next_deadline())
   _ = (ring.payload(job), ring.state(job), ring.count(state))
@@ -43,6 +44,7 @@ pub fn call_without_panic(
   _ = (ring.payload(jobs[1]), ring.state(jobs[1]), ring.count(state))
   _ = (ring.start_time(jobs[1]), ring.delayed_count())
   _ = (ring.used_bytes(), ring.pinned_bytes(), ring.relocated_bytes())
+  _ = ring.extend(delivery, now)
   _ = (ring.reject(delivery, start), ring.revive(jobs[2]), ring.acknowledge(jobs[3]))
   ring.expire(now)
 }

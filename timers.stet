@@ -81,6 +81,16 @@ pub fn Timers.remove(edit self, slot: Slot) {
   if @heap.has(slot) { @heap.remove(slot, @timers) } else { @chain.remove(slot) }
 }
 
+// Makes a timer's time the later of its own and this one. It keeps its turn.
+pub fn Timers.postpone(edit self, slot: Slot, time: MonotonicTime) {
+  proved require @has(slot)
+
+  timer = @timers[slot]
+  if time <= timer.time { return }
+  @remove(slot)
+  @insert(slot, Timer { ..timer, time })
+}
+
 fn Timers.insert(edit self, slot: Slot, timer: Timer) {
   proved require slot < @slot_count(), not @has(slot)
 

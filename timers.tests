@@ -18,7 +18,7 @@ type FewSlots = u32 where it < 8
 type Seconds = Int where 0 <= it < 5
 
 // A toggle removes the slot's timer if it has one, and otherwise adds one for that time.
-type Step = toggle(FewSlots, Seconds) | remove_first
+type Step = toggle(FewSlots, Seconds) | postpone(FewSlots, Seconds) | remove_first
 
 test "timers agree with a plain list, in the order that they were added" (steps: List<Step>) {
   var timers = Timers.new(8), plain = List<(Slot, MonotonicTime)>()
@@ -29,6 +29,10 @@ test "timers agree with a plain list, in the order that they were added" (steps:
       } else {
         timers.add(slot, at(seconds))
         plain.push((slot, at(seconds)))
+      }
+      :postpone(slot, seconds) => if plain.find_where(entry => entry.0 == slot) is some(found) {
+        timers.postpone(slot, at(seconds))
+        plain[found].1 = max(plain[found].1, at(seconds))
       }
       :remove_first => if timers.first() is some(slot) {
         timers.remove(slot)

@@ -1,6 +1,6 @@
 // Gives large rings their times out of order. If a call took a step for each job that has a timer,
 // these would take many times their limits, which leave room for a slow machine.
-import jobring { Handle, Ring, Settings }
+import jobring { Delivery, Handle, Ring, Settings }
 import random
 
 fn ring_for(max_jobs: Size) -> Ring {
@@ -48,7 +48,43 @@ fn start_in_shuffled_order() {
   check_time("shuffled start times", began, 10s)
 }
 
+// Every job gets more time, or a start time, at random. Then they're all acknowledged at random.
+fn report_in_shuffled_order() {
+  count = 500_000
+  var ring = ring_for(count), deliveries = List<Delivery>(), rng = random.new(2)
+  began = Clock.monotonic()
+  for _ in 0..count {
+    _ = ring.push("")
+    deliveries.push(ring.deliver(began) else panic("a job was lost"))
+  }
+
+  rng.shuffle(edit deliveries)
+  for number, delivery in deliveries {
+    time = began + 30s + rng.below(count) * 1ms
+    is_current = if number % 2 == 0 {
+      ring.extend(delivery, time)
+    } else {
+      ring.reject(delivery, time)
+    }
+
+    if not is_current { panic("a delivery ended too soon") }
+  }
+
+  rng.shuffle(edit deliveries)
+  var next = began
+  for delivery in deliveries {
+    earliest = ring.next_deadline() else panic("a timer was lost")
+    if earliest < next { panic("the next deadline wasn't the earliest") }
+    next = earliest
+    _ = ring.acknowledge(delivery.job)
+  }
+
+  if ring.next_deadline() is not none { panic("a timer outlived its job") }
+  check_time("shuffled reports", began, 10s)
+}
+
 fn main() {
   deliver_with_stale_times()
   start_in_shuffled_order()
+  report_in_shuffled_order()
 }

@@ -14,6 +14,7 @@ type Step =
   | expire(Int)
   | acknowledge(Size)
   | reject(Size, Int?)
+  | extend(Size, Int)
   | revive(Size)
   | relocate
 
@@ -90,6 +91,10 @@ fn Pair.run(edit self, step: Step) {
       expect @ring.reject(delivery, start)
         == @plain.reject(delivery.job.id, delivery.attempt, start)
     }
+    :extend(back, time) => if picked(@deliveries, back) is some(delivery) {
+      expect @ring.extend(delivery, at(time))
+        == @plain.extend(delivery.job.id, delivery.attempt, at(time))
+    }
     :revive(back) => if picked(@handles, back) is some(job) {
       expect @ring.revive(job) == @plain.revive(job.id)
     }
@@ -156,7 +161,7 @@ test "it still agrees after many laps" (
   for number in 0..300 {
     time = number / 4 + rng.below(3)
     start: Int? = if rng.below(3) == 0 { time - 2 + rng.below(10) } else { none }
-    pair.run(match rng.below(16) {
+    pair.run(match rng.below(18) {
       0..=4 => :push(rng.below(10), start)
       5..=7 => :deliver(time)
       8 => :expire(time)
@@ -164,6 +169,7 @@ test "it still agrees after many laps" (
       12 => :acknowledge(rng.below(1000))
       13 => :reject(rng.below(4), start)
       14 => :revive(rng.below(12))
+      15 | 16 => :extend(rng.below(4), time + rng.below(10))
       else => :relocate
     })
 
@@ -183,7 +189,11 @@ test "whatever their ids, a ring does nothing with another's handles and deliver
   for step in steps {
     home.run(step)
     other.run(step)
-    for delivery in home.deliveries { expect not other.ring.reject(delivery) }
+    for delivery in home.deliveries {
+      expect not other.ring.extend(delivery, MonotonicTime.distant_future())
+      expect not other.ring.reject(delivery)
+    }
+
     for job in home.handles {
       expect other.ring.state(job) is none and other.ring.payload(job) is none
       expect other.ring.next_set_aside(job) is none and other.ring.start_time(job) is none

@@ -80,6 +80,12 @@ pub fn PlainRing.reject(edit self, id: Int, attempt: Int, start: MonotonicTime?)
   true
 }
 
+pub fn PlainRing.extend(edit self, id: Int, attempt: Int, deadline: MonotonicTime) -> Bool {
+  if @jobs[id].state != :in_progress or @jobs[id].attempts != attempt { return false }
+  @jobs[id].deadline = max(@jobs[id].deadline, deadline)
+  true
+}
+
 pub fn PlainRing.revive(edit self, id: Int) -> Bool {
   if @jobs[id].state != :set_aside { return false }
   @jobs[id].failures = 0

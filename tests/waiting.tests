@@ -177,3 +177,50 @@ test "a pause is counted from the delivery even if its deadline was cut short, a
   expect ring.reject(try ring.deliver(latest - 1s))
   expect ring.start_time(job) == latest
 }
+
+test "more time never shortens a deadline, or reaches a later delivery" {
+  var ring = Ring.new(usual)
+  a = ring.push("A")
+  b = ring.push("B")
+  first = try ring.deliver(at(0))
+  _ = ring.deliver(at(10))
+  expect ring.extend(first, at(40)) and ring.extend(first, at(35))
+  expect ring.next_deadline() == at(40)
+  expect ring.deliver(at(39)) is none
+
+  c = ring.push("C")
+  for (job, attempt) in [(a, 2), (b, 2), (c, 1)] {
+    delivery = try ring.deliver(at(40))
+    expect delivery.job == job and delivery.attempt == attempt
+  }
+
+  expect not ring.extend(first, at(500))
+  ring.expire(at(70) - 1us)
+  expect ring.state(a) == :in_progress
+  ring.expire(at(70))
+  expect ring.state(a) == :waiting
+}
+
+test "a delivery that has ended gets no more time" {
+  var ring = Ring.new(each(usual, with_pauses(1s, 1s), Settings { ..usual, max_attempts: 1 }))
+  job = ring.push("job")
+  delivery = try ring.deliver(at(0))
+  match each(0..3) {
+    0 => expect ring.acknowledge(job)
+    1 => expect ring.reject(delivery)
+    else => ring.expire(at(30))
+  }
+
+  before = (ring.state(job), ring.next_deadline())
+  expect not ring.extend(delivery, at(500))
+  expect (ring.state(job), ring.next_deadline()) == before
+}
+
+test "more time doesn't change when a pause is counted from, or how long it is" {
+  var ring = Ring.new(with_pauses(1s, 60s))
+  job = ring.push("job")
+  delivery = try ring.deliver(at(5))
+  expect ring.extend(delivery, at(500))
+  expect ring.reject(delivery)
+  expect ring.start_time(job) == at(6) and ring.next_deadline() == at(6)
+}
