@@ -1,22 +1,41 @@
 // Several tasks use one ring at the same time, and their reports often come too late.
-import jobring { Delivery, Ring, Settings }
+import jobring { BackOff, Delivery, Ring, Settings }
 import sim
 import tasks
 
 const jobs_each = 8
 const job_count = 2 * jobs_each
 
-shared port Desk = Office { submit, collect, finish, give_up, is_settled, check_outcome }
+shared port Desk = Office {
+  submit,
+  collect,
+  finish,
+  give_up,
+  ask_for_time,
+  is_settled,
+  check_outcome,
+}
 
-unique type Office { ring: Ring, submitted: List<Text> = [], finished: Set<Int> = Set() }
+unique type Office {
+  ring: Ring,
+  submitted: List<Text> = [],
+  finished: Set<Int> = Set(),
+  // The time before which a job mustn't be handed out, by its id.
+  not_before: Map<Int, MonotonicTime> = Map(),
+}
 
-fn Office.submit(edit self, text: Str) -> Bool {
-  _ = @ring.push(text) catch _ {
+fn Office.submit(edit self, text: Str, start: MonotonicTime?) -> Bool {
+  pushed = @ring.push(text, start) catch _ {
     // Jobs that are set aside would fill the ring in the end.
-    if @ring.first_set_aside() is some(job) { expect @ring.revive(job) }
+    if @ring.first_set_aside() is some(job) {
+      expect @ring.revive(job)
+      _ = @not_before.swap_remove(job.id)
+    }
+
     return false
   }
 
+  if start is some(time) { @not_before[pushed.id] = time }
   @submitted.push(text)
   true
 }
@@ -25,6 +44,8 @@ fn Office.collect(edit self, now: MonotonicTime) -> Delivery? {
   delivery = try @ring.deliver(now)
   expect not @finished.has(delivery.job.id)
   expect @ring.payload(delivery.job)?.utf8_lossy() == @submitted[delivery.job.id]
+  if @not_before.get(delivery.job.id) is some(time) { expect time <= now }
+  @not_before[delivery.job.id] = now + @ring.settings.timeout
   delivery
 }
 
@@ -34,7 +55,17 @@ fn Office.finish(edit self, delivery: Delivery) {
   expect @ring.count(:acknowledged) == @finished.size
 }
 
-fn Office.give_up(edit self, delivery: Delivery) { _ = @ring.reject(delivery) }
+fn Office.give_up(edit self, delivery: Delivery) {
+  if not @ring.reject(delivery) { return }
+  _ = @not_before.swap_remove(delivery.job.id)
+  if @ring.start_time(delivery.job) is some(time) { @not_before[delivery.job.id] = time }
+}
+
+fn Office.ask_for_time(edit self, delivery: Delivery, deadline: MonotonicTime) {
+  if @ring.extend(delivery, deadline) {
+    @not_before[delivery.job.id] = max(@not_before[delivery.job.id], deadline)
+  }
+}
 
 fn Office.is_settled(self) -> Bool {
   @submitted.size == job_count and @ring.count(:waiting) + @ring.count(:in_progress) == 0
@@ -53,7 +84,13 @@ fn Office.check_outcome(self) {
 
 fn produce(name: Str) {
   for number in 0..jobs_each {
-    while not Desk.submit("{name.repeat(number % 5)}{number}") { _ = tasks.sleep(1s) }
+    start: MonotonicTime? = if number % 3 == 2 {
+      Clock.monotonic() + Sim.below(6) * 1s
+    } else {
+      none
+    }
+
+    while not Desk.submit("{name.repeat(number % 5)}{number}", start) { _ = tasks.sleep(1s) }
   }
 }
 
@@ -62,6 +99,11 @@ fn work() {
     collected = Desk.collect(Clock.monotonic())
     _ = tasks.sleep(Sim.below(5) * 1s + 100ms)
     delivery = collected else continue
+    if Sim.below(3) == 0 {
+      Desk.ask_for_time(delivery, Clock.monotonic() + Sim.below(4) * 1s)
+      _ = tasks.sleep(1s)
+    }
+
     match Sim.below(4) {
       0 => {}  // The report is lost.
       1 => Desk.give_up(delivery)
@@ -70,9 +112,15 @@ fn work() {
   }
 }
 
-test "every job ends up finished or set aside, and never both" {
-  ring =
-    Ring.new(Settings { capacity: 14, max_jobs: 5, max_job_size: 5, timeout: 2s, max_attempts: 2 })
+test "every job ends up finished or set aside, and never both, and none is handed out early" {
+  ring = Ring.new(Settings {
+    capacity: 14,
+    max_jobs: 5,
+    max_job_size: 5,
+    timeout: 2s,
+    max_attempts: 2,
+    back_off: each(none, some(BackOff { first_pause: 3s, longest_pause: 4s })),
+  })
 
   with Desk = Office { ring } {
     simulate(only: [], () => {
