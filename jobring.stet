@@ -135,6 +135,10 @@ pub unique type Ring {
   }
   // It holds no more jobs than it has accepted.
   claim @jobs.size - @line_sizes[Int(Line.vacant)] <= @next_id
+  // A job is delayed at most once for its push and once for each delivery that has ended. So
+  // `reject` can't overflow that count, and never panics.
+  claim @starts.added + @line_sizes[Int(Line.in_progress)] <= @next_id + @deadlines.added
+    and @deadlines.added <= Int.max_value()
   // No job is in two slots.
   claim every a in 0..@jobs.size {
     every b in 0..@jobs.size {
@@ -314,6 +318,7 @@ pub fn Ring.deliver(edit self, now: MonotonicTime) -> Delivery? {
         delivered_at: now,
       }
       and @deadline(job) == now + @settings.timeout
+      and @is_last_in(:in_progress, job)
   }
 
   // No job that's ready is passed over.
@@ -328,8 +333,10 @@ pub fn Ring.deliver(edit self, now: MonotonicTime) -> Delivery? {
   claim every other: Handle { other == result?.job or @has_only_aged(other, old self, now) }
   claim @keeps_the_order_of(old self)
 
+  spec at_first = self
   @expire(now)
-  slot = try (@first_in(:overdue) else @first_in(:waiting))
+  slot = try @first_in_line()
+  proof was_ahead(at_first, self, @handle_of(slot), now)
   @lease(slot, now)
   Delivery { job: @handle_of(slot), attempt: @jobs[slot].attempts }
 }
@@ -341,17 +348,8 @@ pub fn Ring.expire(edit self, now: MonotonicTime) {
   claim every job: Handle { @has_only_aged(job, old self, now) }
   claim @keeps_the_order_of(old self)
 
-  while @deadlines.first_due(now) is some(slot) {
-    decreases @size_of(:in_progress)
-
-    @take_back(slot, :overdue)
-  }
-
-  while @starts.first_due(now) is some(slot) {
-    decreases @size_of(:delayed)
-
-    @send_to_back(slot, :waiting)
-  }
+  @take_back_timed_out(now)
+  @release_delayed(now)
 }
 
 // The earliest of all deadlines and start times. An idle worker can sleep until then, or until a
@@ -601,12 +599,17 @@ fn Ring.backed_off_start(self, slot: Slot) -> MonotonicTime? {
 // No pause can be doubled more than 60 times before it's the longest, however many attempts there
 // are.
 fn BackOff.pause_after(self, attempt: Int) -> Duration {
+  claim result == @pause(attempt)
+
   var pause = @first_pause, reached = 1
   while reached < attempt and pause < @longest_pause {
+    invariant 1 <= reached <= max(attempt, 1) and pause == @pause(reached)
+
     pause = min(pause * 2, @longest_pause)
     reached += 1
   }
 
+  proof stays_longest(self, reached, attempt)
   pause
 }
 
@@ -630,14 +633,40 @@ fn Ring.handle_of(self, slot: Slot) -> Handle {
   Handle { ring_id: @ring_id, slot, id: @jobs[slot].id }
 }
 
+// The job that's to be delivered next.
+fn Ring.first_in_line(self) -> Slot? {
+  claim if result is some(slot) { slot < @jobs.size and @is_in_line(@handle_of(slot)) }
+  claim every other: Handle {
+    if @is_in_line(other) {
+      result is some(slot) and (other == @handle_of(slot) or @is_ahead(@handle_of(slot), other))
+    }
+  }
+
+  @first_in(:overdue) else @first_in(:waiting)
+}
+
 fn Ring.first_in(self, line: Line) -> Slot? { @lines.first(Int(line)) }
 
 fn Ring.size_of(self, line: Line) -> Int { @line_sizes[Int(line)] }
 
 // Starts a job's next attempt.
 fn Ring.lease(edit self, slot: Slot, now: MonotonicTime) {
-  proved require slot < @jobs.size, @jobs[slot].line.state == :waiting
+  proved require slot < @jobs.size, @jobs[slot].line is :waiting | :overdue
+  claim @moves_only(slot, old self) and @deadlines.timer(slot)?.time == now + @settings.timeout
+  claim every other, job in @jobs {
+    if other != slot and job.line == :in_progress { @deadlines.turn(other) < @deadlines.turn(slot) }
+  }
 
+  spec before = (old @jobs)[slot]
+  claim @jobs[slot] == Job {
+    ..before,
+    line: :in_progress,
+    attempts: before.attempts + 1,
+    attempts_left: u32(before.attempts_left - 1),
+    delivered_at: now,
+  }
+
+  if @deadlines.added == u64(Int.max_value()) { panic("2^63 jobs have been delivered") }
   @lines.remove(slot)
   @jobs[slot].reassign(:in_progress, edit @line_sizes)
   @jobs[slot].attempts += 1
@@ -646,9 +675,35 @@ fn Ring.lease(edit self, slot: Slot, now: MonotonicTime) {
   @deadlines.add(slot, now + @settings.timeout)
 }
 
+fn Ring.take_back_timed_out(edit self, now: MonotonicTime) {
+  claim @has_timed_out_some(old self, now)
+  claim every slot in 0..@jobs.size { not @deadlines.is_due(slot, now) }
+
+  while @deadlines.first_due(now) is some(slot) {
+    decreases @size_of(:in_progress)
+    invariant @has_timed_out_some(old self, now)
+
+    @take_back(slot, :overdue)
+  }
+}
+
+fn Ring.release_delayed(edit self, now: MonotonicTime) {
+  claim @has_released_some(old self, now)
+  claim every slot in 0..@jobs.size { not @starts.is_due(slot, now) }
+
+  while @starts.first_due(now) is some(slot) {
+    decreases @size_of(:delayed)
+    invariant @has_released_some(old self, now)
+
+    @send_to_back(slot, :waiting)
+  }
+}
+
 // Ends a delivery that failed.
 fn Ring.take_back(edit self, slot: Slot, retry_in: Line) {
-  proved require slot < @jobs.size, @jobs[slot].line == :in_progress, retry_in.state == :waiting
+  proved require slot < @jobs.size,
+    @jobs[slot].line == :in_progress,
+    retry_in is :waiting | :overdue
 
   @send_to_back(slot, if @jobs[slot].attempts_left == 0 { :set_aside } else { retry_in })
 }
@@ -656,9 +711,15 @@ fn Ring.take_back(edit self, slot: Slot, retry_in: Line) {
 fn Ring.send_to_back(edit self, slot: Slot, line: Line) {
   proved require slot < @jobs.size, @jobs[slot].id < @next_id
   proved require @jobs[slot].line != :vacant or @jobs.size - @size_of(:vacant) < @next_id
-  proved require line == :set_aside or (line.state == :waiting and @jobs[slot].attempts_left > 0)
+  proved require line == :set_aside
+    or (line is :waiting | :overdue and @jobs[slot].attempts_left > 0)
   proved require every other, job in @jobs {
     other == slot or job.line == :vacant or job.id != @jobs[slot].id
+  }
+
+  claim @moves_only(slot, old self) and @jobs[slot] == Job { ..(old @jobs)[slot], line }
+  claim every other, job in @jobs {
+    if other != slot and job.line == line { @lines.is_before(other, slot) }
   }
 
   leave(@jobs[slot].line, slot, edit @lines, edit @deadlines, edit @starts)
@@ -668,7 +729,20 @@ fn Ring.send_to_back(edit self, slot: Slot, line: Line) {
 
 // Keeps a job out of line until its start time.
 fn Ring.delay(edit self, slot: Slot, start: MonotonicTime) {
-  proved require slot < @jobs.size
+  proved require slot < @jobs.size, @jobs[slot].id < @next_id, @jobs[slot].attempts_left > 0
+  proved require @jobs[slot].line == :in_progress
+    or (@jobs[slot].line == :vacant
+      and @jobs.size - @size_of(:vacant) < @next_id
+      and @starts.added + @size_of(:in_progress) < @next_id + @deadlines.added)
+  proved require every other, job in @jobs {
+    other == slot or job.line == :vacant or job.id != @jobs[slot].id
+  }
+
+  claim @moves_only(slot, old self) and @jobs[slot] == Job { ..(old @jobs)[slot], line: :delayed }
+  claim @starts.timer(slot)?.time == start
+  claim every other, job in @jobs {
+    if other != slot and job.line == :delayed { @starts.turn(other) < @starts.turn(slot) }
+  }
 
   leave(@jobs[slot].line, slot, edit @lines, edit @deadlines, edit @starts)
   @jobs[slot].reassign(:delayed, edit @line_sizes)
@@ -682,6 +756,14 @@ fn leave(line: Line, slot: Slot, edit lines: Chains, edit deadlines: Timers, edi
     :delayed => starts.has(slot)
     :vacant | :waiting | :overdue | :set_aside => lines.chain_of(slot) != no_chain
   }
+
+  claim lines.differs_only_at(old lines, slot)
+    and deadlines.differs_only_at(old deadlines, slot)
+    and starts.differs_only_at(old starts, slot)
+  claim deadlines.added == old deadlines.added and starts.added == old starts.added
+  claim lines.chain_of(slot) == if line.is_timed { (old lines).chain_of(slot) } else { no_chain }
+  claim deadlines.has(slot) == (line != :in_progress and (old deadlines).has(slot))
+  claim starts.has(slot) == (line != :delayed and (old starts).has(slot))
 
   match line {
     :in_progress => deadlines.remove(slot)
@@ -715,7 +797,18 @@ spec fn Settings.end_of_pause(self, job: Job) -> MonotonicTime? {
 }
 
 spec fn BackOff.pause(self, attempt: Int) -> Duration {
+  claim @first_pause <= result <= @longest_pause
+
   if attempt <= 1 { @first_pause } else { min(@pause(attempt - 1) * 2, @longest_pause) }
+}
+
+proof fn stays_longest(back_off: BackOff, reached: Int, later: Int) {
+  decreases max(later - reached, 0)
+  claim if reached <= later and back_off.pause(reached) == back_off.longest_pause {
+    back_off.pause(later) == back_off.longest_pause
+  }
+
+  if later > reached { stays_longest(back_off, reached, later - 1) }
 }
 
 spec fn Ring.holds(self, job: Handle) -> Bool { @payload(job) is not none }
@@ -726,7 +819,7 @@ spec fn Ring.record(self, job: Handle) -> Job {
 }
 
 spec fn Ring.deadline(self, job: Handle) -> MonotonicTime? {
-  if @record(job).line == :in_progress { @deadlines.time(job.slot) } else { none }
+  @deadlines.timer(try @slot_of(job))?.time
 }
 
 // A job's deadline or its start time, whichever it has.
@@ -806,14 +899,99 @@ spec fn Ring.keeps_the_order_of(self, before: Ring) -> Bool {
   }
 }
 
+spec fn Ring.is_in_line(self, job: Handle) -> Bool { @record(job).line is :waiting | :overdue }
+
 spec fn Ring.is_due(self, job: Handle, now: MonotonicTime) -> Bool {
   @due_time(job) is some(time) and time <= now
 }
 
 spec fn Ring.is_ready(self, job: Handle, now: MonotonicTime) -> Bool {
-  @record(job).line is :waiting | :overdue or (@is_due(job, now) and @record(job).attempts_left > 0)
+  @is_in_line(job) or (@is_due(job, now) and @record(job).attempts_left > 0)
 }
 
 spec fn Job.after_failure(self, retry_in: Line) -> Job {
   Job { ..self, line: if @attempts_left > 0 { retry_in } else { :set_aside } }
+}
+
+// The private methods' claims are about slots, and use these.
+
+spec fn Ring.has_the_bytes_of(self, before: Ring) -> Bool {
+  @ring_id == before.ring_id
+    and @next_id == before.next_id
+    and identical(@settings, before.settings)
+    and identical(@payloads, before.payloads)
+}
+
+spec fn Ring.keeps_slot(self, slot: Int, before: Ring) -> Bool {
+  @jobs.get(slot) == before.jobs.get(slot)
+    and @lines.rank(slot) == before.lines.rank(slot)
+    and @deadlines.timer(slot) == before.deadlines.timer(slot)
+    and @starts.timer(slot) == before.starts.timer(slot)
+}
+
+spec fn Ring.moves_only(self, slot: Int, before: Ring) -> Bool {
+  @has_the_bytes_of(before)
+    and every other in 0..@jobs.size { other == slot or @keeps_slot(other, before) }
+}
+
+// Whether all that has changed is that some jobs that were due have timed out. They've gone behind
+// those that already had, and stayed in order.
+spec fn Ring.has_timed_out_some(self, before: Ring, now: MonotonicTime) -> Bool {
+  @has_the_bytes_of(before)
+    and every slot, job in @jobs {
+      @keeps_slot(slot, before)
+        or (before.deadlines.is_due(slot, now) and job == before.jobs[slot].after_failure(:overdue))
+    }
+    and every a in 0..@jobs.size {
+      every b in 0..@jobs.size {
+        if before.jobs[b].line == :in_progress
+            and @jobs[b].line == :overdue
+            and (before.jobs[a].line == :overdue or before.deadlines.is_before(a, b)) {
+          @jobs[a].line == :set_aside or @lines.is_before(a, b)
+        }
+      }
+    }
+}
+
+// The same, for delayed jobs that have joined the line.
+spec fn Ring.has_released_some(self, before: Ring, now: MonotonicTime) -> Bool {
+  @has_the_bytes_of(before)
+    and every slot, job in @jobs {
+      @keeps_slot(slot, before)
+        or (before.starts.is_due(slot, now) and job == Job { ..before.jobs[slot], line: :waiting })
+    }
+    and every a in 0..@jobs.size {
+      every b in 0..@jobs.size {
+        if before.jobs[b].line == :delayed
+            and @jobs[b].line == :waiting
+            and (before.jobs[a].line == :waiting or before.starts.is_before(a, b)) {
+          @lines.is_before(a, b)
+        }
+      }
+    }
+}
+
+// The job that's first in line after an expiry was ahead of every other that was ready.
+proof fn was_ahead(before: Ring, after: Ring, first: Handle, now: MonotonicTime) {
+  require every job: Handle { after.has_only_aged(job, before, now) }
+  require after.keeps_the_order_of(before), after.is_in_line(first)
+  require every other: Handle {
+    if other != first and after.is_in_line(other) { after.is_ahead(first, other) }
+  }
+
+  claim every other: Handle {
+    if other != first and before.is_ready(other, now) { before.is_ahead(first, other) }
+  } by {
+    prove before.is_ready(first, now)
+    prove after.is_in_line(other)
+    one_is_ahead(before, first, other)
+    one_is_ahead(after, first, other)
+  }
+}
+
+proof fn one_is_ahead(ring: Ring, a: Handle, b: Handle) {
+  require a != b,
+    ring.state(a) is some(:waiting | :in_progress),
+    ring.state(b) is some(:waiting | :in_progress)
+  claim ring.is_ahead(a, b) != ring.is_ahead(b, a)
 }

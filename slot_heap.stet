@@ -20,8 +20,41 @@ pub type SlotHeap { size: Size = 0, slots: List<Slot>, positions: List<u32> }
 
 pub spec fn SlotHeap.slot_count(self) -> Int { @slots.size }
 
+pub spec fn SlotHeap.holds(self, slot: Int) -> Bool {
+  0 <= slot < @positions.size and @positions[slot] < @size
+}
+
+// Whether no slot's timer comes before its parent's.
+pub spec fn SlotHeap.is_ordered_by(self, timers: [Timer]) -> Bool {
+  timers.size == @slot_count() and every at in 1..@size { @may_follow(at, (at - 1) / 2, timers) }
+}
+
+// Whether that would be so if the slot at this position had a timer that suited it.
+spec fn SlotHeap.is_ordered_around(self, gap: Int, timers: [Timer]) -> Bool {
+  timers.size == @slot_count() and every at in 1..@size {
+    if (at - 1) / 2 == gap {
+      gap == 0 or @may_follow(at, (gap - 1) / 2, timers)
+    } else {
+      at == gap or @may_follow(at, (at - 1) / 2, timers)
+    }
+  }
+}
+
+// Whether the timer at position `a` doesn't come before the one at `b`.
+spec fn SlotHeap.may_follow(self, a: Int, b: Int, timers: [Timer]) -> Bool {
+  require 0 <= a < @slots.size, 0 <= b < @slots.size, timers.size == @slots.size
+
+  not timers[@slots[a]].is_before(timers[@slots[b]])
+}
+
+pub spec fn SlotHeap.differs_only_at(self, before: SlotHeap, slot: Int) -> Bool {
+  @slot_count() == before.slot_count()
+    and every other in 0..@slot_count() { other == slot or @holds(other) == before.holds(other) }
+}
+
 pub fn SlotHeap.new(slot_count: Size) -> SlotHeap {
   proved require slot_count <= max_slots
+  claim result.slot_count() == slot_count and every slot in 0..slot_count { not result.holds(slot) }
 
   SlotHeap {
     slots: List.filled_by(slot_count, at => Slot(at)),
@@ -31,17 +64,24 @@ pub fn SlotHeap.new(slot_count: Size) -> SlotHeap {
 
 pub fn SlotHeap.has(self, slot: Slot) -> Bool {
   proved require slot < @slot_count()
+  claim result == @holds(slot)
 
   @positions[slot] < @size
 }
 
 // The slot whose timer comes first.
 pub fn SlotHeap.first(self) -> Slot? {
+  claim if result is some(slot) { @holds(slot) }
+  claim every slot in 0..@slot_count() {
+    if @holds(slot) { result is not none }
+  }
+
   if @size > 0 { @slots[0] } else { none }
 }
 
 pub fn SlotHeap.add(edit self, slot: Slot, timers: [Timer]) {
-  proved require slot < @slot_count(), not @has(slot), timers.size == @slot_count()
+  proved require slot < @slot_count(), not @holds(slot), @is_ordered_by(timers)
+  claim @holds(slot) and @differs_only_at(old self, slot) and @is_ordered_by(timers)
 
   last = @size
   @swap(@positions[slot], last)
@@ -50,7 +90,8 @@ pub fn SlotHeap.add(edit self, slot: Slot, timers: [Timer]) {
 }
 
 pub fn SlotHeap.remove(edit self, slot: Slot, timers: [Timer]) {
-  proved require slot < @slot_count(), @has(slot), timers.size == @slot_count()
+  proved require @holds(slot), @is_ordered_by(timers)
+  claim not @holds(slot) and @differs_only_at(old self, slot) and @is_ordered_by(timers)
 
   at = @positions[slot]
   @size -= 1
@@ -60,15 +101,24 @@ pub fn SlotHeap.remove(edit self, slot: Slot, timers: [Timer]) {
 
 // Moves the slot at this position up or down, to where it belongs.
 fn SlotHeap.settle(edit self, start: Size, timers: [Timer]) {
-  proved require start < @size, timers.size == @slot_count()
+  proved require start < @size, @is_ordered_around(start, timers)
+  claim @is_ordered_by(timers) and @size == old @size and @differs_only_at(old self, -1)
 
   var at = start
   while at > 0 and @is_before(at, parent_of(at), timers) {
+    decreases at
+    invariant at < @size and @size == old @size and @differs_only_at(old self, -1)
+    invariant @is_ordered_around(at, timers)
+
     @swap(at, parent_of(at))
     at = parent_of(at)
   }
 
   while 2 * at + 1 < @size {
+    decreases @size - at
+    invariant at < @size and @size == old @size and @differs_only_at(old self, -1)
+    invariant @is_ordered_around(at, timers) and (at == 0 or @may_follow(at, (at - 1) / 2, timers))
+
     left = 2 * at + 1
     child = if left + 1 < @size and @is_before(left + 1, left, timers) { left + 1 } else { left }
     if not @is_before(child, at, timers) { break }
@@ -92,3 +142,25 @@ fn SlotHeap.swap(edit self, a: Size, b: Size) {
 }
 
 fn parent_of(at: Size) -> Size { (at - 1) / 2 }
+
+// No slot in the heap comes before the first.
+pub proof fn first_is_earliest(heap: SlotHeap, timers: [Timer]) {
+  require heap.is_ordered_by(timers)
+  claim every slot in 0..heap.slot_count() {
+    if heap.holds(slot) {
+      heap.first() is some(first) and not timers[slot].is_before(timers[first])
+    }
+  }
+
+  prove every at in 0..heap.size { heap.may_follow(at, 0, timers) } by {
+    follows_the_root(heap, at, timers)
+  }
+}
+
+proof fn follows_the_root(heap: SlotHeap, at: Int, timers: [Timer]) {
+  require heap.is_ordered_by(timers), 0 <= at < heap.size
+  decreases at
+  claim heap.may_follow(at, 0, timers)
+
+  if at > 0 { follows_the_root(heap, (at - 1) / 2, timers) }
+}

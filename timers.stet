@@ -4,7 +4,7 @@
 // Times mostly arrive in order. A timer that comes after all those in the chain goes to its back,
 // and is added and removed in constant time. Any other goes in the heap, in logarithmic time.
 import ./chains { Chains, Slot, max_slots, no_chain }
-import ./slot_heap { SlotHeap, Timer }
+import ./slot_heap { SlotHeap, Timer, first_is_earliest }
 
 // The only chain.
 const in_order = 0
@@ -19,11 +19,30 @@ pub type Timers {
   claim @chain.slot_count == @timers.size
     and @chain.chain_count() == 1
     and @heap.slot_count() == @timers.size
+  claim every slot in 0..@timers.size {
+    @chain.chain_of(slot) == no_chain
+      or (@chain.chain_of(slot) == in_order and not @heap.holds(slot))
+  }
+  claim @heap.is_ordered_by(@timers)
+  claim every a in 0..@timers.size {
+    every b in 0..@timers.size {
+      if @chain.is_before(a, b) { not @timers[b].is_before(@timers[a]) }
+    }
+  }
+  // No two timers have the same turn.
+  claim every slot in 0..@timers.size {
+    if @has(slot) { @timers[slot].turn < @added }
+  }
+  claim every a in 0..@timers.size {
+    every b in 0..@timers.size {
+      if a != b and @has(a) and @has(b) { @timers[a].turn != @timers[b].turn }
+    }
+  }
 
 pub spec fn Timers.slot_count(self) -> Int { @timers.size }
 
 pub spec fn Timers.has(self, slot: Int) -> Bool {
-  0 <= slot < @timers.size and (@chain.chain_of(slot) != no_chain or @heap.has(Slot(slot)))
+  0 <= slot < @timers.size and (@chain.chain_of(slot) != no_chain or @heap.holds(slot))
 }
 
 pub spec fn Timers.turn(self, slot: Int) -> Int {
@@ -32,11 +51,29 @@ pub spec fn Timers.turn(self, slot: Int) -> Int {
 
 // Whether both slots have timers, and `a`'s comes first.
 pub spec fn Timers.is_before(self, a: Int, b: Int) -> Bool {
-  @has(a) and @has(b) and @timers[a].is_before(@timers[b])
+  @has(a)
+    and @has(b)
+    and (@timers[a].time < @timers[b].time
+      or (@timers[a].time == @timers[b].time and @turn(a) < @turn(b)))
+}
+
+pub spec fn Timers.timer(self, slot: Int) -> Timer? {
+  if @has(slot) { @timers[slot] } else { none }
+}
+
+pub spec fn Timers.is_due(self, slot: Int, now: MonotonicTime) -> Bool {
+  @has(slot) and @timers[slot].time <= now
+}
+
+pub spec fn Timers.differs_only_at(self, before: Timers, slot: Int) -> Bool {
+  @slot_count() == before.slot_count()
+    and every other in 0..@slot_count() { other == slot or @timer(other) == before.timer(other) }
 }
 
 pub fn Timers.new(slot_count: Size) -> Timers {
   proved require slot_count <= max_slots
+  claim result.slot_count() == slot_count and result.added == 0
+  claim every slot in 0..slot_count { not result.has(slot) }
 
   // The list isn't filled with zeros, so that the system provides its pages now.
   Timers {
@@ -54,6 +91,14 @@ pub fn Timers.time(self, slot: Slot) -> MonotonicTime {
 
 // The slot whose timer comes first.
 pub fn Timers.first(self) -> Slot? {
+  claim if result is some(slot) { @has(slot) }
+  claim every other in 0..@slot_count() {
+    if @has(other) {
+      result is some(slot) and (slot == other or @is_before(slot, other))
+    }
+  }
+
+  proof first_is_earliest(@heap, @timers)
   chained = @chain.first(in_order) else return @heap.first()
   heaped = @heap.first() else return chained
   if @timers[heaped].is_before(@timers[chained]) { heaped } else { chained }
@@ -63,12 +108,19 @@ pub fn Timers.first_time(self) -> MonotonicTime? { @timers[try @first()].time }
 
 // The first slot, if its time is `now` or earlier.
 pub fn Timers.first_due(self, now: MonotonicTime) -> Slot? {
+  claim if result is some(slot) { @is_due(slot, now) and @first() == slot }
+  claim every slot in 0..@slot_count() {
+    if @is_due(slot, now) { result is not none }
+  }
+
   slot = try @first()
   if @timers[slot].time <= now { slot } else { none }
 }
 
 pub fn Timers.add(edit self, slot: Slot, time: MonotonicTime) {
-  proved require slot < @slot_count(), not @has(slot)
+  proved require slot < @slot_count(), not @has(slot), @added < u64.max_value()
+  claim @timer(slot) == Timer { time, turn: old @added } and @added == old @added + 1
+  claim @differs_only_at(old self, slot)
 
   turn = @added
   @added += 1
@@ -77,6 +129,7 @@ pub fn Timers.add(edit self, slot: Slot, time: MonotonicTime) {
 
 pub fn Timers.remove(edit self, slot: Slot) {
   proved require @has(slot)
+  claim not @has(slot) and @differs_only_at(old self, slot) and @added == old @added
 
   if @heap.has(slot) { @heap.remove(slot, @timers) } else { @chain.remove(slot) }
 }
@@ -84,6 +137,9 @@ pub fn Timers.remove(edit self, slot: Slot) {
 // Makes a timer's time the later of its own and this one. It keeps its turn.
 pub fn Timers.postpone(edit self, slot: Slot, time: MonotonicTime) {
   proved require @has(slot)
+  claim (old self).timer(slot) is some(was)
+    and @timer(slot) == Timer { ..was, time: max(was.time, time) }
+  claim @differs_only_at(old self, slot) and @added == old @added
 
   timer = @timers[slot]
   if time <= timer.time { return }
@@ -92,7 +148,12 @@ pub fn Timers.postpone(edit self, slot: Slot, time: MonotonicTime) {
 }
 
 fn Timers.insert(edit self, slot: Slot, timer: Timer) {
-  proved require slot < @slot_count(), not @has(slot)
+  proved require slot < @slot_count(), not @has(slot), timer.turn < @added
+  proved require every other in 0..@slot_count() {
+    if @has(other) { @timers[other].turn != timer.turn }
+  }
+
+  claim @timer(slot) == timer and @differs_only_at(old self, slot) and @added == old @added
 
   @timers[slot] = timer
   if @chain.last(in_order) is some(last) and timer.is_before(@timers[last]) {
