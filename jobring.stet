@@ -147,8 +147,8 @@ pub unique type Ring {
       }
     }
   }
-  // Only `push` uses up an id, so no id is given out twice.
-  claim every pub method except [push] { @next_id == old @next_id }
+  // Only a push uses up an id, so no id is given out twice.
+  claim every pub method except [push, push_at] { @next_id == old @next_id }
   claim every pub method {
     @ring_id == old @ring_id and identical(@settings, old @settings)
   }
@@ -166,7 +166,7 @@ pub unique type Ring {
   }
   // A worker keeps its job, and its deadline, until it reports, asks for more time or the ring is
   // told the time.
-  claim every pub method except [acknowledge, reject, extend, deliver, expire] {
+  claim every pub method except [acknowledge, reject, reject_until, extend, deliver, expire] {
     every job: Handle {
       if (old self).state(job) == :in_progress {
         @record(job) == (old self).record(job) and @deadline(job) == (old self).deadline(job)
@@ -197,7 +197,7 @@ pub unique type Ring {
       }
     }
   }
-  claim every pub method except [push, acknowledge] { @used_bytes() == old @used_bytes() }
+  claim every pub method except [push, push_at, acknowledge] { @used_bytes() == old @used_bytes() }
 
 // Allocates all the memory that the ring will ever use: capacity + max_job_size bytes, and 128 more
 // for each of max_jobs.
@@ -236,16 +236,13 @@ pub fn Ring.new(settings: Settings) -> Ring uses Random {
 
 // Copies a job into the ring, at the back of the line. If it needs space that old jobs have pinned,
 // and they pin enough, they're moved first, oldest first and no more of them than it takes.
-//
-// With a `start`, the job is delayed until `deliver` or `expire` is next told that time or a later
-// one, and only then joins the line.
-pub fn Ring.push(edit self, payload: [u8], start: MonotonicTime? = none) -> Handle fails Refusal {
+pub fn Ring.push(edit self, payload: [u8]) -> Handle fails Refusal {
   claim if fails { identical(self, old self) }
   claim if succeeds { result.id == old @next_id and @next_id == result.id + 1 }
   claim if succeeds {
     @state(result) == :waiting
       and @payload(result) == some(payload)
-      and @waits_for(start, result)
+      and @is_last_in(:waiting, result)
       and @record(result).attempts == 0
       and @record(result).attempts_left == @settings.max_attempts
       and result.ring_id == @ring_id
@@ -283,6 +280,7 @@ pub fn Ring.push(edit self, payload: [u8], start: MonotonicTime? = none) -> Hand
 
   claim (@relocated_bytes() > old @relocated_bytes()) == (succeeds and needs_pinned_space)
   claim if succeeds and needs_pinned_space { pinned >= threshold }
+  claim if succeeds { @has_a_delay_to_spare() }  // `push_at` relies on this.
 
   if payload.size > @settings.max_job_size { fail :too_large }
   slot = @first_in(:vacant) else fail :too_many_jobs
@@ -293,9 +291,46 @@ pub fn Ring.push(edit self, payload: [u8], start: MonotonicTime? = none) -> Hand
 
   @jobs[slot] = Job { id: @next_id, line: :vacant, attempts_left: @settings.max_attempts }
   @next_id += 1
-  if start is some(time) { @delay(slot, time) } else { @send_to_back(slot, :waiting) }
+  @send_to_back(slot, :waiting)
   @payloads.add(slot, payload)
   @handle_of(slot)
+}
+
+// Pushes a job that's delayed until `deliver` or `expire` is next told `start` or a later time.
+// Only then does it join the back of the line.
+pub fn Ring.push_at(edit self, payload: [u8], start: MonotonicTime) -> Handle fails Refusal {
+  claim if fails { identical(self, old self) }
+  claim if succeeds { result.id == old @next_id and @next_id == result.id + 1 }
+  claim if succeeds {
+    @state(result) == :waiting
+      and @payload(result) == some(payload)
+      and @start_time(result) == start
+      and @is_last_in(:delayed, result)
+      and @record(result).attempts == 0
+      and @record(result).attempts_left == @settings.max_attempts
+      and @used_bytes() == old @used_bytes() + payload.size
+  }
+
+  claim every other: Handle {
+    if (old self).state(other) is not none {
+      @leaves_alone(other, old self)
+    } else {
+      not @holds(other) or (succeeds and other == result)
+    }
+  }
+
+  claim (fails :too_large) == (payload.size > @settings.max_job_size)
+  claim if fails :too_many_jobs {
+    @count(:waiting) + @count(:in_progress) + @count(:set_aside) == @settings.max_jobs
+  }
+
+  claim if fails :no_room {
+    payload.size + @settings.threshold() > @settings.capacity - @used_bytes()
+  }
+
+  job = @push(payload)
+  @delay(job.slot, start)
+  job
 }
 
 // Hands out the job whose turn it is, or returns none if no job is in line. It first does what
@@ -390,32 +425,35 @@ pub fn Ring.acknowledge(edit self, job: Handle) -> Bool {
   true
 }
 
-// Reports that a delivery failed, without waiting for its deadline. The job is delayed until
-// `start`, or else by the ring's back-off. With neither, it goes to the back of the line. If that
-// was its last attempt, it's set aside at once. Returns false, and does nothing, if the delivery
-// has already ended.
-pub fn Ring.reject(edit self, delivery: Delivery, start: MonotonicTime? = none) -> Bool {
+// Reports that a delivery failed, without waiting for its deadline. The job is delayed if the ring
+// has a back-off, and otherwise goes to the back of the line. If that was its last attempt, it's
+// set aside at once. Returns false, and does nothing, if the delivery has already ended.
+pub fn Ring.reject(edit self, delivery: Delivery) -> Bool {
   spec job = delivery.job
   spec before = (old self).record(job)
-  spec retry_at = start else (old @settings).end_of_pause(before)
 
   claim result == (before.line == :in_progress and before.attempts == delivery.attempt)
   claim result or identical(self, old self)
-  claim if result {
-    @record(job) == before.after_failure(if retry_at is none { :waiting } else { :delayed })
-      and @is_last_in(@record(job).line, job)
-      and @start_time(job) == if before.attempts_left > 0 { retry_at } else { none }
-  }
-
+  claim if result { @has_rejected(job, old self, @settings.end_of_pause(before)) }
   claim every other: Handle { other == job or @leaves_alone(other, old self) }
 
   slot = @slot_leased_by(delivery) else return false
-  if @jobs[slot].attempts_left > 0 and (start else @backed_off_start(slot)) is some(time) {
-    @delay(slot, time)
-  } else {
-    @take_back(slot, :waiting)
-  }
+  @retry(slot, @backed_off_start(slot))
+  true
+}
 
+// Rejects a delivery, and delays the job until `start` in place of any pause.
+pub fn Ring.reject_until(edit self, delivery: Delivery, start: MonotonicTime) -> Bool {
+  spec job = delivery.job
+  spec before = (old self).record(job)
+
+  claim result == (before.line == :in_progress and before.attempts == delivery.attempt)
+  claim result or identical(self, old self)
+  claim if result { @has_rejected(job, old self, start) }
+  claim every other: Handle { other == job or @leaves_alone(other, old self) }
+
+  slot = @slot_leased_by(delivery) else return false
+  @retry(slot, start)
   true
 }
 
@@ -699,6 +737,18 @@ fn Ring.release_delayed(edit self, now: MonotonicTime) {
   }
 }
 
+// Ends a delivery that its worker rejected.
+fn Ring.retry(edit self, slot: Slot, start: MonotonicTime?) {
+  proved require slot < @jobs.size, @jobs[slot].line == :in_progress
+  claim @moves_only(slot, old self) and @has_rejected(@handle_of(slot), old self, start)
+
+  if start is some(time) and @jobs[slot].attempts_left > 0 {
+    @delay(slot, time)
+  } else {
+    @take_back(slot, :waiting)
+  }
+}
+
 // Ends a delivery that failed.
 fn Ring.take_back(edit self, slot: Slot, retry_in: Line) {
   proved require slot < @jobs.size,
@@ -718,6 +768,7 @@ fn Ring.send_to_back(edit self, slot: Slot, line: Line) {
   }
 
   claim @moves_only(slot, old self) and @jobs[slot] == Job { ..(old @jobs)[slot], line }
+  claim if (old self).has_a_delay_to_spare() { @has_a_delay_to_spare() }
   claim every other, job in @jobs {
     if other != slot and job.line == line { @lines.is_before(other, slot) }
   }
@@ -729,15 +780,9 @@ fn Ring.send_to_back(edit self, slot: Slot, line: Line) {
 
 // Keeps a job out of line until its start time.
 fn Ring.delay(edit self, slot: Slot, start: MonotonicTime) {
-  proved require slot < @jobs.size, @jobs[slot].id < @next_id, @jobs[slot].attempts_left > 0
+  proved require slot < @jobs.size, @jobs[slot].attempts_left > 0
   proved require @jobs[slot].line == :in_progress
-    or (@jobs[slot].line == :vacant
-      and @jobs.size - @size_of(:vacant) < @next_id
-      and @starts.added + @size_of(:in_progress) < @next_id + @deadlines.added)
-  proved require every other, job in @jobs {
-    other == slot or job.line == :vacant or job.id != @jobs[slot].id
-  }
-
+    or (@jobs[slot].line == :waiting and @has_a_delay_to_spare())
   claim @moves_only(slot, old self) and @jobs[slot] == Job { ..(old @jobs)[slot], line: :delayed }
   claim @starts.timer(slot)?.time == start
   claim every other, job in @jobs {
@@ -842,9 +887,13 @@ spec fn Ring.is_last_in(self, line: Line, job: Handle) -> Bool {
   }
 }
 
-// Whether a job is the latest to be delayed, until `start`, or else the last in line.
-spec fn Ring.waits_for(self, start: MonotonicTime?, job: Handle) -> Bool {
-  @start_time(job) == start and @is_last_in(if start is none { :waiting } else { :delayed }, job)
+// Whether a job's delivery has failed, and it's now set aside, delayed until `start`, or else in
+// line. Wherever it went, it was the last to arrive.
+spec fn Ring.has_rejected(self, job: Handle, before: Ring, start: MonotonicTime?) -> Bool {
+  was = before.record(job)
+  @record(job) == was.after_failure(if start is none { :waiting } else { :delayed })
+    and @is_last_in(@record(job).line, job)
+    and @start_time(job) == if was.attempts_left > 0 { start } else { none }
 }
 
 // Whether a job has the state, bytes, attempts, times and turn that it had before.
@@ -914,6 +963,10 @@ spec fn Job.after_failure(self, retry_in: Line) -> Job {
 }
 
 // The private methods' claims are about slots, and use these.
+
+spec fn Ring.has_a_delay_to_spare(self) -> Bool {
+  @starts.added + @size_of(:in_progress) < @next_id + @deadlines.added
+}
 
 spec fn Ring.has_the_bytes_of(self, before: Ring) -> Bool {
   @ring_id == before.ring_id

@@ -9,7 +9,6 @@ pub fn call_every_method(
   delivery: Delivery,
   state: State,
   now: MonotonicTime,
-  start: MonotonicTime?,
 ) {
   claim never allocates
   claim never frees
@@ -18,24 +17,23 @@ pub fn call_every_method(
   job = delivery.job
   _ = ring.deliver(now)
   ring.expire(now)
-  _ = ring.extend(delivery, now)
-  _ = (ring.acknowledge(job), ring.reject(delivery, start), ring.revive(job), ring.relocate())
+  _ = (ring.extend(delivery, now), ring.reject_until(delivery, now))
+  _ = (ring.acknowledge(job), ring.reject(delivery), ring.revive(job), ring.relocate())
   _ = (ring.first_set_aside(), ring.next_set_aside(job), ring.next_deadline())
   _ = (ring.payload(job), ring.state(job), ring.count(state))
   _ = (ring.start_time(job), ring.delayed_count())
   _ = (ring.used_bytes(), ring.pinned_bytes(), ring.relocated_bytes())
-  _ = ring.push(payload, start)
+  _ = (ring.push(payload), ring.push_at(payload, now))
 }
 
 // The other claims are about calls that return, so a panic would satisfy them. Of the ring's
-// methods, only `push`, `deliver` and `relocate` can panic, when a counter is full.
+// methods, only the pushes, `deliver` and `relocate` can panic, when a counter is full.
 pub fn call_without_panic(
   edit ring: Ring,
   jobs: [Handle; 4],
-  delivery: Delivery,
+  deliveries: [Delivery; 3],
   state: State,
   now: MonotonicTime,
-  start: MonotonicTime?,
 ) {
   claim never panics
 
@@ -44,8 +42,8 @@ pub fn call_without_panic(
   _ = (ring.payload(jobs[1]), ring.state(jobs[1]), ring.count(state))
   _ = (ring.start_time(jobs[1]), ring.delayed_count())
   _ = (ring.used_bytes(), ring.pinned_bytes(), ring.relocated_bytes())
-  _ = ring.extend(delivery, now)
-  _ = (ring.reject(delivery, start), ring.revive(jobs[2]), ring.acknowledge(jobs[3]))
+  _ = (ring.extend(deliveries[0], now), ring.reject_until(deliveries[1], now))
+  _ = (ring.reject(deliveries[2]), ring.revive(jobs[2]), ring.acknowledge(jobs[3]))
   ring.expire(now)
 }
 

@@ -39,7 +39,7 @@ fn start_in_shuffled_order() {
 
   began = Clock.monotonic()
   var ring = ring_for(count)
-  for offset in offsets { _ = ring.push("", began + offset * 1ms) }
+  for offset in offsets { _ = ring.push_at("", began + offset * 1ms) }
   for offset in 0..count {
     delivery = ring.deliver(began + (count - 1) * 1ms) else panic("a job was lost")
     if offsets[delivery.job.id] != offset { panic("a job started out of order") }
@@ -64,7 +64,7 @@ fn report_in_shuffled_order() {
     is_current = if number % 2 == 0 {
       ring.extend(delivery, time)
     } else {
-      ring.reject(delivery, time)
+      ring.reject_until(delivery, time)
     }
 
     if not is_current { panic("a delivery ended too soon") }

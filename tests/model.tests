@@ -63,7 +63,11 @@ fn Pair.run(edit self, step: Step) {
     :push(size, seconds) => {
       start = seconds.map(time => at(time))
       payload = List.filled_by(size, i => u8.wrap(@handles.size * 11 + i))
-      job = @ring.push(payload, start) catch refusal {
+      job = (if start is some(time) {
+        @ring.push_at(payload, time)
+      } else {
+        @ring.push(payload)
+      }) catch refusal {
         expect @plain.refusal(size) == refusal
         return
       }
@@ -88,8 +92,13 @@ fn Pair.run(edit self, step: Step) {
     }
     :reject(back, seconds) => if picked(@deliveries, back) is some(delivery) {
       start = seconds.map(time => at(time))
-      expect @ring.reject(delivery, start)
-        == @plain.reject(delivery.job.id, delivery.attempt, start)
+      is_rejected = if start is some(time) {
+        @ring.reject_until(delivery, time)
+      } else {
+        @ring.reject(delivery)
+      }
+
+      expect is_rejected == @plain.reject(delivery.job.id, delivery.attempt, start)
     }
     :extend(back, time) => if picked(@deliveries, back) is some(delivery) {
       expect @ring.extend(delivery, at(time))
@@ -191,7 +200,7 @@ test "whatever their ids, a ring does nothing with another's handles and deliver
     other.run(step)
     for delivery in home.deliveries {
       expect not other.ring.extend(delivery, MonotonicTime.distant_future())
-      expect not other.ring.reject(delivery)
+      expect not other.ring.reject(delivery) and not other.ring.reject_until(delivery, at(0))
     }
 
     for job in home.handles {

@@ -24,10 +24,10 @@ fn drain(edit ring: Ring, now: MonotonicTime) -> List<Handle> {
 
 test "delayed jobs join the back of the line, in order of their start times" {
   var ring = Ring.new(usual)
-  a = ring.push("A", at(10))
+  a = ring.push_at("A", at(10))
   b = ring.push("B")
-  c = ring.push("C", at(5))
-  d = ring.push("D", start: at(10))
+  c = ring.push_at("C", at(5))
+  d = ring.push_at("D", at(10))
   expect ring.count(:waiting) == 4 and ring.delayed_count() == 3 and ring.next_deadline() == at(5)
   expect ring.state(a) == :waiting and ring.start_time(a) == at(10) and ring.start_time(b) is none
 
@@ -40,7 +40,7 @@ test "delayed jobs join the back of the line, in order of their start times" {
 
 test "a delayed job keeps its start time and its bytes when it's moved" {
   var ring = Ring.new(Settings { ..usual, capacity: 100 })
-  a = ring.push("0123456789", at(50))
+  a = ring.push_at("0123456789", at(50))
   b = ring.push("b".repeat(60))
   c = ring.push("c".repeat(10))
   expect ring.acknowledge(b)
@@ -54,9 +54,9 @@ test "a delayed job keeps its start time and its bytes when it's moved" {
 
 test "a start time goes with its job, and a job that has joined the line stays there" {
   var ring = Ring.new(usual)
-  a = ring.push("A", at(10))
+  a = ring.push_at("A", at(10))
   expect ring.acknowledge(a)
-  b = ring.push("B", at(20))
+  b = ring.push_at("B", at(20))
   expect not ring.acknowledge(a)
   expect ring.start_time(a) is none and ring.next_deadline() == at(20)
   expect ring.deliver(at(10)) is none
@@ -70,7 +70,7 @@ test "a start time goes with its job, and a job that has joined the line stays t
 test "a start time that has passed only counts once the ring is next told so" {
   var ring = Ring.new(usual)
   ring.expire(at(100))
-  late = ring.push("late", at(10))
+  late = ring.push_at("late", at(10))
   expect ring.start_time(late) == at(10)
   expect ring.deliver(at(10) - 1us) is none
 
@@ -82,14 +82,14 @@ test "a job that timed out goes before one that started earlier" {
   var ring = Ring.new(usual)
   slow = ring.push("slow")
   _ = ring.deliver(at(0))
-  delayed = ring.push("delayed", at(1))
+  delayed = ring.push_at("delayed", at(1))
   if each(false, true) { ring.expire(at(1)) }
   expect drain(edit ring, at(30)) == [slow, delayed]
 }
 
 test "a job may start at the latest possible time" {
   var ring = Ring.new(usual)
-  job = ring.push("job", MonotonicTime.distant_future())
+  job = ring.push_at("job", MonotonicTime.distant_future())
   expect not ring.revive(job)
   expect ring.deliver(MonotonicTime.distant_future() - 1us) is none
   expect ring.deliver(MonotonicTime.distant_future())?.job == job
@@ -100,11 +100,11 @@ test "a rejection may name a start time, unless that was the last attempt" {
     Ring.new(Settings { ..each(usual, with_pauses(1s, 1h), with_pauses(1h, 1h)), max_attempts: 2 })
   job = ring.push("job")
   first = try ring.deliver(at(0))
-  expect ring.reject(first, at(100))
-  expect not ring.reject(first, at(200))
+  expect ring.reject_until(first, at(100))
+  expect not ring.reject_until(first, at(200))
   expect ring.start_time(job) == at(100) and ring.deliver(at(99)) is none
 
-  expect ring.reject(try ring.deliver(at(100)), at(200))
+  expect ring.reject_until(try ring.deliver(at(100)), at(200))
   expect ring.state(job) == :set_aside and ring.start_time(job) is none
   expect ring.next_deadline() is none
 }
@@ -114,10 +114,10 @@ test "equal start times go in the order of the delays, and not of the pushes" {
   a = ring.push("A")
   b = ring.push("B")
   (first, second) = (try ring.deliver(at(0)), try ring.deliver(at(0)))
-  expect ring.reject(second, at(10))
-  c = ring.push("C", at(10))
-  later = ring.push("later", at(11))
-  expect ring.reject(first, at(10))
+  expect ring.reject_until(second, at(10))
+  c = ring.push_at("C", at(10))
+  later = ring.push_at("later", at(11))
+  expect ring.reject_until(first, at(10))
   expect drain(edit ring, at(11)) == [b, c, a, later]
 }
 
@@ -147,7 +147,7 @@ test "a timeout brings no pause, but counts towards the doubling" {
   expect ring.reject(second)
   expect ring.start_time(job) == at(32)
 
-  expect ring.reject(try ring.deliver(at(32)), at(100))
+  expect ring.reject_until(try ring.deliver(at(32)), at(100))
   expect ring.deliver(at(99)) is none
   expect ring.deliver(at(100))?.attempt == 4
 }
@@ -223,4 +223,14 @@ test "more time doesn't change when a pause is counted from, or how long it is" 
   expect ring.extend(delivery, at(500))
   expect ring.reject(delivery)
   expect ring.start_time(job) == at(6) and ring.next_deadline() == at(6)
+}
+
+// A port's operations have no default arguments, so another parameter would break such a program.
+shared port Queue = Ring { push, deliver, reject }
+
+test "a program that shares a ring's own methods through a port still builds"
+    with Queue = Ring.new(usual) {
+  job = Queue.push("job")
+  expect Queue.reject(try Queue.deliver(at(0)))
+  expect Queue.deliver(at(0))?.job == job
 }

@@ -25,7 +25,11 @@ unique type Office {
 }
 
 fn Office.submit(edit self, text: Str, start: MonotonicTime?) -> Bool {
-  pushed = @ring.push(text, start) catch _ {
+  pushed = (if start is some(time) {
+    @ring.push_at(text, time)
+  } else {
+    @ring.push(text)
+  }) catch _ {
     // Jobs that are set aside would fill the ring in the end.
     if @ring.first_set_aside() is some(job) {
       expect @ring.revive(job)
