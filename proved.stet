@@ -101,3 +101,63 @@ pub fn deliver_then_wait(
       or (second is not none and (is_offered_again or ring.state(first.job) == :waiting))
   }
 }
+
+// A delayed job isn't handed out early, even if it's moved, and doesn't hold up a job that comes
+// after it. Once the ring is told its start time, it's in line, and stays there.
+pub fn push_then_wait(
+  edit ring: Ring,
+  payloads: ([u8], [u8]),
+  start: MonotonicTime,
+  now: MonotonicTime,
+  earlier: MonotonicTime,
+) -> Bool {
+  claim result
+
+  job = ring.push_at(payloads.0, start) catch _ { return true }
+  _ = ring.push(payloads.1) catch _ { return true }
+  _ = ring.relocate()
+  delivery = ring.deliver(now) else return false
+  if now < start { return delivery.job != job and ring.start_time(job) == start }
+  if delivery.job == job { return true }
+  ring.state(job) == :waiting and ring.start_time(job) is none and ring.deliver(earlier) is not none
+}
+
+// A worker that has asked for more time keeps its job until the later of its two deadlines.
+pub fn extend_then_wait(
+  edit ring: Ring,
+  start: MonotonicTime,
+  asked: MonotonicTime,
+  now: MonotonicTime,
+) -> Bool {
+  claim result
+
+  delivery = ring.deliver(start) else return true
+  if not ring.extend(delivery, asked) { return false }
+  ring.expire(now)
+  (ring.state(delivery.job) == :in_progress) == (now < start + ring.settings.timeout or now < asked)
+}
+
+// With a back-off, a job that's rejected is never retried at once, or put off for too long.
+pub fn deliver_then_reject(edit ring: Ring, now: MonotonicTime) -> Bool {
+  claim result
+
+  back_off = ring.settings.back_off else return true
+  delivery = ring.deliver(now) else return true
+  if not ring.reject(delivery) { return false }
+  start = ring.start_time(delivery.job) else return ring.state(delivery.job) == :set_aside
+  now + back_off.first_pause <= start <= now + back_off.longest_pause
+}
+
+// A worker that gets no job, and sleeps until the next deadline, misses nothing. Nor is that
+// deadline one that has passed, which would keep it from sleeping.
+pub fn sleep_until_next_deadline(
+  edit ring: Ring,
+  now: MonotonicTime,
+  later: MonotonicTime,
+) -> Bool {
+  claim result
+
+  if ring.deliver(now) is not none { return true }
+  if ring.next_deadline() is some(next) and next <= max(now, later) { return now < next }
+  ring.deliver(later) is none
+}
