@@ -384,7 +384,9 @@ pub fn Ring.expire(edit self, now: MonotonicTime) {
   claim @keeps_the_order_of(old self)
 
   @take_back_timed_out(now)
-  @release_delayed(now)
+
+  // This test keeps rings that delay nothing from paying for it.
+  if @size_of(:delayed) > 0 { @release_delayed(now) }
 }
 
 // The earliest of all deadlines and start times. An idle worker can sleep until then, or until a
@@ -758,7 +760,7 @@ fn Ring.take_back(edit self, slot: Slot, retry_in: Line) {
   @send_to_back(slot, if @jobs[slot].attempts_left == 0 { :set_aside } else { retry_in })
 }
 
-fn Ring.send_to_back(edit self, slot: Slot, line: Line) {
+inline fn Ring.send_to_back(edit self, slot: Slot, line: Line) {
   proved require slot < @jobs.size, @jobs[slot].id < @next_id
   proved require @jobs[slot].line != :vacant or @jobs.size - @size_of(:vacant) < @next_id
   proved require line == :set_aside
@@ -795,7 +797,13 @@ fn Ring.delay(edit self, slot: Slot, start: MonotonicTime) {
 }
 
 // Takes a slot out of the line that it's in. The caller puts it in another.
-fn leave(line: Line, slot: Slot, edit lines: Chains, edit deadlines: Timers, edit starts: Timers) {
+inline fn leave(
+  line: Line,
+  slot: Slot,
+  edit lines: Chains,
+  edit deadlines: Timers,
+  edit starts: Timers,
+) {
   proved require match line {
     :in_progress => deadlines.has(slot)
     :delayed => starts.has(slot)

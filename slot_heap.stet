@@ -66,7 +66,8 @@ pub fn SlotHeap.has(self, slot: Slot) -> Bool {
   proved require slot < @slot_count()
   claim result == @holds(slot)
 
-  @positions[slot] < @size
+  // The heap is usually empty, and then this saves reading a position from memory.
+  @size > 0 and @positions[slot] < @size
 }
 
 // The slot whose timer comes first.

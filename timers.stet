@@ -117,7 +117,7 @@ pub fn Timers.first_due(self, now: MonotonicTime) -> Slot? {
   if @timers[slot].time <= now { slot } else { none }
 }
 
-pub fn Timers.add(edit self, slot: Slot, time: MonotonicTime) {
+pub inline fn Timers.add(edit self, slot: Slot, time: MonotonicTime) {
   proved require slot < @slot_count(), not @has(slot), @added < u64.max_value()
   claim @timer(slot) == Timer { time, turn: old @added } and @added == old @added + 1
   claim @differs_only_at(old self, slot)
@@ -127,7 +127,7 @@ pub fn Timers.add(edit self, slot: Slot, time: MonotonicTime) {
   @insert(slot, Timer { time, turn })
 }
 
-pub fn Timers.remove(edit self, slot: Slot) {
+pub inline fn Timers.remove(edit self, slot: Slot) {
   proved require @has(slot)
   claim not @has(slot) and @differs_only_at(old self, slot) and @added == old @added
 
@@ -147,7 +147,7 @@ pub fn Timers.postpone(edit self, slot: Slot, time: MonotonicTime) {
   @insert(slot, Timer { ..timer, time })
 }
 
-fn Timers.insert(edit self, slot: Slot, timer: Timer) {
+inline fn Timers.insert(edit self, slot: Slot, timer: Timer) {
   proved require slot < @slot_count(), not @has(slot), timer.turn < @added
   proved require every other in 0..@slot_count() {
     if @has(other) { @timers[other].turn != timer.turn }
