@@ -125,6 +125,19 @@ pub fn Chains.next(self, slot: Slot) -> Slot? {
   @slot_at(@links[slot].next)
 }
 
+pub fn Chains.previous(self, slot: Slot) -> Slot? {
+  proved require @chain_of(slot) != no_chain
+  claim if result is some(previous) { @is_before(previous, slot) }
+  claim every other in 0..@slot_count {
+    if @is_before(other, slot) {
+      result is some(previous) and (previous == other or @is_before(other, previous))
+    }
+  }
+
+  prove @links[@links[slot].previous].next == slot
+  @slot_at(@links[slot].previous)
+}
+
 pub fn Chains.push_front(edit self, chain: Size, slot: Slot) {
   proved require chain < @chain_count(), slot < @slot_count, @chain_of(slot) == no_chain
   claim @chain_of(slot) == chain and @differs_only_at(old self, slot)
@@ -145,6 +158,22 @@ pub fn Chains.push_back(edit self, chain: Size, slot: Slot) {
   @link_after(@links[@end_of(chain)].previous, slot)
 }
 
+pub fn Chains.insert_after(edit self, previous: Slot, slot: Slot) {
+  proved require @chain_of(previous) != no_chain, slot < @slot_count, @chain_of(slot) == no_chain
+  claim @chain_of(slot) == @chain_of(previous) and @rank(slot) == @rank(previous) + 1
+  claim every other in 0..@slot_count {
+    if other != slot {
+      @chain_of(other) == (old self).chain_of(other)
+        and @rank(other)
+          == (old self).rank(other) + if (old self).is_before(previous, other) { 1 } else { 0 }
+    }
+  }
+
+  claim @slot_count == old @slot_count and @chain_count() == old @chain_count()
+
+  @link_after(previous, slot)
+}
+
 // Takes a slot out of the chain that it's in.
 pub fn Chains.remove(edit self, slot: Slot) {
   proved require @chain_of(slot) != no_chain
@@ -162,11 +191,10 @@ pub spec fn Chains.differs_only_at(self, before: Chains, slot: Int) -> Bool {
     and every other in 0..@slot_count { other == slot or @place(other) == before.place(other) }
 }
 
-// `previous` is a chain's own link, or its last slot.
+// `previous` is a slot, or a chain's own link.
 fn Chains.link_after(edit self, previous: u32, slot: Slot) {
   proved require previous < @links.size, @places[previous].chain != no_chain
   proved require slot < @slot_count, @chain_of(slot) == no_chain
-  proved require previous >= @slot_count or @links[previous].next >= @slot_count
 
   next = @links[previous].next
   spec Place { chain, rank } = @places[previous]
@@ -175,10 +203,16 @@ fn Chains.link_after(edit self, previous: u32, slot: Slot) {
   @links[previous].next = slot
   @links[next].previous = slot
   @places = proof_only(
-    @places.with_item_at(slot, Place {
-      chain,
-      rank: if is_first { @places[next].rank - 1 } else { rank + 1 },
-    })
+    @places
+      .map(place => if not is_first and place.chain == chain and place.rank > rank {
+        Place { chain, rank: place.rank + 1 }
+      } else {
+        place
+      })
+      .with_item_at(slot, Place {
+        chain,
+        rank: if is_first { @places[next].rank - 1 } else { rank + 1 },
+      })
   )
 }
 

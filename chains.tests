@@ -1,9 +1,11 @@
 type FewSlots = u32 where it < 5
 type FewChains = Int where 0 <= it < 2
 
-type Step = push_front(FewChains, FewSlots) | push_back(FewChains, FewSlots) | remove(FewSlots)
-
-fn Chains.previous(self, slot: Slot) -> Slot? { @slot_at(@links[slot].previous) }
+type Step =
+  | push_front(FewChains, FewSlots)
+  | push_back(FewChains, FewSlots)
+  | insert_after(FewSlots, FewSlots)
+  | remove(FewSlots)
 
 fn walk(start: Slot?, step: fn(Slot) -> Slot?) -> List<Slot> {
   var slots = List<Slot>(), at = start
@@ -26,6 +28,13 @@ test "chains agree with plain lists, read from either end" (steps: List<Step>) {
       :push_back(chain, slot) => if not lists.any(list => list.has(slot)) {
         chains.push_back(chain, slot)
         lists[chain].push(slot)
+      }
+      :insert_after(previous, slot) => if not lists.any(list => list.has(slot)) {
+        for edit list in lists {
+          at = list.find(previous) else continue
+          chains.insert_after(previous, slot)
+          list.insert(at + 1, slot)
+        }
       }
       :remove(slot) => for edit list in lists {
         at = list.find(slot) else continue

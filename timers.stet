@@ -1,13 +1,17 @@
 // At most one timer for each slot, kept so that the first is always at hand. Timers with the same
 // time go in the order that they were added.
 //
-// Times mostly arrive in order. A timer that comes after all those in the chain goes to its back,
-// and is added and removed in constant time. Any other goes in the heap, in logarithmic time.
+// Times mostly arrive in order, or nearly so, as when a worker reads the clock before another one
+// and reaches the ring after it. A timer that belongs near the back of the chain goes there, and is
+// added and removed in constant time. Any other goes in the heap, in logarithmic time.
 import ./chains { Chains, Slot, max_slots, no_chain }
 import ./slot_heap { SlotHeap, Timer, first_is_earliest }
 
 // The only chain.
 const in_order = 0
+
+// How many timers a new one may pass at the back of the chain. Beyond that, the heap is as quick.
+const max_passed = 8
 
 pub type Timers {
   // How many timers have been added, which is the next one's turn.
@@ -156,9 +160,29 @@ inline fn Timers.insert(edit self, slot: Slot, timer: Timer) {
   claim @timer(slot) == timer and @differs_only_at(old self, slot) and @added == old @added
 
   @timers[slot] = timer
-  if @chain.last(in_order) is some(last) and timer.is_before(@timers[last]) {
-    @heap.add(slot, @timers)
+  var ahead = @chain.last(in_order), passed = 0
+  while ahead is some(other) and timer.is_before(@timers[other]) {
+    decreases max_passed - passed
+    invariant passed <= max_passed and if ahead is some(at) { @chain.chain_of(at) == in_order }
+    invariant every later in 0..@timers.size {
+      if @chain.chain_of(later) == in_order
+          and (if ahead is some(at) { @chain.is_before(at, later) } else { true }) {
+        timer.is_before(@timers[later])
+      }
+    }
+
+    if passed == max_passed {
+      @heap.add(slot, @timers)
+      return
+    }
+
+    ahead = @chain.previous(other)
+    passed += 1
+  }
+
+  if ahead is some(other) {
+    @chain.insert_after(other, slot)
   } else {
-    @chain.push_back(in_order, slot)
+    @chain.push_front(in_order, slot)
   }
 }

@@ -1,10 +1,17 @@
 fn at(seconds: Int) -> MonotonicTime { MonotonicTime.distant_past() + seconds * 1s }
 
-test "only a timer that's out of order goes in the heap" {
-  var timers = Timers.new(5)
-  for slot, seconds in [1, 2, 2, 1, 3] { timers.add(Slot(slot), at(seconds)) }
-  expect List.filled_by(5, slot => timers.heap.has(Slot(slot)))
-    == [false, false, false, true, false]
+test "only a timer that's far out of order goes in the heap" {
+  later = each(0..=max_passed + 1)
+  var timers = Timers.new(later + 2)
+  timers.add(0, at(1))
+  for slot in 1..=later { timers.add(Slot(slot), at(2)) }
+
+  last = Slot(later + 1)
+  timers.add(last, at(1))
+  expect timers.heap.has(last) == (later > max_passed)
+  expect timers.first() == 0
+  timers.remove(0)
+  expect timers.first() == last
 }
 
 test "a timer is due at its time, and not before" {
@@ -20,8 +27,20 @@ type Seconds = Int where 0 <= it < 5
 // A toggle removes the slot's timer if it has one, and otherwise adds one for that time.
 type Step = toggle(FewSlots, Seconds) | postpone(FewSlots, Seconds) | remove_first
 
-test "timers agree with a plain list, in the order that they were added" (steps: List<Step>) {
-  var timers = Timers.new(8), plain = List<(Slot, MonotonicTime)>()
+test "timers agree with a plain list, in the order that they were added" (
+  is_crowded: Bool,
+  steps: List<Step>,
+) {
+  var timers = Timers.new(9 + max_passed), plain = List<(Slot, MonotonicTime)>()
+
+  // These timers send every earlier one to the heap.
+  if is_crowded {
+    for slot in 8..=8 + max_passed {
+      timers.add(Slot(slot), at(3))
+      plain.push((Slot(slot), at(3)))
+    }
+  }
+
   for step in steps {
     match step {
       :toggle(slot, seconds) => if plain.find_where(entry => entry.0 == slot) is some(found) {

@@ -27,7 +27,7 @@ unique type Pair {
 
 fn Pair.new(
   spare_bytes: Small,
-  max_jobs: Small,
+  max_jobs: Size,
   retries: Small,
   threshold: Small?,
   pauses: (Small, Small)?,
@@ -126,10 +126,8 @@ fn Pair.compare(self) {
     expect @ring.count(state) == @plain.jobs.count(job => job.state == state)
   }
 
-  deadlines = @plain.ids(:in_progress).map(id => @plain.jobs[id].deadline)
-  starts = @plain.jobs.filter_map(job => job.start)
-  expect @ring.next_deadline() == (deadlines + starts).min()
-  expect @ring.delayed_count() == starts.size
+  expect @ring.next_deadline() == @plain.next_deadline()
+  expect @ring.delayed_count() == @plain.jobs.count(job => job.start is not none)
   expect @ring.used_bytes() == @plain.used_bytes()
   expect @ring.pinned_bytes() == @plain.pinned_bytes()
   expect @ring.relocated_bytes() == @plain.relocated_bytes
@@ -184,6 +182,34 @@ test "it still agrees after many laps" (
 
     pair.compare()
   }
+}
+
+// With few jobs, no timer is far enough out of order to go in a heap.
+test "it agrees with many jobs, whose times come in any order" (
+  pauses: (Small, Small)?,
+  seed: u32,
+) {
+  var pair = Pair.new(0, 80, 9, none, pauses), rng = random.new(seed)
+  for _ in 0..30 {
+    pair.run(:push(0, 20 + rng.below(20)))
+    pair.run(:push(0, none))
+    pair.run(:deliver(10 + rng.below(5)))
+  }
+
+  for number in 0..80 {
+    time = number / 2 + rng.below(10)
+    pair.run(match rng.below(8) {
+      0 => :push(0, time)
+      1..=3 => :deliver(time)
+      4 => :acknowledge(rng.below(80))
+      5 => :reject(rng.below(30), if rng.below(2) == 0 { time } else { none })
+      else => :extend(rng.below(30), time + 10)
+    })
+
+    expect pair.ring.next_deadline() == pair.plain.next_deadline()
+  }
+
+  pair.compare()
 }
 
 // Both rings take the same steps, so each handle of one has a twin in the other. They draw from a

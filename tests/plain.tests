@@ -109,6 +109,12 @@ pub fn PlainRing.ids(self, state: State) -> List<Int> {
     .sorted_by(id => @jobs[id].since)
 }
 
+pub fn PlainRing.next_deadline(self) -> MonotonicTime? {
+  @jobs
+    .filter_map(job => if job.state == :in_progress { some(job.deadline) } else { job.start })
+    .min()
+}
+
 pub fn PlainRing.used_bytes(self) -> Int { @owners.count(id => not @is_finished(id)) }
 
 pub fn PlainRing.pinned_bytes(self) -> Int { @owners.count(id => @is_finished(id)) }
