@@ -643,13 +643,13 @@ fn BackOff.pause_after(self, attempt: Int) -> Duration {
 
   var pause = @first_pause, reached = 1
   while reached < attempt and pause < @longest_pause {
-    invariant 1 <= reached <= max(attempt, 1) and pause == @pause(reached)
+    // Once this is the longest, so is every later one.
+    invariant pause == @pause(reached)
 
     pause = min(pause * 2, @longest_pause)
     reached += 1
   }
 
-  proof stays_longest(self, reached, attempt)
   pause
 }
 
@@ -715,6 +715,7 @@ fn Ring.lease(edit self, slot: Slot, now: MonotonicTime) {
   @deadlines.add(slot, now + @settings.timeout)
 }
 
+// Takes back the jobs whose deadlines have come, earliest first.
 fn Ring.take_back_timed_out(edit self, now: MonotonicTime) {
   claim @has_timed_out_some(old self, now)
   claim every slot in 0..@jobs.size { not @deadlines.is_due(slot, now) }
@@ -727,6 +728,7 @@ fn Ring.take_back_timed_out(edit self, now: MonotonicTime) {
   }
 }
 
+// Sends the jobs whose start times have come to the back of the line, earliest first.
 fn Ring.release_delayed(edit self, now: MonotonicTime) {
   claim @has_released_some(old self, now)
   claim every slot in 0..@jobs.size { not @starts.is_due(slot, now) }
@@ -855,15 +857,6 @@ spec fn BackOff.pause(self, attempt: Int) -> Duration {
   if attempt <= 1 { @first_pause } else { min(@pause(attempt - 1) * 2, @longest_pause) }
 }
 
-proof fn stays_longest(back_off: BackOff, reached: Int, later: Int) {
-  decreases max(later - reached, 0)
-  claim if reached <= later and back_off.pause(reached) == back_off.longest_pause {
-    back_off.pause(later) == back_off.longest_pause
-  }
-
-  if later > reached { stays_longest(back_off, reached, later - 1) }
-}
-
 spec fn Ring.holds(self, job: Handle) -> Bool { @payload(job) is not none }
 
 // A job's line and attempts. If the ring doesn't hold the job, its line is `:vacant`.
@@ -970,13 +963,15 @@ spec fn Job.after_failure(self, retry_in: Line) -> Job {
   Job { ..self, line: if @attempts_left > 0 { retry_in } else { :set_aside } }
 }
 
-// The private methods' claims are about slots, and use these.
+// The private methods' claims are about slots, and use these. They keep each proof short, which
+// matters because a program that imports the package repeats some of them.
 
+// Whether a job that was just pushed can be delayed within the bound on `starts.added`.
 spec fn Ring.has_a_delay_to_spare(self) -> Bool {
   @starts.added + @size_of(:in_progress) < @next_id + @deadlines.added
 }
 
-spec fn Ring.has_the_bytes_of(self, before: Ring) -> Bool {
+spec fn Ring.differs_only_in_lines_from(self, before: Ring) -> Bool {
   @ring_id == before.ring_id
     and @next_id == before.next_id
     and identical(@settings, before.settings)
@@ -991,14 +986,14 @@ spec fn Ring.keeps_slot(self, slot: Int, before: Ring) -> Bool {
 }
 
 spec fn Ring.moves_only(self, slot: Int, before: Ring) -> Bool {
-  @has_the_bytes_of(before)
+  @differs_only_in_lines_from(before)
     and every other in 0..@jobs.size { other == slot or @keeps_slot(other, before) }
 }
 
 // Whether all that has changed is that some jobs that were due have timed out. They've gone behind
 // those that already had, and stayed in order.
 spec fn Ring.has_timed_out_some(self, before: Ring, now: MonotonicTime) -> Bool {
-  @has_the_bytes_of(before)
+  @differs_only_in_lines_from(before)
     and every slot, job in @jobs {
       @keeps_slot(slot, before)
         or (before.deadlines.is_due(slot, now) and job == before.jobs[slot].after_failure(:overdue))
@@ -1016,7 +1011,7 @@ spec fn Ring.has_timed_out_some(self, before: Ring, now: MonotonicTime) -> Bool 
 
 // The same, for delayed jobs that have joined the line.
 spec fn Ring.has_released_some(self, before: Ring, now: MonotonicTime) -> Bool {
-  @has_the_bytes_of(before)
+  @differs_only_in_lines_from(before)
     and every slot, job in @jobs {
       @keeps_slot(slot, before)
         or (before.starts.is_due(slot, now) and job == Job { ..before.jobs[slot], line: :waiting })

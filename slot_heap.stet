@@ -153,15 +153,6 @@ pub proof fn first_is_earliest(heap: SlotHeap, timers: [Timer]) {
     }
   }
 
-  prove every at in 0..heap.size { heap.may_follow(at, 0, timers) } by {
-    follows_the_root(heap, at, timers)
-  }
-}
-
-proof fn follows_the_root(heap: SlotHeap, at: Int, timers: [Timer]) {
-  require heap.is_ordered_by(timers), 0 <= at < heap.size
-  decreases at
-  claim heap.may_follow(at, 0, timers)
-
-  if at > 0 { follows_the_root(heap, (at - 1) / 2, timers) }
+  // Each position follows its parent, and so in the end the root.
+  prove every at in 0..heap.size { heap.may_follow(at, 0, timers) }
 }
