@@ -30,17 +30,13 @@ These hold for delayed jobs too.
 - A job times out at its deadline exactly, but only once `deliver` or `expire` is told that time. Until then it's in progress, and its worker may still reject it or ask for more time.
 - A job that's delivered at `MonotonicTime.distant_future()` is due at once, since no deadline is later than that.
 - A job that timed out goes ahead of all other waiting jobs. Those that time out together are offered again in the order of their deadlines, and those with the same deadline in the order they were delivered, even if one was given more time.
-- Asking for more time makes the deadline the later of the old and the new, and uses no attempt. It works just when rejecting that delivery would, and otherwise returns false and changes nothing.
-- The next deadline is the earliest of all deadlines and start times.
 
 ### Start times
 - A job that's given a start time is delayed until `deliver` or `expire` is next told that time or a later one. That's so even if the ring was told a later time before.
-- A delayed job is waiting, and counts as waiting. It takes its space, and can be moved or acknowledged. Only a delayed job has a start time.
+- A delayed job takes its space, and can be moved or acknowledged. It can't be revived, since it isn't set aside.
 - When its time comes it joins the back of the line, and stays there even if a later call gives an earlier time. Jobs that join together go in order of their start times, and equal ones in the order that they were delayed.
-- A rejected job is set aside at once if that was its last attempt. Otherwise it's delayed until the start time that the rejection names, or else by the ring's back-off. With neither, it goes to the back of the line.
-- Back-off delays a job until the time of the rejected delivery plus a pause. That's the first pause for its first attempt, doubled for each further attempt, up to the longest. Start times stop at `MonotonicTime.distant_future()`.
-- Attempts that timed out count towards the doubling, but a timeout brings no pause. Nor does reviving, which starts the doubling again.
-- The first pause must be above zero, and the longest no shorter. Other pauses are refused with a panic, as other bad settings are.
+- A rejected job that isn't delayed or set aside goes to the back of the line.
+- Asking for more time doesn't change when a pause is counted from.
 
 ### Cost
 - A call may take logarithmic time for each job that it acts on, but never a step for each job that's delayed or in progress, whatever order the times come in.

@@ -1,10 +1,10 @@
 # jobring
-A queue of variable-length jobs in a fixed ring of bytes. Workers acknowledge jobs in any order, and a job that isn't acknowledged in time is offered again. One that keeps failing is set aside. When a slow job pins the finished space behind it, it's copied to the head of the ring, and keeps its handle, its bytes and its turn.
+A queue of variable-length jobs in a fixed ring of bytes. Workers acknowledge jobs in any order, and a job that isn't acknowledged in time is offered again. One that keeps failing is set aside. A job can wait for a start time, and one that's rejected can wait for a pause that doubles. When a slow job pins the finished space behind it, it's copied to the head of the ring, and keeps its handle, its bytes and its turn.
 
 Add the package with `stet add PATH/TO/jobring local/jobring`, and write `may use Random` below its entry in package.stet, so that each ring can draw an id. Then:
 
 ```stet
-import local/jobring { Ring, Settings }
+import local/jobring { BackOff, Ring, Settings }
 
 fn main() {
   var ring = Ring.new(Settings {
@@ -13,6 +13,7 @@ fn main() {
     max_job_size: 4096,
     timeout: 30s,
     max_attempts: 5,
+    back_off: BackOff { first_pause: 1s, longest_pause: 5m },  // This is optional.
   })
 
   _ = ring.push("resize photo 17")  // This fails if the ring is full.
@@ -31,54 +32,68 @@ The ring reads no clock and takes no lock. demo/main.stet shows several workers 
 | Call | What it does |
 |-|-|
 | `push(payload)` | Stores a job and returns its handle, or fails with `:too_large`, `:too_many_jobs` or `:no_room`. |
+| `push_at(payload, start)` | The same, but the job is delayed until `deliver` or `expire` is next told `start` or a later time. It then joins the back of the line. |
 | `deliver(now)` | Hands out the next job. Those that timed out go first, and the rest in order. |
 | `payload(job)` | Borrows a job's bytes, in one piece. |
 | `acknowledge(job)` | Removes a job in any state, even after its deadline. Returns false if it's already gone. |
-| `reject(delivery)` | Counts a failed attempt, and sends the job to the back. Returns false if that delivery is over. |
-| `expire(now)`, `next_deadline()` | Takes back the jobs that timed out, as `deliver` does, and says when the next one will. |
+| `reject(delivery)` | Counts a failed attempt, and sends the job to the back, or delays it if the ring has a `back_off`. Returns false if that delivery is over. |
+| `reject_until(delivery, start)` | The same, but the job is delayed until `start`, in any ring. |
+| `extend(delivery, deadline)` | Makes a delivery's deadline the later of its own and this one, and uses no attempt. Returns false if that delivery is over. |
+| `expire(now)` | Takes back the jobs that timed out, and lets in those whose start times have come, as `deliver` does. |
+| `next_deadline()` | The earliest of all deadlines and start times. An idle worker can sleep until then, or until a job is pushed, rejected or revived. |
 | `first_set_aside()`, `next_set_aside(job)` | List the jobs that used up `max_attempts`. They keep their space until you acknowledge or revive them. |
 | `revive(job)` | Sends a job that was set aside to the back, with `max_attempts` more attempts. |
 | `relocate()` | Moves one old job now, if enough is pinned, so that a later `push` has less to do. |
-| `state(job)`, `count(state)` | A job is `:waiting`, `:in_progress`, `:acknowledged` or `:set_aside`. |
+| `state(job)`, `count(state)` | A job is `:waiting`, `:in_progress`, `:acknowledged` or `:set_aside`. A delayed job is `:waiting`. |
+| `start_time(job)`, `delayed_count()` | A job's start time, which is none unless it's delayed, and how many jobs are. |
 | `used_bytes()`, `pinned_bytes()`, `relocated_bytes()` | Say how the space is used, and how much has been copied. |
+
+With a `back_off`, a rejected job starts again at the time of that delivery plus a pause. That's `first_pause` for its first attempt, doubled for each further one, up to `longest_pause`. Attempts that timed out count towards the doubling, but a timeout brings no pause. Nor does `revive`, which starts the doubling again. Work that takes longer than its pause to fail has already used it up, so call `reject_until` if you want to wait from the time of the failure. Rejecting a job's last attempt sets it aside at once.
 
 A job may be delivered more than once, so its work should be safe to repeat. A handle belongs to the ring that made it, and every other ring ignores it, since each draws 128 random bits to tell itself apart. That needs a `Random` that doesn't repeat itself, and the one in a test with generated inputs does. So if such a test has several rings, say `with Random = FakeRandom.new()`, or give each ring a different `ring_id`.
 
 ## Space and time
-A ring takes `capacity + max_job_size + 64 * max_jobs` bytes, all at startup.
+A ring takes `capacity + max_job_size + 128 * max_jobs` bytes, all at startup.
 
 Jobs are moved when a `push` needs the space and at least `relocation_threshold` finished bytes are pinned. That's an eighth of the capacity unless you set it, so by default there's room for any job that leaves the ring at most 7/8 full. A threshold of 0 lets you use every byte, but a ring that's kept full may then copy most of its contents for each push.
 
-Calls take constant time, apart from copying bytes and taking back jobs that timed out. One `push` may move every job that the ring holds. A `deliver` whose `now` is earlier than that of jobs in progress takes a step for each of them. So read the clock for each delivery: if two workers each use one reading for a batch of 80,000, and the earlier reading arrives second, that takes 13 s.
+Times may come in any order. Apart from copying bytes, a call takes constant time for each job that it acts on while times come in order, or nearly so, and logarithmic time when they don't. One `push` may move every job that the ring holds, and one `deliver` or `expire` acts on every job that's due. A million jobs with shuffled start times are pushed and delivered in about 2 s. Two batches of 80,000 deliveries, with the earlier time second, take under 40 ms (test/any_order.stet).
+
+A program's first release repeats some of the package's proofs. For the example above, with an empty cache, it takes about 35 s on four cores.
 
 These are the times to push, deliver and acknowledge a job on one core, with acknowledgments in random order (`stet build bench/main.stet -o tmp/bench && tmp/bench`):
 
 | Load | A job | Bytes moved for each one pushed |
 |-|-:|-:|
-| Jobs of about 64 bytes, 64 in progress | 45 ns | 0 |
-| The same, with 1,000 that never finish | 45 ns | 0.06 |
-| A ring of 1 MiB that's kept full | 210 ns | 3.2 |
-| A ring of 64 MiB that's kept full | 620 ns | 2.6 |
-| Jobs of about 64 KiB | 8 µs | 0 |
+| Jobs of about 64 bytes, 64 in progress | 70 ns | 0 |
+| The same, with 1,000 that never finish | 75 ns | 0.06 |
+| A ring of 1 MiB that's kept full | 280 ns | 3.2 |
+| A ring of 64 MiB that's kept full | 750 ns | 2.6 |
+| Jobs of about 64 KiB | 9 µs | 0 |
 
 ## What's proved, and what's tested
 Proved, for any settings and any order of calls:
 - **No job is lost.** Each job that was accepted is in one state, and `count` gives the number in each. Only `acknowledge` removes a job, and that job never comes back. A job that's set aside is in the list that starts at `first_set_aside()`.
 - **A job's bytes are the ones that were pushed,** until it's acknowledged. No method changes them, whatever it adds, moves or removes.
-- **Moving a job keeps its turn.** `push` and `relocate` leave every job that was there with its state, bytes, attempts, deadline and turn. `acknowledge`, `reject` and `revive` do the same for every job but their own. A refused push changes nothing, and nor does a call that returns false.
+- **Moving a job keeps its turn.** `push`, `push_at` and `relocate` leave every job that was there with its state, bytes, attempts, deadline, start time and turn. `acknowledge`, `reject`, `reject_until`, `extend` and `revive` do the same for every job but their own. A refused push changes nothing, and nor does a call that returns false.
 - **An acknowledgment removes its own job or none.** A late one doesn't touch a newer job in the same slot, since no two pushes to a ring return the same id. Nor does it touch a ring that drew other random bits, or was given another `ring_id`. Each ring keeps all 128 bits of a draw of its own, whatever its settings.
-- **A job times out at its deadline, and never before.** That's `timeout` after the `now` that it was delivered at, or `MonotonicTime.distant_future()` if that's sooner. Once `deliver` or `expire` is told that time, the job waits again, or is set aside if that was the last of its `max_attempts`. `reject` ends just the delivery that it's given, and `revive` gives `max_attempts` more. `next_deadline()` is the earliest deadline.
-- **`deliver` hands out a job whenever one is waiting, and passes none over.** Jobs that timed out go first, and the rest in the order that they were pushed, rejected or revived.
-- **A slow job doesn't block the space behind it.** A push is accepted if the job is no larger than `max_job_size`, the ring holds fewer than `max_jobs`, and it would leave `relocation_threshold` bytes unused. One that would leave less is accepted just when it fits without the pinned bytes, or fits with them and `pinned_bytes()` has reached the threshold. So an empty ring has room for any job. A push moves jobs only if it needs pinned bytes, and `relocate` moves one just when enough are pinned. `used_bytes()` is the total size of the jobs held, and one push moves no more bytes than that.
+- **A job times out at its deadline, and never before.** That's `timeout` after the `now` that it was delivered at, or `MonotonicTime.distant_future()` if that's sooner, unless it's given more time. Once `deliver` or `expire` is told that time, the job waits again, or is set aside if that was the last of its `max_attempts`. A rejection ends just the delivery that it's given, and `revive` gives `max_attempts` more.
+- **More time never shortens a deadline.** `extend` works just when `reject` would, makes the deadline the later of the two, and changes nothing else about the job.
+- **A delayed job is never handed out early, and holds up no other.** It keeps its start time until it's acknowledged, or `deliver` or `expire` is told that time. From then on it's in line. `delayed_count()` is the number that are delayed.
+- **A rejected job waits as described above,** until the start time that was named, or else for exactly its pause. Start times stop at `MonotonicTime.distant_future()`.
+- **`deliver` hands out a job whenever one is in line or has come due with an attempt left, and passes none over.** Jobs that timed out go first, and the rest in the order that they joined the line. Those that time out together go by deadline, and then in the order that they were delivered. Those that start together go by start time, and then in the order that they were delayed.
+- **A worker that sleeps until `next_deadline()` misses nothing.** It's the earliest of all deadlines and start times.
+- **A slow job doesn't block the space behind it.** A push is accepted if the job is no larger than `max_job_size`, the ring holds fewer than `max_jobs`, and it would leave `relocation_threshold` bytes unused. That's proved of `push_at` too, and the rest of this only of `push`, which it calls. One that would leave less is accepted just when it fits without the pinned bytes, or fits with them and `pinned_bytes()` has reached the threshold. So an empty ring has room for any job. A push moves jobs only if it needs pinned bytes, and `relocate` moves one just when enough are pinned. `used_bytes()` is the total size of the jobs held, and one push moves no more bytes than that.
 - **After `Ring.new`, no method allocates or frees memory, and every call ends.** The proof is about a list of the methods, in proved.stet, and a test fails if a public function is missing from that list. Turning a refusal into text does allocate.
-- **No index, sum or conversion fails,** apart from the counters below. Only `Ring.new`, `push`, `deliver` and `relocate` can panic at all. That's proved of another list in proved.stet, which is kept by hand.
+- **No index, sum or conversion fails,** apart from the counters below. Only `Ring.new`, `push`, `push_at`, `deliver` and `relocate` can panic at all. That's proved of another list in proved.stet, which is kept by hand.
 
 Only tested:
 - That rings draw different bits (test/many_rings.stet makes a million).
 - That the system provides all of a ring's pages at startup, and that it takes the memory stated above (test/memory.stet).
-- The order of jobs that have the same deadline, and of those that are set aside by timing out.
+- The order of jobs that are set aside by timing out.
+- That a call takes no step for each job that's delayed or in progress (test/any_order.stet has time limits).
 - Which jobs are moved, that a push moves no more of them than it takes, and the exact value of `pinned_bytes()`.
 
-The tests also compare the ring with a plain version on generated steps, share one among tasks whose reports come late or never, check every byte of three million jobs, and fill a ring of more than 4 GiB. That last one is skipped on a machine with less than about 9 GiB free. How long calls take is only measured, by the benchmark.
+The tests also compare the ring with a plain version on generated steps, share one among tasks whose reports come late or never, check every byte of three million jobs, and fill a ring of more than 4 GiB. That last one is skipped on a machine with less than about 9 GiB free. How long calls take is only measured.
 
-Checked at run time, with a panic: that the settings make sense (`max_job_size <= capacity`, `max_jobs <= 2^32 - 8`, `timeout > 0s` and `max_attempts >= 1`), and that the counts of jobs, of a job's attempts and of bytes moved stay below 2^63. If the system refuses the ring's memory, `Ring.new` stops with Stet's out-of-memory error.
+Checked at run time, with a panic: that the settings make sense (`max_job_size <= capacity`, `max_jobs <= 2^32 - 8`, `timeout > 0s`, `max_attempts >= 1` and `0s < first_pause <= longest_pause`), and that the counts of jobs, of deliveries and of bytes moved stay below 2^63. If the system refuses the ring's memory, `Ring.new` stops with Stet's out-of-memory error.
