@@ -1,7 +1,7 @@
 # Notes
 
 ## Open questions about the spec
-None.
+- **Is it all right that a pattern `Delivery { job, attempt }` now has to end in `..`?** Programs that never hand a job back were to build unchanged, and one with that pattern doesn't. Two deliveries of a job can now have the same attempt number, so a `Delivery` needs a private field to tell them apart. Without it, a worker that had handed a job back could extend, reject or hand back the next worker's delivery, against rule 9. The field could go in the handle, but Stet would then refuse handles as the keys of a Map or a Set, which would break more programs.
 
 ## Rules that must always hold
 These hold for delayed jobs too.
@@ -15,6 +15,7 @@ These hold for delayed jobs too.
 7. No memory is allocated after startup.
 8. A delayed job is never handed out before the ring is told its start time. Until then it holds up no other job, and from then on it's in line.
 9. Asking for more time never shortens a deadline, and never affects another delivery.
+10. Handing a job back never sets it aside, and leaves it exactly the attempts that it had before that delivery.
 
 ## Other rules
 - A job may be empty. It takes a slot and no bytes.
@@ -27,7 +28,7 @@ These hold for delayed jobs too.
 
 ### Deadlines
 - Each delivery gets its exact deadline, even if `deliver` is told an earlier time than it was before.
-- A job times out at its deadline exactly, but only once `deliver` or `expire` is told that time. Until then it's in progress, and its worker may still reject it or ask for more time.
+- A job times out at its deadline exactly, but only once `deliver` or `expire` is told that time. Until then it's in progress, and its worker may still reject it, hand it back or ask for more time.
 - A job that's delivered at `MonotonicTime.distant_future()` is due at once, since no deadline is later than that.
 - A job that timed out goes ahead of all other waiting jobs. Those that time out together are offered again in the order of their deadlines, and those with the same deadline in the order they were delivered, even if one was given more time.
 
@@ -37,6 +38,12 @@ These hold for delayed jobs too.
 - When its time comes it joins the back of the line, and stays there even if a later call gives an earlier time. Jobs that join together go in order of their start times, and equal ones in the order that they were delayed.
 - A rejected job that isn't delayed or set aside goes to the back of the line.
 - Asking for more time doesn't change when a pause is counted from.
+
+### Handing back
+- A delivery can be handed back just when it could be rejected, and a job any number of times.
+- The job goes to the back of the line with no pause, even if it had timed out before, or is delayed if the worker names a start time.
+- Its next delivery has the same attempt number and a whole timeout, and the one that was handed back adds nothing to the doubling of its pauses.
+- A delivery that was handed back is over for good. It isn't equal to the next one, and can't be rejected, extended or handed back again. Acknowledging its job still counts, as any late acknowledgment does.
 
 ### Cost
 - A call may take logarithmic time for each job that it acts on, but never a step for each job that's delayed or in progress, whatever order the times come in.
