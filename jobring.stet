@@ -49,7 +49,13 @@ Handle is Equal
 pub type State = waiting | in_progress | acknowledged | set_aside
 
 // One offer of a job to a worker. A job's first is attempt 1.
-pub type Delivery { pub readonly job: Handle, pub readonly attempt: Int }
+pub type Delivery {
+  pub readonly job: Handle,
+  pub readonly attempt: Int,
+  // The turn of its deadline's timer, which tells it from the ring's other deliveries.
+  turn: u64,
+}
+
 Delivery is Equal
 
 pub type Refusal = too_large | too_many_jobs | no_room
@@ -81,7 +87,7 @@ const line_count = Line.all.size
 // The two small fields are side by side, so that this takes 32 bytes in a development build too.
 data Job {
   id: Int,
-  // This never starts again, even for a job that's revived, so it tells deliveries apart.
+  // This never starts again, even for a job that's revived.
   attempts: Int = 0,
   attempts_left: u32 = 0,
   line: Line,
@@ -341,7 +347,7 @@ pub fn Ring.deliver(edit self, now: MonotonicTime) -> Delivery? {
     if (old self).is_ready(job, now) { result is not none }
   }
 
-  claim if result is some(Delivery { job, attempt }) {
+  claim if result is some(Delivery { job, attempt, turn }) {
     before = (old self).record(job)
     (old self).is_ready(job, now)
       and attempt == before.attempts + 1
@@ -354,6 +360,7 @@ pub fn Ring.deliver(edit self, now: MonotonicTime) -> Delivery? {
       }
       and @deadline(job) == now + @settings.timeout
       and @is_last_in(:in_progress, job)
+      and turn == @turn(job)
   }
 
   // No job that's ready is passed over.
@@ -373,7 +380,7 @@ pub fn Ring.deliver(edit self, now: MonotonicTime) -> Delivery? {
   slot = try @first_in_line()
   proof was_ahead(at_first, self, @handle_of(slot), now)
   @lease(slot, now)
-  Delivery { job: @handle_of(slot), attempt: @jobs[slot].attempts }
+  Delivery { job: @handle_of(slot), attempt: @jobs[slot].attempts, turn: @deadlines.turn_of(slot) }
 }
 
 // Takes back each job in progress whose deadline is `now` or earlier. It waits again, or is set
@@ -434,7 +441,7 @@ pub fn Ring.reject(edit self, delivery: Delivery) -> Bool {
   spec job = delivery.job
   spec before = (old self).record(job)
 
-  claim result == (before.line == :in_progress and before.attempts == delivery.attempt)
+  claim result == (old self).is_current(delivery)
   claim result or identical(self, old self)
   claim if result { @has_rejected(job, old self, @settings.end_of_pause(before)) }
   claim every other: Handle { other == job or @leaves_alone(other, old self) }
@@ -447,9 +454,8 @@ pub fn Ring.reject(edit self, delivery: Delivery) -> Bool {
 // Rejects a delivery, and delays the job until `start` in place of any pause.
 pub fn Ring.reject_until(edit self, delivery: Delivery, start: MonotonicTime) -> Bool {
   spec job = delivery.job
-  spec before = (old self).record(job)
 
-  claim result == (before.line == :in_progress and before.attempts == delivery.attempt)
+  claim result == (old self).is_current(delivery)
   claim result or identical(self, old self)
   claim if result { @has_rejected(job, old self, start) }
   claim every other: Handle { other == job or @leaves_alone(other, old self) }
@@ -465,7 +471,7 @@ pub fn Ring.extend(edit self, delivery: Delivery, deadline: MonotonicTime) -> Bo
   spec job = delivery.job
   spec before = (old self).record(job)
 
-  claim result == (before.line == :in_progress and before.attempts == delivery.attempt)
+  claim result == (old self).is_current(delivery)
   claim result or identical(self, old self)
   claim if result {
     (old self).deadline(job) is some(was) and @deadline(job) == max(was, deadline)
@@ -663,8 +669,8 @@ fn Ring.slot_of(self, handle: Handle) -> Slot? {
 // Returns the job's slot if the job is still in progress under this delivery.
 fn Ring.slot_leased_by(self, delivery: Delivery) -> Slot? {
   slot = try @slot_of(delivery.job)
-  job = @jobs[slot]
-  if job.line == :in_progress and job.attempts == delivery.attempt { slot } else { none }
+  is_leased = @jobs[slot].line == :in_progress and @deadlines.turn_of(slot) == delivery.turn
+  if is_leased { slot } else { none }
 }
 
 fn Ring.handle_of(self, slot: Slot) -> Handle {
@@ -880,6 +886,11 @@ spec fn Ring.turn(self, job: Handle) -> Int {
     :delayed => @starts.turn(job.slot)
     :waiting | :overdue | :set_aside => @lines.rank(job.slot)
   }
+}
+
+// Whether a delivery's job is still in progress under it.
+spec fn Ring.is_current(self, delivery: Delivery) -> Bool {
+  @record(delivery.job).line == :in_progress and @turn(delivery.job) == delivery.turn
 }
 
 spec fn Ring.is_last_in(self, line: Line, job: Handle) -> Bool {

@@ -157,11 +157,11 @@ test "a job is offered again at its deadline, and ahead of the backlog" {
   second = ring.push("second")
   third = ring.push("third")
   expect ring.next_deadline() is none
-  expect ring.deliver(at(0s)) == Delivery { job: slow, attempt: 1 }
+  expect ring.deliver(at(0s)) == Delivery { job: slow, attempt: 1, turn: 0 }
   expect ring.next_deadline() == at(10s)
 
   expect ring.deliver(at(10s - 1us))?.job == second
-  expect ring.deliver(at(10s)) == Delivery { job: slow, attempt: 2 }
+  expect ring.deliver(at(10s)) == Delivery { job: slow, attempt: 2, turn: 2 }
   expect ring.deliver(at(10s))?.job == third
 }
 
@@ -214,8 +214,8 @@ test "a job that keeps failing is set aside with its bytes, and can be revived" 
 
   expect ring.revive(job)
   expect not ring.revive(job)
-  expect ring.deliver(at(1h)) == Delivery { job, attempt: 3 }
-  expect ring.deliver(at(2h)) == Delivery { job, attempt: 4 }
+  expect ring.deliver(at(1h)) == Delivery { job, attempt: 3, turn: 2 }
+  expect ring.deliver(at(2h)) == Delivery { job, attempt: 4, turn: 3 }
   expect ring.deliver(at(3h)) is none
 }
 

@@ -93,6 +93,13 @@ pub fn Timers.time(self, slot: Slot) -> MonotonicTime {
   @timers[slot].time
 }
 
+// No other timer has had this turn, or ever will.
+pub fn Timers.turn_of(self, slot: Slot) -> u64 {
+  proved require @has(slot)
+
+  @timers[slot].turn
+}
+
 // The slot whose timer comes first.
 pub fn Timers.first(self) -> Slot? {
   claim if result is some(slot) { @has(slot) }

@@ -54,8 +54,11 @@ fn at(seconds: Int) -> MonotonicTime {
   MonotonicTime.distant_past() + Duration.from_seconds(seconds)
 }
 
-fn picked<T: Copy>(items: [T], back: Size) -> T? {
-  if items.is_empty() { none } else { items[items.size - 1 - back % items.size] }
+// Returns an item and its position.
+fn picked<T: Copy>(items: [T], back: Size) -> (T, Int)? {
+  if items.is_empty() { return none }
+  position = items.size - 1 - back % items.size
+  (items[position], position)
 }
 
 fn Pair.run(edit self, step: Step) {
@@ -87,10 +90,10 @@ fn Pair.run(edit self, step: Step) {
       @ring.expire(at(time))
       @plain.expire(at(time))
     }
-    :acknowledge(back) => if picked(@handles, back) is some(job) {
+    :acknowledge(back) => if picked(@handles, back) is some((job, _)) {
       expect @ring.acknowledge(job) == @plain.acknowledge(job.id)
     }
-    :reject(back, seconds) => if picked(@deliveries, back) is some(delivery) {
+    :reject(back, seconds) => if picked(@deliveries, back) is some((delivery, number)) {
       start = seconds.map(time => at(time))
       is_rejected = if start is some(time) {
         @ring.reject_until(delivery, time)
@@ -98,13 +101,12 @@ fn Pair.run(edit self, step: Step) {
         @ring.reject(delivery)
       }
 
-      expect is_rejected == @plain.reject(delivery.job.id, delivery.attempt, start)
+      expect is_rejected == @plain.reject(number, start)
     }
-    :extend(back, time) => if picked(@deliveries, back) is some(delivery) {
-      expect @ring.extend(delivery, at(time))
-        == @plain.extend(delivery.job.id, delivery.attempt, at(time))
+    :extend(back, time) => if picked(@deliveries, back) is some((delivery, number)) {
+      expect @ring.extend(delivery, at(time)) == @plain.extend(number, at(time))
     }
-    :revive(back) => if picked(@handles, back) is some(job) {
+    :revive(back) => if picked(@handles, back) is some((job, _)) {
       expect @ring.revive(job) == @plain.revive(job.id)
     }
     :relocate => expect @ring.relocate()?.id == @plain.relocate()

@@ -20,6 +20,8 @@ pub data PlainRing {
   jobs: List<PlainJob> = [],
   // The id of each byte's job, from the oldest unfinished byte to the newest.
   owners: List<Int> = [],
+  // The id of each delivery's job. A delivery's number is its position here.
+  delivered: List<Int> = [],
   changes: Int = 0,
   relocated_bytes: Int = 0,
 }
@@ -43,6 +45,7 @@ pub fn PlainRing.deliver(edit self, now: MonotonicTime) -> Int? {
   @expire(now)
   in_line = @ids(:waiting).filter(id => @jobs[id].start is none)
   id = try in_line.min_by(id => (not @jobs[id].timed_out, @jobs[id].since))
+  @delivered.push(id)
   @jobs[id].attempts += 1
   @jobs[id].timed_out = false
   @jobs[id].delivered_at = now
@@ -73,15 +76,15 @@ pub fn PlainRing.acknowledge(edit self, id: Int) -> Bool {
   true
 }
 
-pub fn PlainRing.reject(edit self, id: Int, attempt: Int, start: MonotonicTime?) -> Bool {
-  if @jobs[id].state != :in_progress or @jobs[id].attempts != attempt { return false }
+pub fn PlainRing.reject(edit self, delivery: Int, start: MonotonicTime?) -> Bool {
+  id = @job_in_progress(delivery) else return false
   @count_failure(id)
   if @jobs[id].state == :waiting { @jobs[id].start = start else @end_of_pause(@jobs[id]) }
   true
 }
 
-pub fn PlainRing.extend(edit self, id: Int, attempt: Int, deadline: MonotonicTime) -> Bool {
-  if @jobs[id].state != :in_progress or @jobs[id].attempts != attempt { return false }
+pub fn PlainRing.extend(edit self, delivery: Int, deadline: MonotonicTime) -> Bool {
+  id = @job_in_progress(delivery) else return false
   @jobs[id].deadline = max(@jobs[id].deadline, deadline)
   true
 }
@@ -118,6 +121,12 @@ pub fn PlainRing.next_deadline(self) -> MonotonicTime? {
 pub fn PlainRing.used_bytes(self) -> Int { @owners.count(id => not @is_finished(id)) }
 
 pub fn PlainRing.pinned_bytes(self) -> Int { @owners.count(id => @is_finished(id)) }
+
+// A delivery's job, if that's in progress and hasn't been delivered since.
+fn PlainRing.job_in_progress(self, delivery: Int) -> Int? {
+  id = @delivered[delivery]
+  if @jobs[id].state == :in_progress and not @delivered[delivery + 1..].has(id) { id } else { none }
+}
 
 fn PlainRing.end_of_pause(self, job: PlainJob) -> MonotonicTime? {
   back_off = try @settings.back_off

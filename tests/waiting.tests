@@ -234,3 +234,13 @@ test "a program that shares a ring's own methods through a port still builds"
   expect Queue.reject(try Queue.deliver(at(0)))
   expect Queue.deliver(at(0))?.job == job
 }
+
+// Stet only allows that for a type whose `==` compares all of its fields.
+test "a program that uses handles and deliveries as keys still builds" {
+  var ring = Ring.new(usual)
+  jobs = Set.of([ring.push("job")])
+  delivery = try ring.deliver(at(0))
+  deliveries = Set.of([delivery])
+  expect jobs.has(delivery.job) and deliveries.has(delivery)
+  expect not deliveries.has(try ring.deliver(at(30)))
+}
