@@ -48,7 +48,8 @@ Handle is Equal
 
 pub type State = waiting | in_progress | acknowledged | set_aside
 
-// One offer of a job to a worker. A job's first is attempt 1.
+// One offer of a job to a worker. A job's first is attempt 1. If it's handed back, the next has the
+// same attempt number.
 pub type Delivery {
   pub readonly job: Handle,
   pub readonly attempt: Int,
@@ -87,7 +88,7 @@ const line_count = Line.all.size
 // The two small fields are side by side, so that this takes 32 bytes in a development build too.
 data Job {
   id: Int,
-  // This never starts again, even for a job that's revived.
+  // Its deliveries, less those that were handed back. This doesn't start again when it's revived.
   attempts: Int = 0,
   attempts_left: u32 = 0,
   line: Line,
@@ -139,6 +140,11 @@ pub unique type Ring {
   claim every job in @jobs {
     if job.line.state == :waiting { job.attempts_left > 0 }
   }
+  // A job in progress has used an attempt, which `hand_back` can return.
+  claim every job in @jobs {
+    in_use = if job.line == :in_progress { 1 } else { 0 }
+    job.attempts >= in_use and job.attempts_left + in_use <= @settings.max_attempts
+  }
   // It holds no more jobs than it has accepted.
   claim @jobs.size - @line_sizes[Int(Line.vacant)] <= @next_id
   // A job is delayed at most once for its push and once for each delivery that has ended. So
@@ -172,7 +178,15 @@ pub unique type Ring {
   }
   // A worker keeps its job, and its deadline, until it reports, asks for more time or the ring is
   // told the time.
-  claim every pub method except [acknowledge, reject, reject_until, extend, deliver, expire] {
+  claim every pub method except [
+    acknowledge,
+    reject,
+    reject_until,
+    hand_back,
+    extend,
+    deliver,
+    expire,
+  ] {
     every job: Handle {
       if (old self).state(job) == :in_progress {
         @record(job) == (old self).record(job) and @deadline(job) == (old self).deadline(job)
@@ -397,7 +411,7 @@ pub fn Ring.expire(edit self, now: MonotonicTime) {
 }
 
 // The earliest of all deadlines and start times. An idle worker can sleep until then, or until a
-// job is pushed, rejected or revived.
+// job is pushed, rejected, handed back or revived.
 pub fn Ring.next_deadline(self) -> MonotonicTime? {
   claim every job: Handle {
     if @due_time(job) is some(time) { result is some(next) and next <= time }
@@ -462,6 +476,26 @@ pub fn Ring.reject_until(edit self, delivery: Delivery, start: MonotonicTime) ->
 
   slot = @slot_leased_by(delivery) else return false
   @retry(slot, start)
+  true
+}
+
+// Ends a delivery without using an attempt, for a worker that couldn't start the job. The job goes
+// to the back of the line, with no pause. Returns false, and does nothing, if the delivery has
+// already ended.
+pub fn Ring.hand_back(edit self, delivery: Delivery) -> Bool {
+  spec job = delivery.job
+
+  claim result == (old self).is_current(delivery)
+  claim result or identical(self, old self)
+  claim if result { @has_handed_back(job, old self, :waiting) }
+  claim every other: Handle { other == job or @leaves_alone(other, old self) }
+
+  slot = @slot_leased_by(delivery) else return false
+  @deadlines.remove(slot)
+  @jobs[slot].reassign(:waiting, edit @line_sizes)
+  @jobs[slot].attempts -= 1
+  @jobs[slot].attempts_left += 1
+  @lines.push_back(Int(Line.waiting), slot)
   true
 }
 
@@ -906,6 +940,14 @@ spec fn Ring.has_rejected(self, job: Handle, before: Ring, start: MonotonicTime?
   @record(job) == was.after_failure(if start is none { :waiting } else { :delayed })
     and @is_last_in(@record(job).line, job)
     and @start_time(job) == if was.attempts_left > 0 { start } else { none }
+}
+
+// Whether a job has its latest attempt again, and was the last to arrive in this line.
+spec fn Ring.has_handed_back(self, job: Handle, before: Ring, line: Line) -> Bool {
+  was = before.record(job)
+  @is_last_in(line, job)
+    and @record(job)
+      == Job { ..was, line, attempts: was.attempts - 1, attempts_left: u32(was.attempts_left + 1) }
 }
 
 // Whether a job has the state, bytes, attempts, times and turn that it had before.

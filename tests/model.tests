@@ -14,6 +14,7 @@ type Step =
   | expire(Int)
   | acknowledge(Size)
   | reject(Size, Int?)
+  | hand_back(Size)
   | extend(Size, Int)
   | revive(Size)
   | relocate
@@ -83,7 +84,8 @@ fn Pair.run(edit self, step: Step) {
       offered = @ring.deliver(at(time))
       expect offered?.job == @plain.deliver(at(time)).map(id => @handles[id])
       delivery = offered else return
-      expect delivery.attempt == @plain.jobs[delivery.job.id].attempts
+      job = @plain.jobs[delivery.job.id]
+      expect delivery.attempt == job.deliveries - job.handed_back
       @deliveries.push(delivery)
     }
     :expire(time) => {
@@ -102,6 +104,9 @@ fn Pair.run(edit self, step: Step) {
       }
 
       expect is_rejected == @plain.reject(number, start)
+    }
+    :hand_back(back) => if picked(@deliveries, back) is some((delivery, number)) {
+      expect @ring.hand_back(delivery) == @plain.hand_back(number)
     }
     :extend(back, time) => if picked(@deliveries, back) is some((delivery, number)) {
       expect @ring.extend(delivery, at(time)) == @plain.extend(number, at(time))
@@ -170,7 +175,7 @@ test "it still agrees after many laps" (
   for number in 0..300 {
     time = number / 4 + rng.below(3)
     start: Int? = if rng.below(3) == 0 { time - 2 + rng.below(10) } else { none }
-    pair.run(match rng.below(18) {
+    pair.run(match rng.below(20) {
       0..=4 => :push(rng.below(10), start)
       5..=7 => :deliver(time)
       8 => :expire(time)
@@ -179,6 +184,7 @@ test "it still agrees after many laps" (
       13 => :reject(rng.below(4), start)
       14 => :revive(rng.below(12))
       15 | 16 => :extend(rng.below(4), time + rng.below(10))
+      17 | 18 => :hand_back(rng.below(4))
       else => :relocate
     })
 
@@ -200,11 +206,12 @@ test "it agrees with many jobs, whose times come in any order" (
 
   for number in 0..80 {
     time = number / 2 + rng.below(10)
-    pair.run(match rng.below(8) {
+    pair.run(match rng.below(9) {
       0 => :push(0, time)
       1..=3 => :deliver(time)
       4 => :acknowledge(rng.below(80))
       5 => :reject(rng.below(30), if rng.below(2) == 0 { time } else { none })
+      6 => :hand_back(rng.below(30))
       else => :extend(rng.below(30), time + 10)
     })
 
@@ -229,6 +236,7 @@ test "whatever their ids, a ring does nothing with another's handles and deliver
     for delivery in home.deliveries {
       expect not other.ring.extend(delivery, MonotonicTime.distant_future())
       expect not other.ring.reject(delivery) and not other.ring.reject_until(delivery, at(0))
+      expect not other.ring.hand_back(delivery)
     }
 
     for job in home.handles {

@@ -5,7 +5,8 @@ import jobring { Refusal, Settings, State }
 pub data PlainJob {
   payload: List<u8>,
   state: State = :waiting,
-  attempts: Int = 0,
+  deliveries: Int = 0,
+  handed_back: Int = 0,
   failures: Int = 0,
   timed_out: Bool = false,
   deadline: MonotonicTime = MonotonicTime.distant_past(),
@@ -46,7 +47,7 @@ pub fn PlainRing.deliver(edit self, now: MonotonicTime) -> Int? {
   in_line = @ids(:waiting).filter(id => @jobs[id].start is none)
   id = try in_line.min_by(id => (not @jobs[id].timed_out, @jobs[id].since))
   @delivered.push(id)
-  @jobs[id].attempts += 1
+  @jobs[id].deliveries += 1
   @jobs[id].timed_out = false
   @jobs[id].delivered_at = now
   @jobs[id].deadline = now + @settings.timeout
@@ -80,6 +81,13 @@ pub fn PlainRing.reject(edit self, delivery: Int, start: MonotonicTime?) -> Bool
   id = @job_in_progress(delivery) else return false
   @count_failure(id)
   if @jobs[id].state == :waiting { @jobs[id].start = start else @end_of_pause(@jobs[id]) }
+  true
+}
+
+pub fn PlainRing.hand_back(edit self, delivery: Int) -> Bool {
+  id = @job_in_progress(delivery) else return false
+  @jobs[id].handed_back += 1
+  @enter(id, :waiting)
   true
 }
 

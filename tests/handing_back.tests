@@ -1,0 +1,119 @@
+// Workers that hand jobs back, as a program that imports the package sees them.
+import jobring { BackOff, Handle, Ring, Settings }
+
+const usual = Settings {
+  capacity: 1000,
+  max_jobs: 100,
+  max_job_size: 10,
+  timeout: 30s,
+  max_attempts: 5,
+}
+
+const with_pauses = Settings { ..usual, back_off: BackOff { first_pause: 1s, longest_pause: 60s } }
+
+fn at(seconds: Int) -> MonotonicTime { MonotonicTime.distant_past() + seconds * 1s }
+
+// Delivers jobs until there are none, and returns each with its attempt number.
+fn drain(edit ring: Ring, now: MonotonicTime) -> List<(Handle, Int)> {
+  var offers = List<(Handle, Int)>()
+  while ring.deliver(now) is some(delivery) { offers.push((delivery.job, delivery.attempt)) }
+  offers
+}
+
+test "a job that's handed back goes to the back, and gets the same attempt and a whole timeout" {
+  var ring = Ring.new(usual)
+  a = ring.push("A")
+  b = ring.push("B")
+  delivery = try ring.deliver(at(0))
+  expect delivery.job == a and delivery.attempt == 1
+  expect ring.hand_back(delivery)
+  expect ring.count(:waiting) == 2 and ring.count(:in_progress) == 0
+  expect ring.next_deadline() is none
+
+  expect drain(edit ring, at(5)) == [(b, 1), (a, 1)]
+  ring.expire(at(35) - 1us)
+  expect ring.count(:in_progress) == 2
+  ring.expire(at(35))
+  expect ring.count(:in_progress) == 0
+}
+
+test "a last attempt can be handed back any number of times, and so can a revived job's" {
+  var ring = Ring.new(Settings { ..usual, max_attempts: 1 })
+  a = ring.push("A")
+  for _ in 0..1000 {
+    delivery = try ring.deliver(at(0))
+    expect delivery.attempt == 1 and ring.hand_back(delivery)
+    expect ring.state(a) == :waiting
+  }
+
+  expect ring.reject(try ring.deliver(at(0)))
+  expect ring.state(a) == :set_aside
+
+  expect ring.revive(a)
+  revived = try ring.deliver(at(0))
+  expect revived.attempt == 2 and ring.hand_back(revived)
+  expect drain(edit ring, at(0)) == [(a, 2)]
+}
+
+test "handing back brings no pause, and adds nothing to the doubling" {
+  var ring = Ring.new(with_pauses)
+  a = ring.push("A")
+  expect ring.reject(try ring.deliver(at(0)))
+  second = try ring.deliver(at(1))
+  expect second.attempt == 2 and ring.hand_back(second)
+  expect ring.start_time(a) is none
+
+  again = try ring.deliver(at(2))
+  expect again.attempt == 2 and ring.reject(again)
+  expect ring.start_time(a) == at(4)
+}
+
+test "a delivery that timed out, or whose job is gone, can't be handed back" {
+  var ring = Ring.new(usual)
+  a = ring.push("A")
+  first = try ring.deliver(at(0))
+  ring.expire(at(30))
+  expect not ring.hand_back(first)
+
+  second = try ring.deliver(at(30))
+  expect second.attempt == 2
+  expect ring.acknowledge(a)
+  expect not ring.hand_back(second)
+  expect ring.state(a) == :acknowledged
+}
+
+test "a delivery that was handed back doesn't reach the next, which has its attempt number" {
+  var ring = Ring.new(Settings { ..usual, max_attempts: 1 })
+  job = ring.push("job")
+  first = try ring.deliver(at(0))
+  expect ring.hand_back(first)
+  expect not ring.hand_back(first)
+  second = try ring.deliver(at(0))
+  expect second.job == job and second.attempt == first.attempt and second != first
+
+  expect not ring.hand_back(first) and not ring.extend(first, at(500))
+  expect not ring.reject(first) and not ring.reject_until(first, at(500))
+  expect ring.state(job) == :in_progress and ring.next_deadline() == at(30)
+  expect ring.acknowledge(first.job)
+}
+
+test "a job that's handed back loses the place that a timeout gave it, and any more time" {
+  var ring = Ring.new(usual)
+  slow = ring.push("slow")
+  _ = ring.deliver(at(0))
+  other = ring.push("other")
+  delivery = try ring.deliver(at(30))
+  expect delivery.job == slow and ring.extend(delivery, at(500)) and ring.hand_back(delivery)
+
+  expect drain(edit ring, at(31)) == [(other, 1), (slow, 2)]
+  ring.expire(at(61))
+  expect ring.state(slow) == :waiting
+}
+
+test "a job with the most attempts that there can be is handed back like any other" {
+  var ring = Ring.new(Settings { ..with_pauses, max_attempts: u32.max_value() })
+  job = ring.push("job")
+  expect ring.hand_back(try ring.deliver(at(0)))
+  expect ring.reject(try ring.deliver(at(0)))
+  expect ring.start_time(job) == at(1)
+}
