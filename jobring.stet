@@ -183,6 +183,7 @@ pub unique type Ring {
     reject,
     reject_until,
     hand_back,
+    hand_back_until,
     extend,
     deliver,
     expire,
@@ -489,6 +490,7 @@ pub fn Ring.hand_back(edit self, delivery: Delivery) -> Bool {
   claim result or identical(self, old self)
   claim if result { @has_handed_back(job, old self, :waiting) }
   claim every other: Handle { other == job or @leaves_alone(other, old self) }
+  claim if result { @has_a_delay_to_spare() }  // `hand_back_until` relies on this.
 
   slot = @slot_leased_by(delivery) else return false
   @deadlines.remove(slot)
@@ -496,6 +498,23 @@ pub fn Ring.hand_back(edit self, delivery: Delivery) -> Bool {
   @jobs[slot].attempts -= 1
   @jobs[slot].attempts_left += 1
   @lines.push_back(Int(Line.waiting), slot)
+  true
+}
+
+// Hands a delivery back, and delays the job until `start`.
+pub fn Ring.hand_back_until(edit self, delivery: Delivery, start: MonotonicTime) -> Bool {
+  spec job = delivery.job
+
+  claim result == (old self).is_current(delivery)
+  claim result or identical(self, old self)
+  claim if result {
+    @has_handed_back(job, old self, :delayed) and @start_time(job) == start
+  }
+
+  claim every other: Handle { other == job or @leaves_alone(other, old self) }
+
+  if not @hand_back(delivery) { return false }
+  @delay(delivery.job.slot, start)
   true
 }
 
@@ -1019,7 +1038,8 @@ spec fn Job.after_failure(self, retry_in: Line) -> Job {
 // The private methods' claims are about slots, and use these. They keep each proof short, which
 // matters because a program that imports the package repeats some of them.
 
-// Whether a job that was just pushed can be delayed within the bound on `starts.added`.
+// Whether a job that was just pushed or handed back can be delayed within the bound on
+// `starts.added`.
 spec fn Ring.has_a_delay_to_spare(self) -> Bool {
   @starts.added + @size_of(:in_progress) < @next_id + @deadlines.added
 }

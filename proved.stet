@@ -18,7 +18,7 @@ pub fn call_every_method(
   _ = ring.deliver(now)
   ring.expire(now)
   _ = (ring.extend(delivery, now), ring.reject_until(delivery, now))
-  _ = ring.hand_back(delivery)
+  _ = (ring.hand_back(delivery), ring.hand_back_until(delivery, now))
   _ = (ring.acknowledge(job), ring.reject(delivery), ring.revive(job), ring.relocate())
   _ = (ring.first_set_aside(), ring.next_set_aside(job), ring.next_deadline())
   _ = (ring.payload(job), ring.state(job), ring.count(state))
@@ -32,7 +32,7 @@ pub fn call_every_method(
 pub fn call_without_panic(
   edit ring: Ring,
   jobs: [Handle; 4],
-  deliveries: [Delivery; 4],
+  deliveries: [Delivery; 5],
   state: State,
   now: MonotonicTime,
 ) {
@@ -44,7 +44,7 @@ pub fn call_without_panic(
   _ = (ring.start_time(jobs[1]), ring.delayed_count())
   _ = (ring.used_bytes(), ring.pinned_bytes(), ring.relocated_bytes())
   _ = (ring.extend(deliveries[0], now), ring.reject_until(deliveries[1], now))
-  _ = ring.hand_back(deliveries[3])
+  _ = (ring.hand_back(deliveries[3]), ring.hand_back_until(deliveries[4], now))
   _ = (ring.reject(deliveries[2]), ring.revive(jobs[2]), ring.acknowledge(jobs[3]))
   ring.expire(now)
 }

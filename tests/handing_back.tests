@@ -93,6 +93,7 @@ test "a delivery that was handed back doesn't reach the next, which has its atte
 
   expect not ring.hand_back(first) and not ring.extend(first, at(500))
   expect not ring.reject(first) and not ring.reject_until(first, at(500))
+  expect not ring.hand_back_until(first, at(500))
   expect ring.state(job) == :in_progress and ring.next_deadline() == at(30)
   expect ring.acknowledge(first.job)
 }
@@ -116,4 +117,46 @@ test "a job with the most attempts that there can be is handed back like any oth
   expect ring.hand_back(try ring.deliver(at(0)))
   expect ring.reject(try ring.deliver(at(0)))
   expect ring.start_time(job) == at(1)
+}
+
+test "a job that's handed back with a start time is delayed like any other" {
+  var ring = Ring.new(each(usual, with_pauses, Settings { ..usual, max_attempts: 1 }))
+  a = ring.push("A")
+  b = ring.push_at("B", at(10))
+  expect ring.hand_back_until(try ring.deliver(at(0)), at(10))
+  expect ring.delayed_count() == 2 and ring.next_deadline() == at(10)
+  expect ring.deliver(at(9)) is none
+  expect drain(edit ring, at(10)) == [(b, 1), (a, 1)]
+}
+
+test "so is one whose start time has passed, or is the latest possible" {
+  var ring = Ring.new(usual)
+  job = ring.push("job")
+  start = each(at(10), MonotonicTime.distant_future())
+  expect ring.hand_back_until(try ring.deliver(at(100)), start)
+  expect ring.start_time(job) == start and ring.deliver(start - 1us) is none
+  expect ring.deliver(start)?.attempt == 1
+}
+
+test "a service that takes ten jobs a second gets all of them, in order and on attempt 1" {
+  var ring = Ring.new(usual), pushed = List<Handle>(), acknowledged = List<Handle>()
+  for _ in 0..100 { pushed.push(ring.push("job")) }
+
+  for second in 0..=9 {
+    var taken = 0
+    while ring.deliver(at(second)) is some(delivery) {
+      expect delivery.attempt == 1
+      taken += 1
+      if taken <= 10 {
+        expect ring.acknowledge(delivery.job)
+        acknowledged.push(delivery.job)
+      } else {
+        expect ring.hand_back_until(delivery, at(second + 1))
+      }
+    }
+
+    expect acknowledged.size == 10 * (second + 1) and ring.count(:set_aside) == 0
+  }
+
+  expect acknowledged == pushed
 }

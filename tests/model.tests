@@ -14,7 +14,7 @@ type Step =
   | expire(Int)
   | acknowledge(Size)
   | reject(Size, Int?)
-  | hand_back(Size)
+  | hand_back(Size, Int?)
   | extend(Size, Int)
   | revive(Size)
   | relocate
@@ -105,8 +105,15 @@ fn Pair.run(edit self, step: Step) {
 
       expect is_rejected == @plain.reject(number, start)
     }
-    :hand_back(back) => if picked(@deliveries, back) is some((delivery, number)) {
-      expect @ring.hand_back(delivery) == @plain.hand_back(number)
+    :hand_back(back, seconds) => if picked(@deliveries, back) is some((delivery, number)) {
+      start = seconds.map(time => at(time))
+      is_handed_back = if start is some(time) {
+        @ring.hand_back_until(delivery, time)
+      } else {
+        @ring.hand_back(delivery)
+      }
+
+      expect is_handed_back == @plain.hand_back(number, start)
     }
     :extend(back, time) => if picked(@deliveries, back) is some((delivery, number)) {
       expect @ring.extend(delivery, at(time)) == @plain.extend(number, at(time))
@@ -184,7 +191,7 @@ test "it still agrees after many laps" (
       13 => :reject(rng.below(4), start)
       14 => :revive(rng.below(12))
       15 | 16 => :extend(rng.below(4), time + rng.below(10))
-      17 | 18 => :hand_back(rng.below(4))
+      17 | 18 => :hand_back(rng.below(4), start)
       else => :relocate
     })
 
@@ -211,7 +218,7 @@ test "it agrees with many jobs, whose times come in any order" (
       1..=3 => :deliver(time)
       4 => :acknowledge(rng.below(80))
       5 => :reject(rng.below(30), if rng.below(2) == 0 { time } else { none })
-      6 => :hand_back(rng.below(30))
+      6 => :hand_back(rng.below(30), if rng.below(2) == 0 { time } else { none })
       else => :extend(rng.below(30), time + 10)
     })
 
@@ -236,7 +243,7 @@ test "whatever their ids, a ring does nothing with another's handles and deliver
     for delivery in home.deliveries {
       expect not other.ring.extend(delivery, MonotonicTime.distant_future())
       expect not other.ring.reject(delivery) and not other.ring.reject_until(delivery, at(0))
-      expect not other.ring.hand_back(delivery)
+      expect not other.ring.hand_back(delivery) and not other.ring.hand_back_until(delivery, at(0))
     }
 
     for job in home.handles {

@@ -84,9 +84,10 @@ pub fn PlainRing.reject(edit self, delivery: Int, start: MonotonicTime?) -> Bool
   true
 }
 
-pub fn PlainRing.hand_back(edit self, delivery: Int) -> Bool {
+pub fn PlainRing.hand_back(edit self, delivery: Int, start: MonotonicTime?) -> Bool {
   id = @job_in_progress(delivery) else return false
   @jobs[id].handed_back += 1
+  @jobs[id].start = start
   @enter(id, :waiting)
   true
 }
