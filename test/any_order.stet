@@ -1,10 +1,10 @@
 // Gives large rings their times out of order. If a call took a step for each job that has a timer,
 // these would take many times their limits, which leave room for a slow machine.
-import jobring { Delivery, Handle, Ring, Settings }
+import jobring { Attempts, Delivery, Handle, Ring, Settings }
 import random
 
-fn ring_for(max_jobs: Size) -> Ring {
-  Ring.new(Settings { capacity: 0, max_jobs, max_job_size: 0, timeout: 30s, max_attempts: 5 })
+fn ring_for(max_jobs: Size, max_attempts: Attempts = 5) -> Ring {
+  Ring.new(Settings { capacity: 0, max_jobs, max_job_size: 0, timeout: 30s, max_attempts })
 }
 
 fn check_time(name: Str, began: MonotonicTime, limit: Duration) {
@@ -83,8 +83,39 @@ fn report_in_shuffled_order() {
   check_time("shuffled reports", began, 10s)
 }
 
+// Every job is handed back on its only attempt: first to the line, and then with a random start.
+fn hand_back_in_shuffled_order() {
+  count = 500_000
+  var ring = ring_for(count, max_attempts: 1), rng = random.new(3)
+  began = Clock.monotonic()
+  for _ in 0..count { _ = ring.push("") }
+
+  for is_delayed in [false, true] {
+    var deliveries = List<Delivery>()
+    while ring.deliver(began) is some(delivery) { deliveries.push(delivery) }
+    rng.shuffle(edit deliveries)
+    for delivery in deliveries {
+      is_current = if is_delayed {
+        ring.hand_back_until(delivery, began + rng.below(count) * 1ms)
+      } else {
+        ring.hand_back(delivery)
+      }
+
+      if not is_current { panic("a delivery ended too soon") }
+    }
+  }
+
+  if ring.delayed_count() != count { panic("a job wasn't delayed") }
+  for _ in 0..count {
+    if ring.deliver(began + count * 1ms)?.attempt != 1 { panic("a job lost its attempt") }
+  }
+
+  check_time("shuffled hand-backs", began, 10s)
+}
+
 fn main() {
   deliver_with_stale_times()
   start_in_shuffled_order()
   report_in_shuffled_order()
+  hand_back_in_shuffled_order()
 }

@@ -11,6 +11,7 @@ shared port Desk = Office {
   collect,
   finish,
   give_up,
+  hand_back,
   ask_for_time,
   is_settled,
   check_outcome,
@@ -22,6 +23,8 @@ unique type Office {
   finished: Set<Int> = Set(),
   // The time before which a job mustn't be handed out, by its id.
   not_before: Map<Int, MonotonicTime> = Map(),
+  // The attempt number that a job's next delivery has to show, by its id.
+  next_attempt: Map<Int, Int> = Map(),
 }
 
 fn Office.submit(edit self, text: Str, start: MonotonicTime?) -> Bool {
@@ -50,6 +53,8 @@ fn Office.collect(edit self, now: MonotonicTime) -> Delivery? {
   expect @ring.payload(delivery.job)?.utf8_lossy() == @submitted[delivery.job.id]
   if @not_before.get(delivery.job.id) is some(time) { expect time <= now }
   @not_before[delivery.job.id] = now + @ring.settings.timeout
+  expect delivery.attempt == (@next_attempt.get(delivery.job.id) else 1)
+  @next_attempt[delivery.job.id] = delivery.attempt + 1
   delivery
 }
 
@@ -63,6 +68,15 @@ fn Office.give_up(edit self, delivery: Delivery) {
   if not @ring.reject(delivery) { return }
   _ = @not_before.swap_remove(delivery.job.id)
   if @ring.start_time(delivery.job) is some(time) { @not_before[delivery.job.id] = time }
+}
+
+// Returns false if the delivery is over.
+fn Office.hand_back(edit self, delivery: Delivery, start: MonotonicTime) -> Bool {
+  if not @ring.hand_back_until(delivery, start) { return false }
+  expect @ring.state(delivery.job) == :waiting
+  @not_before[delivery.job.id] = start
+  @next_attempt[delivery.job.id] = delivery.attempt
+  true
 }
 
 fn Office.ask_for_time(edit self, delivery: Delivery, deadline: MonotonicTime) {
@@ -108,9 +122,15 @@ fn work() {
       _ = tasks.sleep(1s)
     }
 
-    match Sim.below(4) {
+    match Sim.below(5) {
       0 => {}  // The report is lost.
       1 => Desk.give_up(delivery)
+      2 => {
+        // The report is repeated, when another worker may have the job on the same attempt.
+        _ = Desk.hand_back(delivery, Clock.monotonic() + Sim.below(2) * 1s)
+        _ = tasks.sleep(2s)
+        expect not Desk.hand_back(delivery, Clock.monotonic())
+      }
       else => Desk.finish(delivery)
     }
   }
