@@ -194,6 +194,14 @@ pub unique type Ring {
       }
     }
   }
+  // A delivery that's over stays over, even if its job is delivered on the same attempt again.
+  claim every pub method {
+    every delivery: Delivery {
+      if (old self).has_made(delivery) {
+        @has_made(delivery) and ((old self).is_current(delivery) or not @is_current(delivery))
+      }
+    }
+  }
   // No deadline is ever shortened.
   claim every pub method {
     every job: Handle {
@@ -377,6 +385,8 @@ pub fn Ring.deliver(edit self, now: MonotonicTime) -> Delivery? {
       and @is_last_in(:in_progress, job)
       and turn == @turn(job)
   }
+
+  claim if result is some(delivery) { @has_made(delivery) and not (old self).has_made(delivery) }
 
   // No job that's ready is passed over.
   claim if result is some(delivery) {
@@ -752,6 +762,7 @@ fn Ring.size_of(self, line: Line) -> Int { @line_sizes[Int(line)] }
 fn Ring.lease(edit self, slot: Slot, now: MonotonicTime) {
   proved require slot < @jobs.size, @jobs[slot].line is :waiting | :overdue
   claim @moves_only(slot, old self) and @deadlines.timer(slot)?.time == now + @settings.timeout
+  claim @deadlines.turn(slot) == old @deadlines.added
   claim every other, job in @jobs {
     if other != slot and job.line == :in_progress { @deadlines.turn(other) < @deadlines.turn(slot) }
   }
@@ -902,6 +913,11 @@ pub spec fn Ring.id(self) -> Identity { @ring_id }
 // How many jobs the ring has accepted.
 pub spec fn Ring.accepted(self) -> Int { @next_id }
 
+// How many attempts a job has used, and how many it has left.
+pub spec fn Ring.attempts(self, job: Handle) -> (Int, Int) {
+  (@record(job).attempts, @record(job).attempts_left)
+}
+
 spec fn Settings.threshold(self) -> Int { @relocation_threshold else (@capacity / 8) }
 
 // The time of a job's latest delivery plus the pause for that attempt, if there's a back-off.
@@ -945,6 +961,9 @@ spec fn Ring.turn(self, job: Handle) -> Int {
 spec fn Ring.is_current(self, delivery: Delivery) -> Bool {
   @record(delivery.job).line == :in_progress and @turn(delivery.job) == delivery.turn
 }
+
+// Whether the ring has given out a delivery's turn. It may be over by now.
+spec fn Ring.has_made(self, delivery: Delivery) -> Bool { delivery.turn < @deadlines.added }
 
 spec fn Ring.is_last_in(self, line: Line, job: Handle) -> Bool {
   @record(job).line == line and every other: Handle {
@@ -1047,6 +1066,7 @@ spec fn Ring.has_a_delay_to_spare(self) -> Bool {
 spec fn Ring.differs_only_in_lines_from(self, before: Ring) -> Bool {
   @ring_id == before.ring_id
     and @next_id == before.next_id
+    and @deadlines.added >= before.deadlines.added
     and identical(@settings, before.settings)
     and identical(@payloads, before.payloads)
 }

@@ -150,6 +150,50 @@ pub fn deliver_then_reject(edit ring: Ring, now: MonotonicTime) -> Bool {
   now + back_off.first_pause <= start <= now + back_off.longest_pause
 }
 
+// Handing a job back never sets it aside, and leaves it exactly the attempts that it had before
+// that delivery.
+pub fn deliver_then_hand_back(
+  edit ring: Ring,
+  now: MonotonicTime,
+  start: MonotonicTime?,
+) -> (Handle, Bool)? {
+  claim if result is some((job, is_handed_back)) {
+    is_handed_back
+      and ring.state(job) == :waiting
+      and ring.start_time(job) == start
+      and ring.attempts(job) == (old ring).attempts(job)
+  }
+
+  delivery = try ring.deliver(now)
+  is_handed_back = if start is some(time) {
+    ring.hand_back_until(delivery, time)
+  } else {
+    ring.hand_back(delivery)
+  }
+
+  (delivery.job, is_handed_back)
+}
+
+// The job's next delivery shows the same attempt number, and has a whole timeout, which the worker
+// that handed it back can neither end nor extend.
+pub fn hand_back_then_deliver(
+  edit ring: Ring,
+  earlier: MonotonicTime,
+  start: MonotonicTime,
+  now: MonotonicTime,
+) -> Bool {
+  claim result
+
+  first = ring.deliver(earlier) else return true
+  if not ring.hand_back(first) { return false }
+  second = ring.deliver(start) else return false
+  if second.job != first.job { return true }
+  if second.attempt != first.attempt or second == first { return false }
+  if ring.hand_back(first) or ring.reject(first) or ring.extend(first, now) { return false }
+  ring.expire(now)
+  (ring.state(first.job) == :in_progress) == (now < start + ring.settings.timeout)
+}
+
 // A worker that gets no job, and sleeps until the next deadline, misses nothing. Nor is that
 // deadline one that has passed, which would keep it from sleeping.
 pub fn sleep_until_next_deadline(
