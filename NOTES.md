@@ -40,10 +40,8 @@ These hold for delayed jobs too.
 - Asking for more time doesn't change when a pause is counted from.
 
 ### Handing back
-- A delivery can be handed back just when it could be rejected, and a job any number of times.
-- The job goes to the back of the line with no pause, even if it had timed out before, or is delayed if the worker names a start time.
-- Its next delivery has the same attempt number and a whole timeout, and the one that was handed back adds nothing to the doubling of its pauses.
-- A delivery that was handed back is over for good. It isn't equal to the next one, and can't be rejected, extended or handed back again. Acknowledging its job still counts, as any late acknowledgment does.
+- A job that's handed back loses the place at the front that an earlier timeout gave it.
+- A delivery that was handed back isn't equal to the next one, though they have the same job and attempt number. Acknowledging its job still counts, as any late acknowledgment does.
 
 ### Cost
 - A call may take logarithmic time for each job that it acts on, but never a step for each job that's delayed or in progress, whatever order the times come in.

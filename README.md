@@ -1,5 +1,5 @@
 # jobring
-A queue of variable-length jobs in a fixed ring of bytes. Workers acknowledge jobs in any order, and a job that isn't acknowledged in time is offered again. One that keeps failing is set aside. A job can wait for a start time, and one that's rejected can wait for a pause that doubles. When a slow job pins the finished space behind it, it's copied to the head of the ring, and keeps its handle, its bytes and its turn.
+A queue of variable-length jobs in a fixed ring of bytes. Workers acknowledge jobs in any order, and a job that isn't acknowledged in time is offered again. One that keeps failing is set aside. A job can wait for a start time, and one that's rejected can wait for a pause that doubles. A worker that can't start a job can hand it back without using an attempt. When a slow job pins the finished space behind it, it's copied to the head of the ring, and keeps its handle, its bytes and its turn.
 
 Add the package with `stet add PATH/TO/jobring local/jobring`, and write `may use Random` below its entry in package.stet, so that each ring can draw an id. Then:
 
@@ -38,9 +38,11 @@ The ring reads no clock and takes no lock. demo/main.stet shows several workers 
 | `acknowledge(job)` | Removes a job in any state, even after its deadline. Returns false if it's already gone. |
 | `reject(delivery)` | Counts a failed attempt, and sends the job to the back, or delays it if the ring has a `back_off`. Returns false if that delivery is over. |
 | `reject_until(delivery, start)` | The same, but the job is delayed until `start`, in any ring. |
+| `hand_back(delivery)` | Sends the job to the back, with no pause, and uses no attempt. Returns false if that delivery is over. |
+| `hand_back_until(delivery, start)` | The same, but the job is delayed until `start`. |
 | `extend(delivery, deadline)` | Makes a delivery's deadline the later of its own and this one, and uses no attempt. Returns false if that delivery is over. |
 | `expire(now)` | Takes back the jobs that timed out, and lets in those whose start times have come, as `deliver` does. |
-| `next_deadline()` | The earliest of all deadlines and start times. An idle worker can sleep until then, or until a job is pushed, rejected or revived. |
+| `next_deadline()` | The earliest of all deadlines and start times. An idle worker can sleep until then, or until a job is pushed, rejected, handed back or revived. |
 | `first_set_aside()`, `next_set_aside(job)` | List the jobs that used up `max_attempts`. They keep their space until you acknowledge or revive them. |
 | `revive(job)` | Sends a job that was set aside to the back, with `max_attempts` more attempts. |
 | `relocate()` | Moves one old job now, if enough is pinned, so that a later `push` has less to do. |
@@ -49,6 +51,8 @@ The ring reads no clock and takes no lock. demo/main.stet shows several workers 
 | `used_bytes()`, `pinned_bytes()`, `relocated_bytes()` | Say how the space is used, and how much has been copied. |
 
 With a `back_off`, a rejected job starts again at the time of that delivery plus a pause. That's `first_pause` for its first attempt, doubled for each further one, up to `longest_pause`. Attempts that timed out count towards the doubling, but a timeout brings no pause. Nor does `revive`, which starts the doubling again. Work that takes longer than its pause to fail has already used it up, so call `reject_until` if you want to wait from the time of the failure. Rejecting a job's last attempt sets it aside at once.
+
+Hand a job back when it's not the job's fault that you can't start it. Its next delivery shows the same attempt number and gets a whole timeout, and the one that you handed back adds nothing to the doubling. There's no limit on how often, so a loop that delivers and calls `hand_back` never runs out of jobs. To wait for a busy service, call `hand_back_until` with a later time.
 
 A job may be delivered more than once, so its work should be safe to repeat. A handle belongs to the ring that made it, and every other ring ignores it, since each draws 128 random bits to tell itself apart. That needs a `Random` that doesn't repeat itself, and the one in a test with generated inputs does. So if such a test has several rings, say `with Random = FakeRandom.new()`, or give each ring a different `ring_id`.
 
@@ -75,10 +79,12 @@ These are the times to push, deliver and acknowledge a job on one core, with ack
 Proved, for any settings and any order of calls:
 - **No job is lost.** Each job that was accepted is in one state, and `count` gives the number in each. Only `acknowledge` removes a job, and that job never comes back. A job that's set aside is in the list that starts at `first_set_aside()`.
 - **A job's bytes are the ones that were pushed,** until it's acknowledged. No method changes them, whatever it adds, moves or removes.
-- **Moving a job keeps its turn.** `push`, `push_at` and `relocate` leave every job that was there with its state, bytes, attempts, deadline, start time and turn. `acknowledge`, `reject`, `reject_until`, `extend` and `revive` do the same for every job but their own. A refused push changes nothing, and nor does a call that returns false.
+- **Moving a job keeps its turn.** `push`, `push_at` and `relocate` leave every job that was there with its state, bytes, attempts, deadline, start time and turn. `acknowledge`, `reject`, `reject_until`, `hand_back`, `hand_back_until`, `extend` and `revive` do the same for every job but their own. A refused push changes nothing, and nor does a call that returns false.
 - **An acknowledgment removes its own job or none.** A late one doesn't touch a newer job in the same slot, since no two pushes to a ring return the same id. Nor does it touch a ring that drew other random bits, or was given another `ring_id`. Each ring keeps all 128 bits of a draw of its own, whatever its settings.
 - **A job times out at its deadline, and never before.** That's `timeout` after the `now` that it was delivered at, or `MonotonicTime.distant_future()` if that's sooner, unless it's given more time. Once `deliver` or `expire` is told that time, the job waits again, or is set aside if that was the last of its `max_attempts`. A rejection ends just the delivery that it's given, and `revive` gives `max_attempts` more.
 - **More time never shortens a deadline.** `extend` works just when `reject` would, makes the deadline the later of the two, and changes nothing else about the job.
+- **Handing a job back never sets it aside, and leaves it exactly the attempts that it had before that delivery.** It works just when `reject` would. The job goes to the back of the line, or is delayed until the start time that was named.
+- **A delivery that's over stays over.** It can't be rejected, extended or handed back, even if its job is in progress again with the same attempt number.
 - **A delayed job is never handed out early, and holds up no other.** It keeps its start time until it's acknowledged, or `deliver` or `expire` is told that time. From then on it's in line. `delayed_count()` is the number that are delayed.
 - **A rejected job waits as described above,** until the start time that was named, or else for exactly its pause. Start times stop at `MonotonicTime.distant_future()`.
 - **`deliver` hands out a job whenever one is in line or has come due with an attempt left, and passes none over.** Jobs that timed out go first, and the rest in the order that they joined the line. Those that time out together go by deadline, and then in the order that they were delivered. Those that start together go by start time, and then in the order that they were delayed.
