@@ -42,7 +42,7 @@ The ring reads no clock and takes no lock. demo/main.stet shows several workers 
 | `hand_back_until(delivery, start)` | The same, but the job is delayed until `start`. |
 | `extend(delivery, deadline)` | Makes a delivery's deadline the later of its own and this one, and uses no attempt. Returns false if that delivery is over. |
 | `expire(now)` | Takes back the jobs that timed out, and lets in those whose start times have come, as `deliver` does. |
-| `next_deadline()` | The earliest of all deadlines and start times. An idle worker can sleep until then, or until a job is pushed, rejected, handed back or revived. |
+| `next_deadline()` | The earliest of all deadlines and start times. It ignores jobs that are already in line. Once `deliver` gives none, a worker can sleep until then, or until a job is pushed, rejected, handed back or revived. |
 | `first_set_aside()`, `next_set_aside(job)` | List the jobs that used up `max_attempts`. They keep their space until you acknowledge or revive them. |
 | `revive(job)` | Sends a job that was set aside to the back, with `max_attempts` more attempts. |
 | `relocate()` | Moves one old job now, if enough is pinned, so that a later `push` has less to do. |
@@ -76,22 +76,24 @@ These are the times to push, deliver and acknowledge a job on one core, with ack
 | Jobs of about 64 KiB | 9 µs | 0 |
 
 ## What's proved, and what's tested
-Proved, for any settings and any order of calls:
+These are proved for any settings and any order of calls, as long as the call doesn't panic. The last rule says which calls can.
 - **No job is lost.** Each job that was accepted is in one state, and `count` gives the number in each. Only `acknowledge` removes a job, and that job never comes back. A job that's set aside is in the list that starts at `first_set_aside()`.
-- **A job's bytes are the ones that were pushed,** until it's acknowledged. No method changes them, whatever it adds, moves or removes.
-- **Moving a job keeps its turn.** `push`, `push_at` and `relocate` leave every job that was there with its state, bytes, attempts, deadline, start time and turn. `acknowledge`, `reject`, `reject_until`, `hand_back`, `hand_back_until`, `extend` and `revive` do the same for every job but their own. A refused push changes nothing, and nor does a call that returns false.
-- **An acknowledgment removes its own job or none.** A late one doesn't touch a newer job in the same slot, since no two pushes to a ring return the same id. Nor does it touch a ring that drew other random bits, or was given another `ring_id`. Each ring keeps all 128 bits of a draw of its own, whatever its settings.
-- **A job times out at its deadline, and never before.** That's `timeout` after the `now` that it was delivered at, or `MonotonicTime.distant_future()` if that's sooner, unless it's given more time. Once `deliver` or `expire` is told that time, the job waits again, or is set aside if that was the last of its `max_attempts`. A rejection ends just the delivery that it's given, and `revive` gives `max_attempts` more.
-- **More time never shortens a deadline.** `extend` works just when `reject` would, makes the deadline the later of the two, and changes nothing else about the job.
-- **Handing a job back never sets it aside, and leaves it exactly the attempts that it had before that delivery.** It works just when `reject` would. The job goes to the back of the line, or is delayed until the start time that was named.
-- **A delivery that's over stays over.** It can't be rejected, extended or handed back, even if its job is in progress again with the same attempt number.
+- **A job's bytes are the ones that were pushed,** until it's acknowledged.
+- **Moving a job keeps its turn,** and its state, attempts, deadline and start time.
+- **A call leaves other jobs as they were,** except that `deliver` and `expire` act on those that are due. A refused push changes nothing, and nor does a call that returns false.
+- **An acknowledgment removes its own job or none.** A late one never removes a newer job. Nor does it touch another ring, as long as the two drew different random bits or were each given a different `ring_id`. Each ring makes its own draw of 128 bits, whatever its settings.
+- **A job times out at its deadline, and never before.** The deadline is `timeout` after the `now` that it was delivered at, unless it's given more time. Once `deliver` or `expire` is told that time, the job waits again, or is set aside if that was its last attempt. A job starts with `max_attempts` attempts, and `revive` gives it that many again.
+- **More time never shortens a deadline.** `extend` makes the deadline the later of the two, and changes nothing else about the job.
+- **Handing a job back never sets it aside, and leaves it exactly the attempts that it had before that delivery.** The job goes to the back of the line, or is delayed until the start time that was named.
+- **A delivery can be rejected, extended or handed back until it's over, and never after.** That's so even if its job is in progress again with the same attempt number.
 - **A delayed job is never handed out early, and holds up no other.** It keeps its start time until it's acknowledged, or `deliver` or `expire` is told that time. From then on it's in line. `delayed_count()` is the number that are delayed.
-- **A rejected job waits as described above,** until the start time that was named, or else for exactly its pause. Start times stop at `MonotonicTime.distant_future()`.
-- **`deliver` hands out a job whenever one is in line or has come due with an attempt left, and passes none over.** Jobs that timed out go first, and the rest in the order that they joined the line. Those that time out together go by deadline, and then in the order that they were delivered. Those that start together go by start time, and then in the order that they were delayed.
-- **A worker that sleeps until `next_deadline()` misses nothing.** It's the earliest of all deadlines and start times.
-- **A slow job doesn't block the space behind it.** A push is accepted if the job is no larger than `max_job_size`, the ring holds fewer than `max_jobs`, and it would leave `relocation_threshold` bytes unused. That's proved of `push_at` too, and the rest of this only of `push`, which it calls. One that would leave less is accepted just when it fits without the pinned bytes, or fits with them and `pinned_bytes()` has reached the threshold. So an empty ring has room for any job. A push moves jobs only if it needs pinned bytes, and `relocate` moves one just when enough are pinned. `used_bytes()` is the total size of the jobs held, and one push moves no more bytes than that.
-- **After `Ring.new`, no method allocates or frees memory, and every call ends.** The proof is about a list of the methods, in proved.stet, and a test fails if a public function is missing from that list. Turning a refusal into text does allocate.
-- **No index, sum or conversion fails,** apart from the counters below. Only `Ring.new`, `push`, `push_at`, `deliver` and `relocate` can panic at all. That's proved of another list in proved.stet, which is kept by hand.
+- **A rejected job waits as described above,** until the start time that was named, or else for exactly its pause. No start time or deadline is later than `MonotonicTime.distant_future()`.
+- **`deliver` hands out a job whenever one is ready, and passes none over.** Jobs that timed out go first, and the rest in the order that they joined the line. Those that time out together go by deadline, and then in the order that they were delivered. Those that start together go by start time, and then in the order that they were delayed.
+- **Once `deliver` gives none, no job is ready before `next_deadline()`,** unless one is pushed, rejected, handed back or revived. `next_deadline()` is the earliest of all deadlines and start times.
+- **Slow jobs can keep no more than `relocation_threshold` bytes out of use.** `push` and `push_at` find room for any job that would leave that many unused. They still refuse one that's over `max_job_size`, or if the ring holds `max_jobs`. `used_bytes()` is the total size of the jobs held.
+- **Jobs are moved only once `pinned_bytes()` reaches that threshold.** From then on, `push` can use every unused byte, and `relocate` moves a job if any bytes are pinned. Before then, `push` can use all but the pinned ones, and an empty ring has none of those. It moves jobs only when it needs the pinned space, and moves no more bytes than the ring holds. `push_at` calls `push`, but has no proof of this rule.
+- **After `Ring.new`, no method allocates or frees memory, and every call ends.** The proof is about a list of the methods, in proved.stet, and a test fails if one is missing from it. Turning a refusal into text does allocate.
+- **Only `Ring.new`, `push`, `push_at`, `deliver` and `relocate` can panic.** The proof is about a list of the other methods, which is kept by hand. In those five, no index, sum or conversion fails, apart from the counts under "Checked at run time". That they have no other panic is only tested.
 
 Only tested:
 - That rings draw different bits (test/many_rings.stet makes a million).
