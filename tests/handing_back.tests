@@ -119,23 +119,43 @@ test "a job with the most attempts that there can be is handed back like any oth
   expect ring.start_time(job) == at(1)
 }
 
-test "a job that's handed back with a start time is delayed like any other" {
+test "a job that's handed back with a start time is delayed, but has its place in line" {
   var ring = Ring.new(each(usual, with_pauses, Settings { ..usual, max_attempts: 1 }))
   a = ring.push("A")
   b = ring.push_at("B", at(10))
   expect ring.hand_back_until(try ring.deliver(at(0)), at(10))
   expect ring.delayed_count() == 2 and ring.next_deadline() == at(10)
   expect ring.deliver(at(9)) is none
-  expect drain(edit ring, at(10)) == [(b, 1), (a, 1)]
+  expect drain(edit ring, at(10)) == [(a, 1), (b, 1)]
 }
 
-test "so is one whose start time has passed, or is the latest possible" {
+test "it's delayed even if its start time has passed, or is the latest possible" {
   var ring = Ring.new(usual)
   job = ring.push("job")
   start = each(at(10), MonotonicTime.distant_future())
   expect ring.hand_back_until(try ring.deliver(at(100)), start)
   expect ring.start_time(job) == start and ring.deliver(start - 1us) is none
   expect ring.deliver(start)?.attempt == 1
+}
+
+test "it's passed over until its time, and then goes ahead of just those that came later" {
+  var ring = Ring.new(usual)
+  (a, b, c) = (ring.push("A"), ring.push("B"), ring.push("C"))
+  expect ring.hand_back_until(try ring.deliver(at(0)), at(10))
+  d = ring.push("D")
+  e = ring.push_at("E", at(5))
+  expect ring.deliver(at(9))?.job == b
+  expect drain(edit ring, at(10)) == [(c, 1), (a, 1), (d, 1), (e, 1)]
+}
+
+test "jobs keep the order that they were handed back in, behind any that timed out" {
+  var ring = Ring.new(usual)
+  (a, b, c) = (ring.push("A"), ring.push("B"), ring.push("C"))
+  (first, second) = (try ring.deliver(at(0)), try ring.deliver(at(0)))
+  expect ring.deliver(at(0))?.job == c
+  expect ring.hand_back_until(first, at(20)) and ring.hand_back_until(second, at(10))
+  d = ring.push("D")
+  expect drain(edit ring, at(30)) == [(c, 2), (a, 1), (b, 1), (d, 1)]
 }
 
 test "a service that takes ten jobs a second gets all of them, in order and on attempt 1" {
@@ -159,4 +179,25 @@ test "a service that takes ten jobs a second gets all of them, in order and on a
   }
 
   expect acknowledged == pushed
+}
+
+test "they don't starve while ten new jobs come each second" {
+  var ring = Ring.new(Settings { ..usual, max_jobs: 200 })
+  var pushed = List<Handle>(), acknowledged = List<Handle>()
+  for second in 0..600 {
+    for _ in 0..(if second == 0 { 100 } else { 10 }) { pushed.push(ring.push("j")) }
+
+    var taken = 0
+    while ring.deliver(at(second)) is some(delivery) {
+      taken += 1
+      if taken <= 10 {
+        expect ring.acknowledge(delivery.job)
+        acknowledged.push(delivery.job)
+      } else {
+        expect ring.hand_back_until(delivery, at(second + 1))
+      }
+    }
+
+    expect acknowledged[10 * second..] == pushed[10 * second..10 * (second + 1)]
+  }
 }
