@@ -194,6 +194,32 @@ pub fn hand_back_then_deliver(
   (ring.state(first.job) == :in_progress) == (now < start + ring.settings.timeout)
 }
 
+// A job that's handed back doesn't starve. Once the ring is told its start time, a job that was
+// pushed since doesn't go before it, even one that has an earlier start time.
+pub fn hand_back_then_push(
+  edit ring: Ring,
+  delivery: Delivery,
+  start: MonotonicTime,
+  payload: [u8],
+  newer_start: MonotonicTime?,
+  times: (MonotonicTime, MonotonicTime),
+) -> Bool {
+  claim result
+
+  if not ring.hand_back_until(delivery, start) { return true }
+  newer = (if newer_start is some(time) {
+    ring.push_at(payload, time)
+  } else {
+    ring.push(payload)
+  }) catch _ {
+    return true
+  }
+
+  ring.expire(times.0)
+  next = ring.deliver(times.1)
+  max(times.0, times.1) < start or (next is not none and next?.job != newer)
+}
+
 // A worker that gets no job, and sleeps until the next deadline, misses nothing. Nor is that
 // deadline one that has passed, which would keep it from sleeping.
 pub fn sleep_until_next_deadline(

@@ -12,6 +12,8 @@ pub data PlainJob {
   deadline: MonotonicTime = MonotonicTime.distant_past(),
   delivered_at: MonotonicTime = MonotonicTime.distant_past(),
   start: MonotonicTime? = none,
+  // Whether its latest delivery was handed back, so that it took its place in line right then.
+  has_its_place: Bool = false,
   // When it entered its state, by a count of such changes.
   since: Int = 0,
 }
@@ -49,6 +51,7 @@ pub fn PlainRing.deliver(edit self, now: MonotonicTime) -> Int? {
   @delivered.push(id)
   @jobs[id].deliveries += 1
   @jobs[id].timed_out = false
+  @jobs[id].has_its_place = false
   @jobs[id].delivered_at = now
   @jobs[id].deadline = now + @settings.timeout
   @enter(id, :in_progress)
@@ -65,7 +68,7 @@ pub fn PlainRing.expire(edit self, now: MonotonicTime) {
   due = @ids(:waiting).filter(id => @jobs[id].start is some(start) and start <= now)
   for id in due.sorted_by(id => @jobs[id].start else now) {
     @jobs[id].start = none
-    @enter(id, :waiting)
+    if not @jobs[id].has_its_place { @enter(id, :waiting) }
   }
 }
 
@@ -87,6 +90,7 @@ pub fn PlainRing.reject(edit self, delivery: Int, start: MonotonicTime?) -> Bool
 pub fn PlainRing.hand_back(edit self, delivery: Int, start: MonotonicTime?) -> Bool {
   id = @job_in_progress(delivery) else return false
   @jobs[id].handed_back += 1
+  @jobs[id].has_its_place = true
   @jobs[id].start = start
   @enter(id, :waiting)
   true

@@ -25,6 +25,8 @@ unique type Office {
   not_before: Map<Int, MonotonicTime> = Map(),
   // The attempt number that a job's next delivery has to show, by its id.
   next_attempt: Map<Int, Int> = Map(),
+  // For each job that's waiting since it was handed back, the id of the next job to be pushed.
+  first_newer: Map<Int, Int> = Map(),
 }
 
 fn Office.submit(edit self, text: Str, start: MonotonicTime?) -> Bool {
@@ -55,11 +57,19 @@ fn Office.collect(edit self, now: MonotonicTime) -> Delivery? {
   @not_before[delivery.job.id] = now + @ring.settings.timeout
   expect delivery.attempt == (@next_attempt.get(delivery.job.id) else 1)
   @next_attempt[delivery.job.id] = delivery.attempt + 1
+
+  // Only a job that timed out may pass one that was handed back before it was pushed.
+  _ = @first_newer.swap_remove(delivery.job.id)
+  if delivery.attempt == 1 {
+    expect @first_newer.all((id, newer) => delivery.job.id < newer or now < @not_before[id])
+  }
+
   delivery
 }
 
 fn Office.finish(edit self, delivery: Delivery) {
   is_first = @finished.add(delivery.job.id)
+  _ = @first_newer.swap_remove(delivery.job.id)
   expect @ring.acknowledge(delivery.job) == is_first
   expect @ring.count(:acknowledged) == @finished.size
 }
@@ -76,6 +86,7 @@ fn Office.hand_back(edit self, delivery: Delivery, start: MonotonicTime) -> Bool
   expect @ring.state(delivery.job) == :waiting
   @not_before[delivery.job.id] = start
   @next_attempt[delivery.job.id] = delivery.attempt
+  @first_newer[delivery.job.id] = @submitted.size
   true
 }
 
