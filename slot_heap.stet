@@ -1,15 +1,8 @@
-// A binary heap of slot numbers, in order of their timers, from which any slot can be removed.
+// A binary heap of slot numbers, in order of their keys, from which any slot can be removed.
 //
-// The caller keeps the timers, one for each slot, and passes them to each call that needs them. It
-// mustn't change the timer of a slot that's in the heap.
+// The caller keeps the keys, one for each slot, and passes them to each call that needs them. It
+// mustn't change the key of a slot that's in the heap.
 import ./chains { Slot, max_slots }
-
-// Of two timers with the same time, the one with the lower turn comes first.
-pub data Timer { time: MonotonicTime, turn: u64 }
-
-pub fn Timer.is_before(self, other: Timer) -> Bool {
-  @time < other.time or (@time == other.time and @turn < other.turn)
-}
 
 // `slots` has every slot once. The first `size` of them are the heap, in which the children of
 // position i are at 2i + 1 and 2i + 2. `positions` says where each slot is.
@@ -24,27 +17,27 @@ pub spec fn SlotHeap.holds(self, slot: Int) -> Bool {
   0 <= slot < @positions.size and @positions[slot] < @size
 }
 
-// Whether no slot's timer comes before its parent's.
-pub spec fn SlotHeap.is_ordered_by(self, timers: [Timer]) -> Bool {
-  timers.size == @slot_count() and every at in 1..@size { @may_follow(at, (at - 1) / 2, timers) }
+// Whether no slot's key comes before its parent's.
+pub spec fn SlotHeap.is_ordered_by<K: Ordered>(self, keys: [K]) -> Bool {
+  keys.size == @slot_count() and every at in 1..@size { @may_follow(at, (at - 1) / 2, keys) }
 }
 
-// Whether that would be so if the slot at this position had a timer that suited it.
-spec fn SlotHeap.is_ordered_around(self, gap: Int, timers: [Timer]) -> Bool {
-  timers.size == @slot_count() and every at in 1..@size {
+// Whether that would be so if the slot at this position had a key that suited it.
+spec fn SlotHeap.is_ordered_around<K: Ordered>(self, gap: Int, keys: [K]) -> Bool {
+  keys.size == @slot_count() and every at in 1..@size {
     if (at - 1) / 2 == gap {
-      gap == 0 or @may_follow(at, (gap - 1) / 2, timers)
+      gap == 0 or @may_follow(at, (gap - 1) / 2, keys)
     } else {
-      at == gap or @may_follow(at, (at - 1) / 2, timers)
+      at == gap or @may_follow(at, (at - 1) / 2, keys)
     }
   }
 }
 
-// Whether the timer at position `a` doesn't come before the one at `b`.
-spec fn SlotHeap.may_follow(self, a: Int, b: Int, timers: [Timer]) -> Bool {
-  require 0 <= a < @slots.size, 0 <= b < @slots.size, timers.size == @slots.size
+// Whether the key at position `a` doesn't come before the one at `b`.
+spec fn SlotHeap.may_follow<K: Ordered>(self, a: Int, b: Int, keys: [K]) -> Bool {
+  require 0 <= a < @slots.size, 0 <= b < @slots.size, keys.size == @slots.size
 
-  not timers[@slots[a]].is_before(timers[@slots[b]])
+  keys[@slots[a]] >= keys[@slots[b]]
 }
 
 pub spec fn SlotHeap.differs_only_at(self, before: SlotHeap, slot: Int) -> Bool {
@@ -70,7 +63,7 @@ pub fn SlotHeap.has(self, slot: Slot) -> Bool {
   @size > 0 and @positions[slot] < @size
 }
 
-// The slot whose timer comes first.
+// The slot whose key comes first.
 pub fn SlotHeap.first(self) -> Slot? {
   claim if result is some(slot) { @holds(slot) }
   claim every slot in 0..@slot_count() {
@@ -80,36 +73,36 @@ pub fn SlotHeap.first(self) -> Slot? {
   if @size > 0 { @slots[0] } else { none }
 }
 
-pub fn SlotHeap.add(edit self, slot: Slot, timers: [Timer]) {
-  proved require slot < @slot_count(), not @holds(slot), @is_ordered_by(timers)
-  claim @holds(slot) and @differs_only_at(old self, slot) and @is_ordered_by(timers)
+pub fn SlotHeap.add<K: Ordered>(edit self, slot: Slot, keys: [K]) {
+  proved require slot < @slot_count(), not @holds(slot), @is_ordered_by(keys)
+  claim @holds(slot) and @differs_only_at(old self, slot) and @is_ordered_by(keys)
 
   last = @size
   @swap(@positions[slot], last)
   @size += 1
-  @settle(last, timers)
+  @settle(last, keys)
 }
 
-pub fn SlotHeap.remove(edit self, slot: Slot, timers: [Timer]) {
-  proved require @holds(slot), @is_ordered_by(timers)
-  claim not @holds(slot) and @differs_only_at(old self, slot) and @is_ordered_by(timers)
+pub fn SlotHeap.remove<K: Ordered>(edit self, slot: Slot, keys: [K]) {
+  proved require @holds(slot), @is_ordered_by(keys)
+  claim not @holds(slot) and @differs_only_at(old self, slot) and @is_ordered_by(keys)
 
   at = @positions[slot]
   @size -= 1
   @swap(at, @size)
-  if at < @size { @settle(at, timers) }
+  if at < @size { @settle(at, keys) }
 }
 
 // Moves the slot at this position up or down, to where it belongs.
-fn SlotHeap.settle(edit self, start: Size, timers: [Timer]) {
-  proved require start < @size, @is_ordered_around(start, timers)
-  claim @is_ordered_by(timers) and @size == old @size and @differs_only_at(old self, -1)
+fn SlotHeap.settle<K: Ordered>(edit self, start: Size, keys: [K]) {
+  proved require start < @size, @is_ordered_around(start, keys)
+  claim @is_ordered_by(keys) and @size == old @size and @differs_only_at(old self, -1)
 
   var at = start
-  while at > 0 and @is_before(at, parent_of(at), timers) {
+  while at > 0 and @is_before(at, parent_of(at), keys) {
     decreases at
     invariant at < @size and @size == old @size and @differs_only_at(old self, -1)
-    invariant @is_ordered_around(at, timers)
+    invariant @is_ordered_around(at, keys)
 
     @swap(at, parent_of(at))
     at = parent_of(at)
@@ -118,20 +111,20 @@ fn SlotHeap.settle(edit self, start: Size, timers: [Timer]) {
   while 2 * at + 1 < @size {
     decreases @size - at
     invariant at < @size and @size == old @size and @differs_only_at(old self, -1)
-    invariant @is_ordered_around(at, timers) and (at == 0 or @may_follow(at, (at - 1) / 2, timers))
+    invariant @is_ordered_around(at, keys) and (at == 0 or @may_follow(at, (at - 1) / 2, keys))
 
     left = 2 * at + 1
-    child = if left + 1 < @size and @is_before(left + 1, left, timers) { left + 1 } else { left }
-    if not @is_before(child, at, timers) { break }
+    child = if left + 1 < @size and @is_before(left + 1, left, keys) { left + 1 } else { left }
+    if not @is_before(child, at, keys) { break }
     @swap(at, child)
     at = child
   }
 }
 
-fn SlotHeap.is_before(self, a: Size, b: Size, timers: [Timer]) -> Bool {
-  proved require a < @slot_count(), b < @slot_count(), timers.size == @slot_count()
+fn SlotHeap.is_before<K: Ordered>(self, a: Size, b: Size, keys: [K]) -> Bool {
+  proved require a < @slot_count(), b < @slot_count(), keys.size == @slot_count()
 
-  timers[@slots[a]].is_before(timers[@slots[b]])
+  keys[@slots[a]] < keys[@slots[b]]
 }
 
 fn SlotHeap.swap(edit self, a: Size, b: Size) {
@@ -145,14 +138,12 @@ fn SlotHeap.swap(edit self, a: Size, b: Size) {
 fn parent_of(at: Size) -> Size { (at - 1) / 2 }
 
 // No slot in the heap comes before the first.
-pub proof fn first_is_earliest(heap: SlotHeap, timers: [Timer]) {
-  require heap.is_ordered_by(timers)
+pub proof fn first_is_earliest<K: Ordered>(heap: SlotHeap, keys: [K]) {
+  require heap.is_ordered_by(keys)
   claim every slot in 0..heap.slot_count() {
-    if heap.holds(slot) {
-      heap.first() is some(first) and not timers[slot].is_before(timers[first])
-    }
+    if heap.holds(slot) { heap.first() is some(first) and keys[first] <= keys[slot] }
   }
 
   // Each position follows its parent, and so in the end the root.
-  prove every at in 0..heap.size { heap.may_follow(at, 0, timers) }
+  prove every at in 0..heap.size { heap.may_follow(at, 0, keys) }
 }

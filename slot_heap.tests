@@ -1,4 +1,5 @@
 import random
+import ./timers { Timer }
 
 fn timer(seconds: Int, turn: Size) -> Timer {
   Timer { time: MonotonicTime.distant_past() + seconds * 1s, turn: u64(turn) }

@@ -5,13 +5,17 @@
 // and reaches the ring after it. A timer that belongs near the back of the chain goes there, and is
 // added and removed in constant time. Any other goes in the heap, in logarithmic time.
 import ./chains { Chains, Slot, max_slots, no_chain }
-import ./slot_heap { SlotHeap, Timer, first_is_earliest }
+import ./slot_heap { SlotHeap, first_is_earliest }
 
 // The only chain.
 const in_order = 0
 
 // How many timers a new one may pass at the back of the chain. Beyond that, the heap is as quick.
 const max_passed = 8
+
+// Of two timers with the same time, the one with the lower turn comes first.
+pub data Timer { time: MonotonicTime, turn: u64 }
+Timer is Ordered
 
 pub type Timers {
   // How many timers have been added, which is the next one's turn.
@@ -30,7 +34,7 @@ pub type Timers {
   claim @heap.is_ordered_by(@timers)
   claim every a in 0..@timers.size {
     every b in 0..@timers.size {
-      if @chain.is_before(a, b) { not @timers[b].is_before(@timers[a]) }
+      if @chain.is_before(a, b) { @timers[a] <= @timers[b] }
     }
   }
   // No two timers have the same turn.
@@ -112,7 +116,7 @@ pub fn Timers.first(self) -> Slot? {
   proof first_is_earliest(@heap, @timers)
   chained = @chain.first(in_order) else return @heap.first()
   heaped = @heap.first() else return chained
-  if @timers[heaped].is_before(@timers[chained]) { heaped } else { chained }
+  if @timers[heaped] < @timers[chained] { heaped } else { chained }
 }
 
 pub fn Timers.first_time(self) -> MonotonicTime? { @timers[try @first()].time }
@@ -168,13 +172,13 @@ inline fn Timers.insert(edit self, slot: Slot, timer: Timer) {
 
   @timers[slot] = timer
   var ahead = @chain.last(in_order), passed = 0
-  while ahead is some(other) and timer.is_before(@timers[other]) {
+  while ahead is some(other) and timer < @timers[other] {
     decreases max_passed - passed
     invariant passed <= max_passed and if ahead is some(at) { @chain.chain_of(at) == in_order }
     invariant every later in 0..@timers.size {
       if @chain.chain_of(later) == in_order
           and (if ahead is some(at) { @chain.is_before(at, later) } else { true }) {
-        timer.is_before(@timers[later])
+        timer < @timers[later]
       }
     }
 
