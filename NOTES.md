@@ -16,6 +16,7 @@ These hold for delayed jobs too.
 8. A delayed job is never handed out before the ring is told its start time. Until then it holds up no other job, and from then on it's in line.
 9. Asking for more time never shortens a deadline, and never affects another delivery.
 10. Handing a job back never sets it aside, and leaves it exactly the attempts that it had before that delivery.
+11. Once the ring is told a handed-back job's start time, no job pushed since that hand-back goes before it, except one that timed out.
 
 ## Other rules
 - A job may be empty. It takes a slot and no bytes.
@@ -35,7 +36,7 @@ These hold for delayed jobs too.
 ### Start times
 - A job that's given a start time is delayed until `deliver` or `expire` is next told that time or a later one. That's so even if the ring was told a later time before.
 - A delayed job takes its space, and can be moved or acknowledged. It can't be revived, since it isn't set aside.
-- When its time comes it joins the back of the line, and stays there even if a later call gives an earlier time. Jobs that join together go in order of their start times, and equal ones in the order that they were delayed.
+- When its time comes it joins the line, and stays there even if a later call gives an earlier time. Unless it was handed back, it joins at the back. Jobs that join there together go in order of their start times, and equal ones in the order that they were delayed.
 - A rejected job that isn't delayed or set aside goes to the back of the line.
 - Asking for more time doesn't change when a pause is counted from.
 

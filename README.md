@@ -39,7 +39,7 @@ The ring reads no clock and takes no lock. demo/main.stet shows several workers 
 | `reject(delivery)` | Counts a failed attempt, and sends the job to the back, or delays it if the ring has a `back_off`. Returns false if that delivery is over. |
 | `reject_until(delivery, start)` | The same, but the job is delayed until `start`, in any ring. |
 | `hand_back(delivery)` | Sends the job to the back, with no pause, and uses no attempt. Returns false if that delivery is over. |
-| `hand_back_until(delivery, start)` | The same, but the job is delayed until `start`. |
+| `hand_back_until(delivery, start)` | The same, but the job is delayed until `start`. It takes its place at the back right away, and is passed over until then. |
 | `extend(delivery, deadline)` | Makes a delivery's deadline the later of its own and this one, and uses no attempt. Returns false if that delivery is over. |
 | `expire(now)` | Takes back the jobs that timed out, and lets in those whose start times have come, as `deliver` does. |
 | `next_deadline()` | The earliest of all deadlines and start times. It ignores jobs that are already in line. Once `deliver` gives none, a worker can sleep until then, or until a job is pushed, rejected, handed back or revived. |
@@ -52,12 +52,12 @@ The ring reads no clock and takes no lock. demo/main.stet shows several workers 
 
 With a `back_off`, a rejected job starts again at the time of that delivery plus a pause. That's `first_pause` for its first attempt, doubled for each further one, up to `longest_pause`. Attempts that timed out count towards the doubling, but a timeout brings no pause. Nor does `revive`, which starts the doubling again. Work that takes longer than its pause to fail has already used it up, so call `reject_until` if you want to wait from the time of the failure. Rejecting a job's last attempt sets it aside at once.
 
-Hand a job back when it's not the job's fault that you can't start it. Its next delivery shows the same attempt number and gets a whole timeout, and the one that you handed back adds nothing to the doubling. There's no limit on how often, so a loop that delivers and calls `hand_back` never runs out of jobs. To wait for a busy service, call `hand_back_until` with a later time.
+Hand a job back when it's not the job's fault that you can't start it. Its next delivery shows the same attempt number and gets a whole timeout, and the one that you handed back adds nothing to the doubling. There's no limit on how often, so a loop that delivers and calls `hand_back` never runs out of jobs. To wait for a busy service, call `hand_back_until` with a later time. Once the ring is told that time, the job goes ahead of just those that took their places after it was handed back, so new jobs can't starve it. A job that's delayed by a push or a rejection only takes its place when its time comes.
 
 A job may be delivered more than once, so its work should be safe to repeat. A handle belongs to the ring that made it, and every other ring ignores it, since each draws 128 random bits to tell itself apart. That needs a `Random` that doesn't repeat itself, and the one in a test with generated inputs does. So if such a test has several rings, say `with Random = FakeRandom.new()`, or give each ring a different `ring_id`.
 
 ## Space and time
-A ring takes `capacity + max_job_size + 128 * max_jobs` bytes, all at startup.
+A ring takes `capacity + max_job_size + 152 * max_jobs` bytes, all at startup.
 
 Jobs are moved when a `push` needs the space and at least `relocation_threshold` finished bytes are pinned. That's an eighth of the capacity unless you set it, so by default there's room for any job that leaves the ring at most 7/8 full. A threshold of 0 lets you use every byte, but a ring that's kept full may then copy most of its contents for each push.
 
@@ -84,11 +84,11 @@ These are proved for any settings and any order of calls, as long as the call do
 - **An acknowledgment removes its own job or none.** A late one never removes a newer job. Nor does it touch another ring, as long as the two drew different random bits or were each given a different `ring_id`. Each ring makes its own draw of 128 bits, whatever its settings.
 - **A job times out at its deadline, and never before.** The deadline is `timeout` after the `now` that it was delivered at, unless it's given more time. Once `deliver` or `expire` is told that time, the job waits again, or is set aside if that was its last attempt. A job starts with `max_attempts` attempts, and `revive` gives it that many again.
 - **More time never shortens a deadline.** `extend` makes the deadline the later of the two, and changes nothing else about the job.
-- **Handing a job back never sets it aside, and leaves it exactly the attempts that it had before that delivery.** The job goes to the back of the line, or is delayed until the start time that was named.
+- **Handing a job back never sets it aside, and leaves it exactly the attempts that it had before that delivery.** The job takes its place at the back of the line right then, and keeps it while it's delayed until any start time that was named. From that time on, only jobs that timed out or took their places earlier go before it.
 - **A delivery can be rejected, extended or handed back until it's over, and never after.** That's so even if its job is in progress again with the same attempt number.
 - **A delayed job is never handed out early, and holds up no other.** It keeps its start time until it's acknowledged, or `deliver` or `expire` is told that time. From then on it's in line. `delayed_count()` is the number that are delayed.
 - **A rejected job waits as described above,** until the start time that was named, or else for exactly its pause. No start time or deadline is later than `MonotonicTime.distant_future()`.
-- **`deliver` hands out a job whenever one is ready, and passes none over.** Jobs that timed out go first, and the rest in the order that they joined the line. Those that time out together go by deadline, and then in the order that they were delivered. Those that start together go by start time, and then in the order that they were delayed.
+- **`deliver` hands out a job whenever one is ready, and passes none over.** Jobs that timed out go first, and the rest in the order that they took their places in line. Those that time out together go by deadline, and then in the order that they were delivered. Those that take their places as they start together go by start time, and then in the order that they were delayed.
 - **Once `deliver` gives none, no job is ready before `next_deadline()`,** unless one is pushed, rejected, handed back or revived. `next_deadline()` is the earliest of all deadlines and start times.
 - **Slow jobs can keep no more than `relocation_threshold` bytes out of use.** `push` and `push_at` find room for any job that would leave that many unused. They still refuse one that's over `max_job_size`, or if the ring holds `max_jobs`. `used_bytes()` is the total size of the jobs held.
 - **Jobs are moved only once `pinned_bytes()` reaches that threshold.** From then on, `push` can use every unused byte, and `relocate` moves a job if any bytes are pinned. Before then, `push` can use all but the pinned ones, and an empty ring has none of those. It moves jobs only when it needs the pinned space, and moves no more bytes than the ring holds. `push_at` calls `push`, but has no proof of this rule.

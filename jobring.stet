@@ -10,6 +10,7 @@ must only panic explicitly
 
 import ./byte_ring { ByteRing }
 import ./chains { Chains, Slot, max_slots, no_chain }
+import ./queue { Queue }
 import ./timers { Timers }
 
 pub type Attempts = u32 where it >= 1
@@ -72,15 +73,17 @@ Refusal is Shown {
 }
 
 // Every slot is in exactly one line. Overdue jobs are those that timed out, and they go before the
-// other waiting ones. Delayed jobs haven't reached their start times. A timed line is in order of
-// its jobs' timers, and any other is a chain.
-table Line    | state: State  | is_timed: Bool {
-  vacant      | :acknowledged | false
-  waiting     | :waiting      | false
-  overdue     | :waiting      | false
-  delayed     | :waiting      | true
-  in_progress | :in_progress  | true
-  set_aside   | :set_aside    | false
+// other waiting ones. Two lines are for jobs that haven't reached their start times: one that's
+// passed over was handed back, and has its place in the queue, while one that's delayed has none
+// yet. A line that isn't a chain is in order of its jobs' places or timers.
+table Line    | state: State  | is_chain: Bool | has_start: Bool {
+  vacant      | :acknowledged | true           | false
+  waiting     | :waiting      | false          | false
+  overdue     | :waiting      | true           | false
+  delayed     | :waiting      | false          | true
+  passed_over | :waiting      | false          | true
+  in_progress | :in_progress  | false          | false
+  set_aside   | :set_aside    | true           | false
 }
 
 const line_count = Line.all.size
@@ -102,6 +105,7 @@ pub unique type Ring {
   ring_id: Identity,
   jobs: List<Job>,
   lines: Chains,
+  queue: Queue,
   deadlines: Timers,
   starts: Timers,
   line_sizes: [Int; line_count],
@@ -111,6 +115,7 @@ pub unique type Ring {
   claim @jobs.size == @settings.max_jobs
     and @lines.slot_count == @jobs.size
     and @lines.chain_count() == line_count
+    and @queue.slot_count() == @jobs.size
     and @deadlines.slot_count() == @jobs.size
     and @starts.slot_count() == @jobs.size
   claim if @settings.ring_id is some(id) { @ring_id.given == id }
@@ -119,9 +124,13 @@ pub unique type Ring {
     and @payloads.max_payload_size() == @settings.max_job_size
   // Each slot is in the line that it names, and in no other.
   claim every slot, job in @jobs {
-    @lines.chain_of(slot) == (if job.line.is_timed { no_chain } else { Int(job.line) })
+    @lines.chain_of(slot) == (if job.line.is_chain { Int(job.line) } else { no_chain })
+      and @queue.has(slot) == (job.line == :waiting)
       and @deadlines.has(slot) == (job.line == :in_progress)
-      and @starts.has(slot) == (job.line == :delayed)
+      and @starts.has(slot) == job.line.has_start
+  }
+  claim every slot, job in @jobs {
+    if job.line == :passed_over { @queue.has_a_place(slot) }
   }
   claim every line: Line {
     @line_sizes[Int(line)] == @jobs.count(job => job.line == line)
@@ -132,6 +141,7 @@ pub unique type Ring {
       + @line_sizes[3]
       + @line_sizes[4]
       + @line_sizes[5]
+      + @line_sizes[6]
     == @jobs.size
   // Only a job takes up bytes, and one that's waiting has an attempt left.
   claim every slot, job in @jobs {
@@ -151,6 +161,12 @@ pub unique type Ring {
   // `reject` can't overflow that count, and never panics.
   claim @starts.added + @line_sizes[Int(Line.in_progress)] <= @next_id + @deadlines.added
     and @deadlines.added <= Int.max_value()
+  // In the same way, it takes at most one place in the queue for each of those.
+  claim @queue.added
+      + @line_sizes[Int(Line.delayed)]
+      + @line_sizes[Int(Line.in_progress)]
+      + @line_sizes[Int(Line.set_aside)]
+    <= @next_id + @deadlines.added
   // No job is in two slots.
   claim every a in 0..@jobs.size {
     every b in 0..@jobs.size {
@@ -228,7 +244,7 @@ pub unique type Ring {
   }
   claim every pub method except [push, push_at, acknowledge] { @used_bytes() == old @used_bytes() }
 
-// Allocates all the memory that the ring will ever use: capacity + max_job_size bytes, and 128 more
+// Allocates all the memory that the ring will ever use: capacity + max_job_size bytes, and 152 more
 // for each of max_jobs.
 pub fn Ring.new(settings: Settings) -> Ring uses Random {
   claim identical(result.settings, settings) and result.next_id == 0 and result.used_bytes() == 0
@@ -256,6 +272,7 @@ pub fn Ring.new(settings: Settings) -> Ring uses Random {
     // If these were all zeros, the system would put off providing their pages.
     jobs: List.filled(settings.max_jobs, Job { id: -1, line: :vacant }),
     lines,
+    queue: Queue.new(settings.max_jobs),
     deadlines: Timers.new(settings.max_jobs),
     starts: Timers.new(settings.max_jobs),
     line_sizes,
@@ -309,20 +326,8 @@ pub fn Ring.push(edit self, payload: [u8]) -> Handle fails Refusal {
 
   claim (@relocated_bytes() > old @relocated_bytes()) == (succeeds and needs_pinned_space)
   claim if succeeds and needs_pinned_space { pinned >= threshold }
-  claim if succeeds { @has_a_delay_to_spare() }  // `push_at` relies on this.
 
-  if payload.size > @settings.max_job_size { fail :too_large }
-  slot = @first_in(:vacant) else fail :too_many_jobs
-  if payload.size > @payloads.room() {
-    if payload.size > @settings.capacity - @used_bytes() or not @pins_enough() { fail :no_room }
-    @payloads.make_room(payload.size)
-  }
-
-  @jobs[slot] = Job { id: @next_id, line: :vacant, attempts_left: @settings.max_attempts }
-  @next_id += 1
-  @send_to_back(slot, :waiting)
-  @payloads.add(slot, payload)
-  @handle_of(slot)
+  @accept(payload, none)
 }
 
 // Pushes a job that's delayed until `deliver` or `expire` is next told `start` or a later time.
@@ -357,9 +362,7 @@ pub fn Ring.push_at(edit self, payload: [u8], start: MonotonicTime) -> Handle fa
     payload.size + @settings.threshold() > @settings.capacity - @used_bytes()
   }
 
-  job = @push(payload)
-  @delay(job.slot, start)
-  job
+  @accept(payload, start)
 }
 
 // Hands out the job whose turn it is, or returns none if no job is in line. It first does what
@@ -409,8 +412,8 @@ pub fn Ring.deliver(edit self, now: MonotonicTime) -> Delivery? {
 }
 
 // Takes back each job in progress whose deadline is `now` or earlier. It waits again, or is set
-// aside if that was its last attempt. Each delayed job whose start time is `now` or earlier goes to
-// the back of the line.
+// aside if that was its last attempt. Each delayed job whose start time is `now` or earlier joins
+// the line: at its place if it was handed back, and otherwise at the back.
 pub fn Ring.expire(edit self, now: MonotonicTime) {
   claim every job: Handle { @has_only_aged(job, old self, now) }
   claim @keeps_the_order_of(old self)
@@ -418,7 +421,7 @@ pub fn Ring.expire(edit self, now: MonotonicTime) {
   @take_back_timed_out(now)
 
   // This test keeps rings that delay nothing from paying for it.
-  if @size_of(:delayed) > 0 { @release_delayed(now) }
+  if @delayed_count() > 0 { @release_delayed(now) }
 }
 
 // The earliest of all deadlines and start times. An idle worker can sleep until then, or until a
@@ -453,7 +456,7 @@ pub fn Ring.acknowledge(edit self, job: Handle) -> Bool {
   @payloads.remove(slot)
 
   // This slot is the first to be reused, while it's still in the processor's cache.
-  leave(@jobs[slot].line, slot, edit @lines, edit @deadlines, edit @starts)
+  leave(@jobs[slot].line, slot, edit @lines, edit @queue, edit @deadlines, edit @starts)
   @jobs[slot].reassign(:vacant, edit @line_sizes)
   @lines.push_front(Int(Line.vacant), slot)
   true
@@ -507,24 +510,25 @@ pub fn Ring.hand_back(edit self, delivery: Delivery) -> Bool {
   @jobs[slot].reassign(:waiting, edit @line_sizes)
   @jobs[slot].attempts -= 1
   @jobs[slot].attempts_left += 1
-  @lines.push_back(Int(Line.waiting), slot)
+  @queue.push_back(slot)
   true
 }
 
-// Hands a delivery back, and delays the job until `start`.
+// Hands a delivery back, and delays the job until `start`. It takes its place at the back of the
+// line now, and is passed over until then.
 pub fn Ring.hand_back_until(edit self, delivery: Delivery, start: MonotonicTime) -> Bool {
   spec job = delivery.job
 
   claim result == (old self).is_current(delivery)
   claim result or identical(self, old self)
   claim if result {
-    @has_handed_back(job, old self, :delayed) and @start_time(job) == start
+    @has_handed_back(job, old self, :passed_over) and @start_time(job) == start
   }
 
   claim every other: Handle { other == job or @leaves_alone(other, old self) }
 
   if not @hand_back(delivery) { return false }
-  @delay(delivery.job.slot, start)
+  @delay(delivery.job.slot, :passed_over, start)
   true
 }
 
@@ -636,17 +640,17 @@ pub fn Ring.state(self, job: Handle) -> State? {
 
 // When a delayed job may join the line. It's none for any other job.
 pub fn Ring.start_time(self, job: Handle) -> MonotonicTime? {
-  claim (result is not none) == (@record(job).line == :delayed)
+  claim (result is not none) == (@record(job).line is :delayed | :passed_over)
 
   slot = try @slot_of(job)
-  if @jobs[slot].line == :delayed { @starts.time(slot) } else { none }
+  if @jobs[slot].line.has_start { @starts.time(slot) } else { none }
 }
 
 // How many of the waiting jobs are delayed.
 pub fn Ring.delayed_count(self) -> Int {
-  claim result == @jobs.count(job => job.line == :delayed)
+  claim result == @jobs.count(job => job.line.has_start)
 
-  @size_of(:delayed)
+  @size_of(:delayed) + @size_of(:passed_over)
 }
 
 // How many of the jobs that the ring has accepted are in this state.
@@ -662,7 +666,7 @@ pub fn Ring.count(self, state: State) -> Int {
     }
 
   match state {
-    :waiting => @size_of(:waiting) + @size_of(:overdue) + @size_of(:delayed)
+    :waiting => @size_of(:waiting) + @size_of(:overdue) + @delayed_count()
     :in_progress => @size_of(:in_progress)
     :acknowledged => @next_id - (@settings.max_jobs - @size_of(:vacant))
     :set_aside => @size_of(:set_aside)
@@ -686,6 +690,22 @@ pub fn Ring.pinned_bytes(self) -> Int {
 
 // How many bytes have been copied to move jobs, since the ring was made.
 pub fn Ring.relocated_bytes(self) -> Int { @payloads.moved_bytes }
+
+// Stores a new job, which is delayed if it has a start time.
+inline fn Ring.accept(edit self, payload: [u8], start: MonotonicTime?) -> Handle fails Refusal {
+  if payload.size > @settings.max_job_size { fail :too_large }
+  slot = @first_in(:vacant) else fail :too_many_jobs
+  if payload.size > @payloads.room() {
+    if payload.size > @settings.capacity - @used_bytes() or not @pins_enough() { fail :no_room }
+    @payloads.make_room(payload.size)
+  }
+
+  @jobs[slot] = Job { id: @next_id, line: :vacant, attempts_left: @settings.max_attempts }
+  @next_id += 1
+  if start is some(time) { @delay(slot, :delayed, time) } else { @send_to_back(slot, :waiting) }
+  @payloads.add(slot, payload)
+  @handle_of(slot)
+}
 
 // The threshold pays for the copying: one trip round the ring frees at least that many bytes.
 fn Ring.pins_enough(self) -> Bool {
@@ -751,7 +771,7 @@ fn Ring.first_in_line(self) -> Slot? {
     }
   }
 
-  @first_in(:overdue) else @first_in(:waiting)
+  @first_in(:overdue) else @queue.first()
 }
 
 fn Ring.first_in(self, line: Line) -> Slot? { @lines.first(Int(line)) }
@@ -777,7 +797,7 @@ fn Ring.lease(edit self, slot: Slot, now: MonotonicTime) {
   }
 
   if @deadlines.added == u64(Int.max_value()) { panic("2^63 jobs have been delivered") }
-  @lines.remove(slot)
+  if @jobs[slot].line == :overdue { @lines.remove(slot) } else { @queue.remove(slot) }
   @jobs[slot].reassign(:in_progress, edit @line_sizes)
   @jobs[slot].attempts += 1
   @jobs[slot].attempts_left -= 1
@@ -798,17 +818,28 @@ fn Ring.take_back_timed_out(edit self, now: MonotonicTime) {
   }
 }
 
-// Sends the jobs whose start times have come to the back of the line, earliest first.
+// Lets the jobs whose start times have come join the line, earliest first.
 fn Ring.release_delayed(edit self, now: MonotonicTime) {
   claim @has_released_some(old self, now)
   claim every slot in 0..@jobs.size { not @starts.is_due(slot, now) }
 
   while @starts.first_due(now) is some(slot) {
-    decreases @size_of(:delayed)
+    decreases @size_of(:delayed) + @size_of(:passed_over)
     invariant @has_released_some(old self, now)
 
-    @send_to_back(slot, :waiting)
+    if @jobs[slot].line == :passed_over { @put_back(slot) } else { @send_to_back(slot, :waiting) }
   }
+}
+
+// Returns a job that was passed over to its place.
+fn Ring.put_back(edit self, slot: Slot) {
+  proved require slot < @jobs.size, @jobs[slot].line == :passed_over
+  claim @moves_only(slot, old self) and @jobs[slot] == Job { ..(old @jobs)[slot], line: :waiting }
+  claim @queue.place(slot) == (old @queue).place(slot)
+
+  @starts.remove(slot)
+  @jobs[slot].reassign(:waiting, edit @line_sizes)
+  @queue.put_back(slot)
 }
 
 // Ends a delivery that its worker rejected.
@@ -817,7 +848,7 @@ fn Ring.retry(edit self, slot: Slot, start: MonotonicTime?) {
   claim @moves_only(slot, old self) and @has_rejected(@handle_of(slot), old self, start)
 
   if start is some(time) and @jobs[slot].attempts_left > 0 {
-    @delay(slot, time)
+    @delay(slot, :delayed, time)
   } else {
     @take_back(slot, :waiting)
   }
@@ -833,38 +864,40 @@ fn Ring.take_back(edit self, slot: Slot, retry_in: Line) {
 }
 
 inline fn Ring.send_to_back(edit self, slot: Slot, line: Line) {
-  proved require slot < @jobs.size, @jobs[slot].id < @next_id
-  proved require @jobs[slot].line != :vacant or @jobs.size - @size_of(:vacant) < @next_id
+  proved require slot < @jobs.size,
+    @is_arriving(slot) or @jobs[slot].line is :delayed | :in_progress | :set_aside
   proved require line == :set_aside
     or (line is :waiting | :overdue and @jobs[slot].attempts_left > 0)
-  proved require every other, job in @jobs {
-    other == slot or job.line == :vacant or job.id != @jobs[slot].id
+
+  claim @moves_only(slot, old self) and @jobs[slot] == Job { ..(old @jobs)[slot], line }
+  claim every other, job in @jobs {
+    if other != slot and job.line == line and line.is_chain { @lines.is_before(other, slot) }
+  }
+
+  claim if line == :waiting { @has_the_last_place(slot) }
+
+  leave(@jobs[slot].line, slot, edit @lines, edit @queue, edit @deadlines, edit @starts)
+  @jobs[slot].reassign(line, edit @line_sizes)
+  if line == :waiting { @queue.push_back(slot) } else { @lines.push_back(Int(line), slot) }
+}
+
+// Keeps a job from being delivered until its start time.
+fn Ring.delay(edit self, slot: Slot, line: Line, start: MonotonicTime) {
+  proved require slot < @jobs.size, @jobs[slot].attempts_left > 0
+  proved require if line == :passed_over {
+    @jobs[slot].line == :waiting and @has_a_delay_to_spare()
+  } else {
+    line == :delayed and (@is_arriving(slot) or @jobs[slot].line == :in_progress)
   }
 
   claim @moves_only(slot, old self) and @jobs[slot] == Job { ..(old @jobs)[slot], line }
-  claim if (old self).has_a_delay_to_spare() { @has_a_delay_to_spare() }
-  claim every other, job in @jobs {
-    if other != slot and job.line == line { @lines.is_before(other, slot) }
-  }
-
-  leave(@jobs[slot].line, slot, edit @lines, edit @deadlines, edit @starts)
-  @jobs[slot].reassign(line, edit @line_sizes)
-  @lines.push_back(Int(line), slot)
-}
-
-// Keeps a job out of line until its start time.
-fn Ring.delay(edit self, slot: Slot, start: MonotonicTime) {
-  proved require slot < @jobs.size, @jobs[slot].attempts_left > 0
-  proved require @jobs[slot].line == :in_progress
-    or (@jobs[slot].line == :waiting and @has_a_delay_to_spare())
-  claim @moves_only(slot, old self) and @jobs[slot] == Job { ..(old @jobs)[slot], line: :delayed }
-  claim @starts.timer(slot)?.time == start
+  claim @starts.timer(slot)?.time == start and @queue.place(slot) == (old @queue).place(slot)
   claim every other, job in @jobs {
     if other != slot and job.line == :delayed { @starts.turn(other) < @starts.turn(slot) }
   }
 
-  leave(@jobs[slot].line, slot, edit @lines, edit @deadlines, edit @starts)
-  @jobs[slot].reassign(:delayed, edit @line_sizes)
+  leave(@jobs[slot].line, slot, edit @lines, edit @queue, edit @deadlines, edit @starts)
+  @jobs[slot].reassign(line, edit @line_sizes)
   @starts.add(slot, start)
 }
 
@@ -873,27 +906,33 @@ inline fn leave(
   line: Line,
   slot: Slot,
   edit lines: Chains,
+  edit queue: Queue,
   edit deadlines: Timers,
   edit starts: Timers,
 ) {
   proved require match line {
+    :waiting => queue.has(slot)
     :in_progress => deadlines.has(slot)
-    :delayed => starts.has(slot)
-    :vacant | :waiting | :overdue | :set_aside => lines.chain_of(slot) != no_chain
+    :delayed | :passed_over => starts.has(slot)
+    :vacant | :overdue | :set_aside => lines.chain_of(slot) != no_chain
   }
 
   claim lines.differs_only_at(old lines, slot)
+    and queue.differs_only_at(old queue, slot)
     and deadlines.differs_only_at(old deadlines, slot)
     and starts.differs_only_at(old starts, slot)
   claim deadlines.added == old deadlines.added and starts.added == old starts.added
-  claim lines.chain_of(slot) == if line.is_timed { (old lines).chain_of(slot) } else { no_chain }
+  claim queue.added == old queue.added and queue.place(slot) == (old queue).place(slot)
+  claim lines.chain_of(slot) == if line.is_chain { no_chain } else { (old lines).chain_of(slot) }
+  claim queue.has(slot) == (line != :waiting and (old queue).has(slot))
   claim deadlines.has(slot) == (line != :in_progress and (old deadlines).has(slot))
-  claim starts.has(slot) == (line != :delayed and (old starts).has(slot))
+  claim starts.has(slot) == (not line.has_start and (old starts).has(slot))
 
   match line {
+    :waiting => queue.remove(slot)
     :in_progress => deadlines.remove(slot)
-    :delayed => starts.remove(slot)
-    :vacant | :waiting | :overdue | :set_aside => lines.remove(slot)
+    :delayed | :passed_over => starts.remove(slot)
+    :vacant | :overdue | :set_aside => lines.remove(slot)
   }
 }
 
@@ -946,14 +985,15 @@ spec fn Ring.deadline(self, job: Handle) -> MonotonicTime? {
 // A job's deadline or its start time, whichever it has.
 spec fn Ring.due_time(self, job: Handle) -> MonotonicTime? { @deadline(job) else @start_time(job) }
 
-// Of two jobs in one line, the one with the lower turn is nearer the front. In a timed line, that's
-// only so if they have the same time.
+// Of two jobs in one line, or two with places in the queue, the one with the lower turn is nearer
+// the front. If they're in progress or delayed, that's only so if they have the same time.
 spec fn Ring.turn(self, job: Handle) -> Int {
   match @record(job).line {
     :vacant => 0
     :in_progress => @deadlines.turn(job.slot)
     :delayed => @starts.turn(job.slot)
-    :waiting | :overdue | :set_aside => @lines.rank(job.slot)
+    :waiting | :passed_over => @queue.place(job.slot)
+    :overdue | :set_aside => @lines.rank(job.slot)
   }
 }
 
@@ -965,9 +1005,14 @@ spec fn Ring.is_current(self, delivery: Delivery) -> Bool {
 // Whether the ring has given out a delivery's turn. It may be over by now.
 spec fn Ring.has_made(self, delivery: Delivery) -> Bool { delivery.turn < @deadlines.added }
 
+spec fn Line.has_a_place(self) -> Bool { self is :waiting | :passed_over }
+
 spec fn Ring.is_last_in(self, line: Line, job: Handle) -> Bool {
   @record(job).line == line and every other: Handle {
-    if other != job and @record(other).line == line { @turn(other) < @turn(job) }
+    its_line = @record(other).line
+    if other != job and (its_line == line or (its_line.has_a_place() and line.has_a_place())) {
+      @turn(other) < @turn(job)
+    }
   }
 }
 
@@ -1005,26 +1050,28 @@ spec fn Ring.keeps_its_place(self, job: Handle, before: Ring) -> Bool {
 spec fn Ring.has_only_aged(self, job: Handle, before: Ring, now: MonotonicTime) -> Bool {
   if before.is_due(job, now) {
     was = before.record(job)
-    @record(job)
-      == if was.line == :delayed {
-        Job { ..was, line: :waiting }
-      } else {
-        was.after_failure(:overdue)
-      }
+    if was.line == :in_progress {
+      @record(job) == was.after_failure(:overdue)
+    } else {
+      @record(job) == Job { ..was, line: :waiting }
+        and (was.line == :delayed or @turn(job) == before.turn(job))
+    }
   } else {
     @keeps_its_place(job, before)
   }
 }
 
 // The order in which jobs that are ready are delivered: those that have already timed out, then
-// those that are about to, then the rest of the line, and then those that are about to join it.
-spec fn Ring.is_ahead(self, a: Handle, b: Handle) -> Bool {
+// those that are about to, then those that have places, and then those that are about to take them.
+pub spec fn Ring.is_ahead(self, a: Handle, b: Handle) -> Bool {
   match (@record(a).line, @record(b).line) {
-    (:overdue, :overdue) | (:waiting, :waiting) => @turn(a) < @turn(b)
+    (:overdue, :overdue) => @turn(a) < @turn(b)
+    (:waiting | :passed_over, :waiting | :passed_over) => @turn(a) < @turn(b)
     (:in_progress, :in_progress) => @deadlines.is_before(a.slot, b.slot)
     (:delayed, :delayed) => @starts.is_before(a.slot, b.slot)
-    (:overdue, :in_progress | :waiting | :delayed) => true
-    (:in_progress, :waiting | :delayed) | (:waiting, :delayed) => true
+    (:overdue, :in_progress) => true
+    (:overdue | :in_progress, :waiting | :passed_over | :delayed) => true
+    (:waiting | :passed_over, :delayed) => true
     else => false
   }
 }
@@ -1063,6 +1110,25 @@ spec fn Ring.has_a_delay_to_spare(self) -> Bool {
   @starts.added + @size_of(:in_progress) < @next_id + @deadlines.added
 }
 
+// Whether a slot has a job that was just accepted, and that isn't in a line yet.
+spec fn Ring.is_arriving(self, slot: Slot) -> Bool {
+  require slot < @jobs.size
+
+  @jobs[slot].line == :vacant
+    and @jobs[slot].id < @next_id
+    and @jobs.size - @size_of(:vacant) < @next_id
+    and @has_a_delay_to_spare()
+    and @queue.added + @size_of(:delayed) + @size_of(:in_progress) + @size_of(:set_aside)
+      < @next_id + @deadlines.added
+    and every job in @jobs { job.line == :vacant or job.id != @jobs[slot].id }
+}
+
+spec fn Ring.has_the_last_place(self, slot: Int) -> Bool {
+  every other, job in @jobs {
+    if other != slot and job.line.has_a_place() { @queue.place(other) < @queue.place(slot) }
+  }
+}
+
 spec fn Ring.differs_only_in_lines_from(self, before: Ring) -> Bool {
   @ring_id == before.ring_id
     and @next_id == before.next_id
@@ -1074,6 +1140,7 @@ spec fn Ring.differs_only_in_lines_from(self, before: Ring) -> Bool {
 spec fn Ring.keeps_slot(self, slot: Int, before: Ring) -> Bool {
   @jobs.get(slot) == before.jobs.get(slot)
     and @lines.rank(slot) == before.lines.rank(slot)
+    and @queue.place(slot) == before.queue.place(slot)
     and @deadlines.timer(slot) == before.deadlines.timer(slot)
     and @starts.timer(slot) == before.starts.timer(slot)
 }
@@ -1107,14 +1174,17 @@ spec fn Ring.has_released_some(self, before: Ring, now: MonotonicTime) -> Bool {
   @differs_only_in_lines_from(before)
     and every slot, job in @jobs {
       @keeps_slot(slot, before)
-        or (before.starts.is_due(slot, now) and job == Job { ..before.jobs[slot], line: :waiting })
+        or (before.starts.is_due(slot, now)
+          and job == Job { ..before.jobs[slot], line: :waiting }
+          and (before.jobs[slot].line == :delayed
+            or @queue.place(slot) == before.queue.place(slot)))
     }
     and every a in 0..@jobs.size {
       every b in 0..@jobs.size {
         if before.jobs[b].line == :delayed
             and @jobs[b].line == :waiting
-            and (before.jobs[a].line == :waiting or before.starts.is_before(a, b)) {
-          @lines.is_before(a, b)
+            and (before.jobs[a].line.has_a_place() or before.starts.is_before(a, b)) {
+          @jobs[a].line.has_a_place() and @queue.place(a) < @queue.place(b)
         }
       }
     }

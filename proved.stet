@@ -215,7 +215,9 @@ pub fn hand_back_then_push(
     return true
   }
 
+  prove ring.is_ahead(delivery.job, newer)
   ring.expire(times.0)
+  prove ring.is_ahead(delivery.job, newer)
   next = ring.deliver(times.1)
   max(times.0, times.1) < start or (next is not none and next?.job != newer)
 }

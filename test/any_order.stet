@@ -113,9 +113,57 @@ fn hand_back_in_shuffled_order() {
   check_time("shuffled hand-backs", began, 10s)
 }
 
+// Each job takes its place as it's handed back, and they return to those in no order at all.
+fn return_in_shuffled_order() {
+  count = 1_000_000
+  var offsets = List.filled_by(count, offset => offset), rng = random.new(4)
+  rng.shuffle(edit offsets)
+
+  began = Clock.monotonic()
+  var ring = ring_for(count), deliveries = List<Delivery>()
+  for _ in 0..count { _ = ring.push("") }
+  while ring.deliver(began) is some(delivery) { deliveries.push(delivery) }
+  rng.shuffle(edit deliveries)
+  for number, delivery in deliveries {
+    if not ring.hand_back_until(delivery, began + offsets[number] * 1ms) {
+      panic("a delivery ended too soon")
+    }
+  }
+
+  for delivery in deliveries {
+    if ring.deliver(began + (count - 1) * 1ms)?.job != delivery.job {
+      panic("a job lost its place")
+    }
+  }
+
+  check_time("shuffled returns", began, 20s)
+}
+
+// A job at the back of the line is delivered again and again, past many that aren't due.
+fn deliver_past_delayed_jobs() {
+  count = 200_000
+  var ring = ring_for(count + 1)
+  began = Clock.monotonic()
+  for _ in 0..count {
+    _ = ring.push("")
+    _ = ring.hand_back_until(ring.deliver(began) else panic("a job was lost"), began + 1h)
+  }
+
+  job = ring.push("")
+  for _ in 0..count {
+    delivery = ring.deliver(began) else panic("a job was held up")
+    if delivery.job != job { panic("a job was handed out early") }
+    _ = ring.hand_back_until(delivery, began)
+  }
+
+  check_time("jobs passed over", began, 1s)
+}
+
 fn main() {
   deliver_with_stale_times()
   start_in_shuffled_order()
   report_in_shuffled_order()
   hand_back_in_shuffled_order()
+  return_in_shuffled_order()
+  deliver_past_delayed_jobs()
 }

@@ -37,7 +37,7 @@ fn main() {
   at_last = resident_bytes()
 
   taken = at_startup - at_first
-  promised = capacity + max_job_size + 128 * max_jobs
+  promised = capacity + max_job_size + 152 * max_jobs
   grown = at_last - at_startup
   Console.print("{taken} bytes at startup, and {grown} more with {ring.count(:waiting)} jobs")
   if grown > slack { panic("the ring's memory grew after startup") }
