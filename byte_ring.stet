@@ -157,7 +157,7 @@ pub fn ByteRing.add(edit self, slot: Slot, payload: [u8]) {
 pub fn ByteRing.remove(edit self, slot: Slot) {
   proved require slot < @slot_count()
   claim @contents(slot).size == 0 and @used == old @used - (old self).contents(slot).size
-  claim @has_limits_of(old self)
+  claim @has_limits_of(old self) and @room() >= old @room()
   claim every other in 0..@slot_count() {
     other == slot or @contents(other) == (old self).contents(other)
   }
@@ -175,7 +175,7 @@ pub fn ByteRing.remove(edit self, slot: Slot) {
 pub fn ByteRing.move_oldest(edit self) -> Slot {
   proved require @room() < @capacity
   claim @moved_bytes == old @moved_bytes + @contents(result).size
-  claim (old self).offset(result) == 0
+  claim (old self).offset(result) == 0 and @room() >= old @room()
   claim every slot, extent in @extents {
     extent.size == 0
       or @distance_to_head(slot)

@@ -243,6 +243,12 @@ pub unique type Ring {
     }
   }
   claim every pub method except [push, push_at, acknowledge] { @used_bytes() == old @used_bytes() }
+  // Only a push can take away the room for a job.
+  claim every pub method except [push, push_at] {
+    every size: Size {
+      if (old self).has_room_for(size) { @has_room_for(size) }
+    }
+  }
 
 // Allocates all the memory that the ring will ever use: capacity + max_job_size bytes, and 152 more
 // for each of max_jobs.
@@ -304,28 +310,11 @@ pub fn Ring.push(edit self, payload: [u8]) -> Handle fails Refusal {
     }
   }
 
-  claim @relocated_bytes() - old @relocated_bytes() <= old @used_bytes()
+  claim succeeds == (old self).accepts(payload.size)
   claim (fails :too_large) == (payload.size > @settings.max_job_size)
-  claim if fails :too_many_jobs {
-    @count(:waiting) + @count(:in_progress) + @count(:set_aside) == @settings.max_jobs
-  }
-
-  // However the finished space is scattered, no more than the threshold is out of reach.
-  spec threshold = (old @settings).threshold()
-  spec unused = old @settings.capacity - old @used_bytes()
-
-  claim if fails :no_room { payload.size + threshold > unused }
-
-  // Once enough is pinned, a job may have all of it. Nothing is moved before then, or needlessly.
-  spec pinned = old @pinned_bytes()
-  spec needs_pinned_space = payload.size > unused - pinned
-
-  claim if fails :no_room {
-    payload.size > unused or (needs_pinned_space and pinned < threshold)
-  }
-
-  claim (@relocated_bytes() > old @relocated_bytes()) == (succeeds and needs_pinned_space)
-  claim if succeeds and needs_pinned_space { pinned >= threshold }
+  claim if fails :too_many_jobs { @is_full_of_jobs() }
+  claim if fails :no_room { not @has_room_for(payload.size) }
+  claim if succeeds { @has_moved_only_for(payload.size, old self) }
 
   @accept(payload, none)
 }
@@ -353,14 +342,11 @@ pub fn Ring.push_at(edit self, payload: [u8], start: MonotonicTime) -> Handle fa
     }
   }
 
+  claim succeeds == (old self).accepts(payload.size)
   claim (fails :too_large) == (payload.size > @settings.max_job_size)
-  claim if fails :too_many_jobs {
-    @count(:waiting) + @count(:in_progress) + @count(:set_aside) == @settings.max_jobs
-  }
-
-  claim if fails :no_room {
-    payload.size + @settings.threshold() > @settings.capacity - @used_bytes()
-  }
+  claim if fails :too_many_jobs { @is_full_of_jobs() }
+  claim if fails :no_room { not @has_room_for(payload.size) }
+  claim if succeeds { @has_moved_only_for(payload.size, old self) }
 
   @accept(payload, start)
 }
@@ -958,6 +944,29 @@ pub spec fn Ring.attempts(self, job: Handle) -> (Int, Int) {
 }
 
 spec fn Settings.threshold(self) -> Int { @relocation_threshold else (@capacity / 8) }
+
+spec fn Ring.accepts(self, size: Int) -> Bool {
+  size <= @settings.max_job_size and not @is_full_of_jobs() and @has_room_for(size)
+}
+
+spec fn Ring.is_full_of_jobs(self) -> Bool {
+  @count(:waiting) + @count(:in_progress) + @count(:set_aside) == @settings.max_jobs
+}
+
+// A job may have every unused byte once those reach the threshold, and until then all but the
+// pinned ones.
+spec fn Ring.has_room_for(self, size: Int) -> Bool {
+  unused = @settings.capacity - @used_bytes()
+  size <= if unused >= @settings.threshold() { unused } else { unused - @pinned_bytes() }
+}
+
+// Whether jobs were moved just if one of this size needed pinned space, and no more bytes than the
+// ring held.
+spec fn Ring.has_moved_only_for(self, size: Int, before: Ring) -> Bool {
+  moved = @relocated_bytes() - before.relocated_bytes()
+  needed_pinned_space = size > @settings.capacity - before.used_bytes() - before.pinned_bytes()
+  (moved > 0) == needed_pinned_space and moved <= before.used_bytes()
+}
 
 // The time of a job's latest delivery plus the pause for that attempt, if there's a back-off.
 spec fn Settings.end_of_pause(self, job: Job) -> MonotonicTime? {

@@ -71,6 +71,17 @@ pub fn acknowledge_elsewhere(edit home: Ring, edit other: Ring, payload: [u8]) {
   _ = other.acknowledge(job)
 }
 
+// Acknowledging or moving a job never makes a ring refuse a push. Its twin, which starts the same,
+// shows what it would have done.
+pub fn tidy_then_push(edit ring: Ring, edit twin: Ring, finished: Handle?, payload: [u8]) -> Bool {
+  claim if identical(old ring, old twin) { result }
+
+  _ = twin.push(payload) catch _ { return true }
+  if finished is some(job) { _ = ring.acknowledge(job) } else { _ = ring.relocate() }
+  _ = ring.push(payload) catch _ { return false }
+  true
+}
+
 // Each job that was accepted is counted in one state.
 pub proof fn counts_add_up(ring: Ring) {
   claim ring.count(:waiting)

@@ -32,7 +32,8 @@ pub data PlainRing {
 pub fn PlainRing.refusal(self, size: Size) -> Refusal? {
   if size > @settings.max_job_size { return :too_large }
   if @jobs.count(job => job.state != :acknowledged) == @settings.max_jobs { return :too_many_jobs }
-  in_the_way = if @pins_enough() { @used_bytes() } else { @owners.size }
+  may_move = @settings.capacity - @used_bytes() >= @threshold()
+  in_the_way = if may_move { @used_bytes() } else { @owners.size }
   if in_the_way + size > @settings.capacity { :no_room } else { none }
 }
 
@@ -111,7 +112,7 @@ pub fn PlainRing.revive(edit self, id: Int) -> Bool {
 }
 
 pub fn PlainRing.relocate(edit self) -> Int? {
-  if not @pins_enough() { return none }
+  if @pinned_bytes() == 0 or @pinned_bytes() < @threshold() { return none }
   id = @owners[0]
   @move_oldest()
   id
@@ -149,10 +150,7 @@ fn PlainRing.end_of_pause(self, job: PlainJob) -> MonotonicTime? {
 
 fn PlainRing.is_finished(self, id: Int) -> Bool { @jobs[id].state == :acknowledged }
 
-fn PlainRing.pins_enough(self) -> Bool {
-  pinned = @pinned_bytes()
-  pinned > 0 and pinned >= (@settings.relocation_threshold else (@settings.capacity / 8))
-}
+fn PlainRing.threshold(self) -> Int { @settings.relocation_threshold else (@settings.capacity / 8) }
 
 fn PlainRing.move_oldest(edit self) {
   size = @jobs[@owners[0]].payload.size
