@@ -17,6 +17,7 @@ These hold for delayed jobs too.
 9. Asking for more time never shortens a deadline, and never affects another delivery.
 10. Handing a job back never sets it aside, and leaves it exactly the attempts that it had before that delivery.
 11. Once the ring is told a handed-back job's start time, no job pushed since that hand-back goes before it, except one that timed out.
+12. Acknowledging or moving a job never makes the ring refuse a push that it would have accepted.
 
 ## Other rules
 - A job may be empty. It takes a slot and no bytes.
@@ -24,7 +25,6 @@ These hold for delayed jobs too.
 - Acknowledging a job that was never delivered cancels it, and it counts as acknowledged.
 - A late acknowledgment counts for its own job, even if that has since been offered to another worker, delayed or set aside. It does nothing once the job is gone.
 - Each ring draws 128 random bits, even if it's given a `ring_id`. So a program has to grant the package `may use Random`, and a handle takes 40 bytes.
-- A straggler is moved when a new job needs the space, or when the caller asks, and only once enough is pinned. "Enough" is a setting, which is an eighth of the ring by default and counts all the finished space that lies between unfinished jobs. Less than that stays out of reach, even for `relocate`: a ring of 1,000 bytes refuses a job of 900 while two jobs of 1 byte lie 124 apart.
 - A job that's set aside keeps its bytes and its handle, and counts against the ring's limits, until it's acknowledged or revived. A ring that's full of such jobs refuses new ones, and drops none.
 
 ### Deadlines

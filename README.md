@@ -45,7 +45,7 @@ The ring reads no clock and takes no lock. demo/main.stet shows several workers 
 | `next_deadline()` | The earliest of all deadlines and start times. It ignores jobs that are already in line. Once `deliver` gives none, a worker can sleep until then, or until a job is pushed, rejected, handed back or revived. |
 | `first_set_aside()`, `next_set_aside(job)` | List the jobs that used up `max_attempts`. They keep their space until you acknowledge or revive them. |
 | `revive(job)` | Sends a job that was set aside to the back, with `max_attempts` more attempts. |
-| `relocate()` | Moves one old job now, if enough is pinned, so that a later `push` has less to do. |
+| `relocate()` | Moves one old job now, if the pinned bytes reach `relocation_threshold`, so that a later `push` has less to do. |
 | `state(job)`, `count(state)` | A job is `:waiting`, `:in_progress`, `:acknowledged` or `:set_aside`. A delayed job is `:waiting`. |
 | `start_time(job)`, `delayed_count()` | A job's start time, which is none unless it's delayed, and how many jobs are. |
 | `used_bytes()`, `pinned_bytes()`, `relocated_bytes()` | Say how the space is used, and how much has been copied. |
@@ -59,7 +59,7 @@ A job may be delivered more than once, so its work should be safe to repeat. A h
 ## Space and time
 A ring takes `capacity + max_job_size + 152 * max_jobs` bytes, all at startup.
 
-Jobs are moved when a `push` needs the space and at least `relocation_threshold` finished bytes are pinned. That's an eighth of the capacity unless you set it, so by default there's room for any job that leaves the ring at most 7/8 full. A threshold of 0 lets you use every byte, but a ring that's kept full may then copy most of its contents for each push.
+Once at least `relocation_threshold` bytes are unused, pinned or not, a push can use them all. If it needs pinned ones, it moves jobs, oldest first and no more than it takes. With fewer unused, it moves nothing, and can use all but the pinned ones. The threshold is an eighth of the capacity unless you set it, so by default there's room for any job that leaves the ring at most 7/8 full. A threshold of 0 lets you use every byte, but a ring that's kept full may then copy most of its contents for each push.
 
 Times may come in any order. Apart from copying bytes, a call takes constant time for each job that it acts on while times come in order, or nearly so, and logarithmic time when they don't. One `push` may move every job that the ring holds, and one `deliver` or `expire` acts on every job that's due. A million jobs with shuffled start times are pushed and delivered in about 2 s. Two batches of 80,000 deliveries, with the earlier time second, take under 40 ms (test/any_order.stet).
 
@@ -90,8 +90,9 @@ These are proved for any settings and any order of calls, as long as the call do
 - **A rejected job waits as described above,** until the start time that was named, or else for exactly its pause. No start time or deadline is later than `MonotonicTime.distant_future()`.
 - **`deliver` hands out a job whenever one is ready, and passes none over.** Jobs that timed out go first, and the rest in the order that they took their places in line. Those that time out together go by deadline, and then in the order that they were delivered. Those that take their places as they start together go by start time, and then in the order that they were delayed.
 - **Once `deliver` gives none, no job is ready before `next_deadline()`,** unless one is pushed, rejected, handed back or revived. `next_deadline()` is the earliest of all deadlines and start times.
-- **Slow jobs can keep no more than `relocation_threshold` bytes out of use.** `push` and `push_at` find room for any job that would leave that many unused. They still refuse one that's over `max_job_size`, or if the ring holds `max_jobs`. `used_bytes()` is the total size of the jobs held.
-- **Jobs are moved only once `pinned_bytes()` reaches that threshold.** From then on, `push` can use every unused byte, and `relocate` moves a job if any bytes are pinned. Before then, `push` can use all but the pinned ones, and an empty ring has none of those. It moves jobs only when it needs the pinned space, and moves no more bytes than the ring holds. `push_at` calls `push`, but has no proof of this rule.
+- **A push can use every unused byte once those reach `relocation_threshold`.** Before then it can use all but the pinned ones, and an empty ring has none of those. It still refuses a job that's over `max_job_size`, or if the ring holds `max_jobs`. `used_bytes()` is the total size of the jobs held.
+- **Acknowledging or moving a job never makes the ring refuse a push that it would have accepted.**
+- **A push moves jobs just when it needs the pinned space,** and moves no more bytes than the ring holds. `relocate` moves a job just when `pinned_bytes()` is above 0 and reaches the threshold.
 - **After `Ring.new`, no method allocates or frees memory, and every call ends.** The proof is about a list of the methods, in proved.stet, and a test fails if one is missing from it. Turning a refusal into text does allocate.
 - **Only `Ring.new`, `push`, `push_at`, `deliver` and `relocate` can panic.** The proof is about a list of the other methods, which is kept by hand. In those five, no index, sum or conversion fails, apart from the counts under "Checked at run time". That they have no other panic is only tested.
 

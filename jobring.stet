@@ -29,8 +29,9 @@ pub data Settings {
   timeout: Duration,
   // A job is set aside once this many of its deliveries have timed out or been rejected.
   max_attempts: Attempts,
-  // How many finished bytes have to be pinned before old jobs are moved to free them. None means an
-  // eighth of the capacity. With 0, every byte can be used, but a full ring copies much more.
+  // How many bytes have to be unused before a push may move old jobs, and how many have to be
+  // pinned before `relocate` does. None means an eighth of the capacity. With 0, every byte can be
+  // used, but a full ring copies much more.
   relocation_threshold: Size? = none,
   // Rings ignore each other's handles with or without this, since each draws 128 random bits. Those
   // that are given different numbers do so even if they draw the same bits, as in a generated test.
@@ -287,7 +288,7 @@ pub fn Ring.new(settings: Settings) -> Ring uses Random {
 }
 
 // Copies a job into the ring, at the back of the line. If it needs space that old jobs have pinned,
-// and they pin enough, they're moved first, oldest first and no more of them than it takes.
+// and enough is unused, they're moved first, oldest first and no more of them than it takes.
 pub fn Ring.push(edit self, payload: [u8]) -> Handle fails Refusal {
   claim if fails { identical(self, old self) }
   claim if succeeds { result.id == old @next_id and @next_id == result.id + 1 }
@@ -433,6 +434,7 @@ pub fn Ring.acknowledge(edit self, job: Handle) -> Bool {
   claim if result {
     job.ring_id == @ring_id
       and @state(job) == :acknowledged
+      and not @is_full_of_jobs()
       and @used_bytes() == old @used_bytes() - ((old self).payload(job)?.size else 0)
   }
 
@@ -603,7 +605,7 @@ pub fn Ring.relocate(edit self) -> Handle? {
   claim @relocated_bytes() - old @relocated_bytes()
     == if result is some(job) { @payload(job)?.size else 0 } else { 0 }
 
-  if not @pins_enough() { return none }
+  if not @is_worth_moving_for(@pinned_bytes()) { return none }
   slot = @payloads.move_oldest()
   @handle_of(slot)
 }
@@ -682,7 +684,9 @@ inline fn Ring.accept(edit self, payload: [u8], start: MonotonicTime?) -> Handle
   if payload.size > @settings.max_job_size { fail :too_large }
   slot = @first_in(:vacant) else fail :too_many_jobs
   if payload.size > @payloads.room() {
-    if payload.size > @settings.capacity - @used_bytes() or not @pins_enough() { fail :no_room }
+    // Going by the pinned bytes would be wrong here, since tidying the ring leaves fewer of them.
+    unused = @settings.capacity - @used_bytes()
+    if payload.size > unused or not @is_worth_moving_for(unused) { fail :no_room }
     @payloads.make_room(payload.size)
   }
 
@@ -693,10 +697,10 @@ inline fn Ring.accept(edit self, payload: [u8], start: MonotonicTime?) -> Handle
   @handle_of(slot)
 }
 
-// The threshold pays for the copying: one trip round the ring frees at least that many bytes.
-fn Ring.pins_enough(self) -> Bool {
+// The threshold pays for the copying: one trip round the ring leaves at least that much room.
+fn Ring.is_worth_moving_for(self, bytes: Int) -> Bool {
   threshold = @settings.relocation_threshold else (@settings.capacity / 8)
-  @pinned_bytes() >= max(threshold, 1)
+  bytes >= max(threshold, 1)
 }
 
 // When a job that's rejected may start again, if the ring has a back-off.
