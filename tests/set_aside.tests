@@ -1,0 +1,69 @@
+// Loops over the jobs that are set aside, as a program that imports the package sees them.
+import jobring { Handle, Ring, Settings, State }
+
+const one_attempt = Settings {
+  capacity: 1000,
+  max_jobs: 200,
+  max_job_size: 900,
+  timeout: 30s,
+  max_attempts: 1,
+}
+
+const now = MonotonicTime.distant_past()
+
+// Pushes jobs to a ring that has none in line, and rejects each.
+fn set_aside(edit ring: Ring, count: Size) -> List<Handle> {
+  var jobs = List<Handle>()
+  for _ in 0..count {
+    jobs.push(ring.push("j"))
+    expect ring.deliver(now) is some(delivery) and ring.reject(delivery)
+  }
+
+  jobs
+}
+
+test "a loop sees each job once, whether it revives, acknowledges or keeps it" {
+  var ring = Ring.new(one_attempt), seen = List<Handle>()
+  jobs = set_aside(edit ring, 10)
+
+  var listed = ring.first_set_aside()
+  while listed is some(job) {
+    match seen.size % 3 {
+      0 => expect ring.revive(job)
+      1 => expect ring.acknowledge(job)
+      else => {}
+    }
+
+    seen.push(job)
+    listed = ring.next_set_aside(job)
+  }
+
+  expect seen == jobs
+  expect State.all.map(state => ring.count(state)) == [4, 0, 3, 3]
+}
+
+test "the latest job to leave keeps its place, and any other leads to the first" {
+  var ring = Ring.new(one_attempt)
+  [a, b, c, d, e] = set_aside(edit ring, 5) else panic("there are five")
+  expect ring.revive(b) and ring.next_set_aside(b) == c
+  expect ring.acknowledge(c) and ring.next_set_aside(c) == d
+  expect ring.next_set_aside(b) == a
+  expect ring.acknowledge(e) and ring.next_set_aside(e) is none
+}
+
+test "a job that's set aside later comes after that place, even in the same slot" {
+  var ring = Ring.new(one_attempt)
+  jobs = set_aside(edit ring, each(1, 2))
+  last = try jobs.last()
+  expect ring.acknowledge(last)
+  newer = set_aside(edit ring, 1)[0]
+  expect ring.next_set_aside(last) == newer and ring.next_set_aside(newer) is none
+}
+
+test "a revived job that's set aside again has its new place, so a loop that keeps them all ends" {
+  var ring = Ring.new(one_attempt)
+  [a, b] = set_aside(edit ring, 2) else panic("there are two")
+  expect ring.revive(a) and ring.reject(try ring.deliver(now))
+  expect ring.first_set_aside() == b and ring.next_set_aside(b) == a
+  expect ring.next_set_aside(a) is none
+}
