@@ -252,7 +252,7 @@ test "jobs that are set aside are listed in order, and keep their space until ac
   expect ring.acknowledge(jobs[1])
   newcomer = ring.push("x")
   _ = ring.push("y")
-  expect ring.next_set_aside(newcomer) is none
+  expect ring.next_set_aside(newcomer) == jobs[0]
 }
 
 // Fills a ring of 16 bytes with a straggler of 4, a finished job of `pinned` bytes, and a last job.

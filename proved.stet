@@ -91,6 +91,37 @@ pub proof fn counts_add_up(ring: Ring) {
     == ring.accepted()
 }
 
+pub type Choice = revive | acknowledge | keep
+
+// A loop over the jobs that are set aside misses none, whatever it does with each. `choices` says
+// what that is, by the job's id.
+pub fn look_for(edit ring: Ring, wanted: Handle, choices: [Choice]) -> Bool {
+  claim if (old ring).state(wanted) == :set_aside { result }
+
+  var listed = ring.first_set_aside()
+  while listed is some(job) {
+    if job == wanted { return true }
+    match choices.get(job.id) else :keep {
+      :revive => _ = ring.revive(job)
+      :acknowledge => _ = ring.acknowledge(job)
+      :keep => {}
+    }
+
+    listed = ring.next_set_aside(job)
+  }
+
+  false
+}
+
+// Nor does taking a job out of the list change which one comes after it.
+pub fn take_out_then_ask(edit ring: Ring, job: Handle, is_revived: Bool) -> Bool {
+  claim if (old ring).state(job) == :set_aside { result }
+
+  next = ring.next_set_aside(job)
+  has_left = if is_revived { ring.revive(job) } else { ring.acknowledge(job) }
+  has_left and ring.next_set_aside(job) == next
+}
+
 // A worker has the whole timeout to itself, even if its job is moved in the meantime. After that,
 // the job is no longer its own.
 pub fn deliver_then_wait(

@@ -146,13 +146,12 @@ fn Pair.compare(self) {
   expect @ring.pinned_bytes() == @plain.pinned_bytes()
   expect @ring.relocated_bytes() == @plain.relocated_bytes
 
-  var listed = @ring.first_set_aside()
-  for id in @plain.ids(:set_aside) {
-    expect listed == @handles[id]
-    listed = @ring.next_set_aside(@handles[id])
+  listed = @plain.ids(:set_aside)
+  expect @ring.first_set_aside() == listed.first().map(id => @handles[id])
+  for job in @handles {
+    next = listed.first_where(id => @plain.jobs[id].since > @plain.place_in_list(job.id))
+    expect @ring.next_set_aside(job) == next.map(id => @handles[id])
   }
-
-  expect listed is none
 }
 
 test "a ring agrees with the plain version" (

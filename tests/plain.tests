@@ -25,6 +25,8 @@ pub data PlainRing {
   owners: List<Int> = [],
   // The id of each delivery's job. A delivery's number is its position here.
   delivered: List<Int> = [],
+  // The latest job to stop being set aside, and since when it had been.
+  last_to_leave: (Int, Int)? = none,
   changes: Int = 0,
   relocated_bytes: Int = 0,
 }
@@ -126,6 +128,13 @@ pub fn PlainRing.ids(self, state: State) -> List<Int> {
     .sorted_by(id => @jobs[id].since)
 }
 
+// The jobs that come after this one, among those that are set aside, have a later `since` than
+// this.
+pub fn PlainRing.place_in_list(self, id: Int) -> Int {
+  if @jobs[id].state == :set_aside { return @jobs[id].since }
+  if @last_to_leave is some((left, since)) and left == id { since } else { 0 }
+}
+
 pub fn PlainRing.next_deadline(self) -> MonotonicTime? {
   @jobs
     .filter_map(job => if job.state == :in_progress { some(job.deadline) } else { job.start })
@@ -170,6 +179,7 @@ fn PlainRing.count_failure(edit self, id: Int) {
 }
 
 fn PlainRing.enter(edit self, id: Int, state: State) {
+  if @jobs[id].state == :set_aside { @last_to_leave = (id, @jobs[id].since) }
   @changes += 1
   @jobs[id].state = state
   @jobs[id].since = @changes

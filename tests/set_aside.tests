@@ -67,3 +67,35 @@ test "a revived job that's set aside again has its new place, so a loop that kee
   expect ring.first_set_aside() == b and ring.next_set_aside(b) == a
   expect ring.next_set_aside(a) is none
 }
+
+type FewJobs = Int where 0 <= it < 8
+
+// What happens between one call of `next_set_aside` and the next.
+type Step = revive_this | acknowledge_this | revive(FewJobs) | acknowledge(FewJobs) | add_another
+
+test "a loop misses none, even if other jobs leave or join the list in the meantime" (
+  rounds: List<List<Step>>,
+) {
+  var ring = Ring.new(one_attempt), seen = List<Handle>()
+  var jobs = set_aside(edit ring, 8), listed = ring.first_set_aside()
+  while listed is some(job) {
+    expect ring.state(job) == :set_aside and seen.size < rounds.size + jobs.size
+    for step in rounds.get(seen.size) else [] {
+      match step {
+        :revive_this => _ = ring.revive(job)
+        :acknowledge_this => _ = ring.acknowledge(job)
+        :revive(other) => _ = ring.revive(jobs[other])
+        :acknowledge(other) => _ = ring.acknowledge(jobs[other])
+        :add_another => if ring.count(:set_aside) < 20 {
+          while ring.deliver(now) is not none {}  // Workers take the revived jobs.
+          jobs.append(set_aside(edit ring, 1))
+        }
+      }
+    }
+
+    seen.push(job)
+    listed = ring.next_set_aside(job)
+  }
+
+  expect jobs.all(job => seen.has(job) or ring.state(job) != :set_aside)
+}
