@@ -1,6 +1,7 @@
 # Notes
 
 ## Open questions about the spec
+- **What comes after a revived job that has been set aside again?** It's the latest job to leave the list, but it's also back in the list, at the end. As built, `next_set_aside` goes by its new place, as it always has. So if a loop revives a job, and that fails again before the loop asks for the next, the loop ends early, against rule 13. Going by the old place would be worse: with B and then A in the list, A would lead back to B, and a loop that only reads would never end. The handle is the same in both loops, so the ring can't tell them apart. To serve both, it would need a new call that takes a cursor, or to put the job back in its old place, which changes the list's order.
 - **Is it all right that a pattern `Delivery { job, attempt }` now has to end in `..`?** Programs that never hand a job back were to build unchanged, and one with that pattern doesn't. Two deliveries of a job can now have the same attempt number, so a `Delivery` needs a private field to tell them apart. Without it, a worker that had handed a job back could extend, reject or hand back the next worker's delivery, against rule 9. The field could go in the handle, but Stet would then refuse handles as the keys of a Map or a Set, which would break more programs.
 
 ## Rules that must always hold
@@ -18,6 +19,7 @@ These hold for delayed jobs too.
 10. Handing a job back never sets it aside, and leaves it exactly the attempts that it had before that delivery.
 11. Once the ring is told a handed-back job's start time, no job pushed since that hand-back goes before it, except one that timed out.
 12. Acknowledging or moving a job never makes the ring refuse a push that it would have accepted.
+13. A loop over the jobs that are set aside misses none, whether it revives, acknowledges or keeps each one. The open question has the one exception.
 
 ## Other rules
 - A job may be empty. It takes a slot and no bytes.

@@ -54,6 +54,12 @@ With a `back_off`, a rejected job starts again at the time of that delivery plus
 
 Hand a job back when it's not the job's fault that you can't start it. Its next delivery shows the same attempt number and gets a whole timeout, and the one that you handed back adds nothing to the doubling. There's no limit on how often, so a loop that delivers and calls `hand_back` never runs out of jobs. To wait for a busy service, call `hand_back_until` with a later time. Once the ring is told that time, the job goes ahead of just those that took their places after it was handed back, so new jobs can't starve it. A job that's delayed by a push or a rejection only takes its place when its time comes.
 
+A loop from `first_set_aside()` may revive, acknowledge or keep each job, and then ask for `next_set_aside(job)`. The latest job to leave the list answers as if it still had its place there. Any other job that isn't set aside leads to the first that is, and another ring's handle leads to none. So a loop may see a job twice in two cases:
+- The loop's job has left the list, and another leaves before the loop asks for the next. It then starts again from the first, and sees the ones that it kept.
+- A job that it revived is set aside again, at the end of the list.
+
+Ask for the next job before a worker can fail the one that you revived, as by holding your lock for both calls. Once that job is set aside again, the next is the one after its new place, and the loop would skip those in between.
+
 A job may be delivered more than once, so its work should be safe to repeat. A handle belongs to the ring that made it, and every other ring ignores it, since each draws 128 random bits to tell itself apart. That needs a `Random` that doesn't repeat itself, and the one in a test with generated inputs does. So if such a test has several rings, say `with Random = FakeRandom.new()`, or give each ring a different `ring_id`.
 
 ## Space and time
@@ -77,7 +83,8 @@ These are the times to push, deliver and acknowledge a job on one core, with ack
 
 ## What's proved, and what's tested
 These are proved for any settings and any order of calls, as long as the call doesn't panic. The last rule says which calls can.
-- **No job is lost.** Each job that was accepted is in one state, and `count` gives the number in each. Only `acknowledge` removes a job, and that job never comes back. A job that's set aside is in the list that starts at `first_set_aside()`.
+- **No job is lost.** Each job that was accepted is in one state, and `count` gives the number in each. Only `acknowledge` removes a job, and that job never comes back.
+- **A loop over the jobs that are set aside misses none,** whether it revives, acknowledges or keeps each one, if the ring gets no other calls in the meantime. Taking a job out of the list doesn't change which comes after it.
 - **A job's bytes are the ones that were pushed,** until it's acknowledged.
 - **Moving a job keeps its turn,** and its state, attempts, deadline and start time.
 - **A call leaves other jobs as they were,** except that `deliver` and `expire` act on those that are due. A refused push changes nothing, and nor does a call that returns false.
@@ -100,6 +107,7 @@ Only tested:
 - That rings draw different bits (test/many_rings.stet makes a million).
 - That the system provides all of a ring's pages at startup, and that it takes the memory stated above (test/memory.stet).
 - The order of jobs that are set aside by timing out.
+- That a loop over the jobs that are set aside ends, and misses none when other jobs leave or join the list in the meantime.
 - That a call takes no step for each job that's delayed or in progress (test/any_order.stet has time limits).
 - Which jobs are moved, that a push moves no more of them than it takes, and the exact value of `pinned_bytes()`.
 

@@ -100,6 +100,10 @@ data Job {
   delivered_at: MonotonicTime = MonotonicTime.distant_past(),
 }
 
+// Where a job was in the list of those that are set aside, before it was revived or acknowledged.
+// This names the job before it, since one that's set aside later may come after it.
+data Gap { job: Handle, previous: Slot? }
+
 // A copy of a ring would allocate, and would hand out every job a second time, so it's unique.
 pub unique type Ring {
   pub readonly settings: Settings,
@@ -112,6 +116,7 @@ pub unique type Ring {
   line_sizes: [Int; line_count],
   payloads: ByteRing,
   next_id: Int = 0,
+  latest_gap: Gap? = none,
 }
   claim @jobs.size == @settings.max_jobs
     and @lines.slot_count == @jobs.size
@@ -133,6 +138,7 @@ pub unique type Ring {
   claim every slot, job in @jobs {
     if job.line == :passed_over { @queue.has_a_place(slot) }
   }
+  claim if @latest_gap?.previous is some(slot) { @lines.chain_of(slot) == Int(Line.set_aside) }
   claim every line: Line {
     @line_sizes[Int(line)] == @jobs.count(job => job.line == line)
   }
@@ -439,8 +445,10 @@ pub fn Ring.acknowledge(edit self, job: Handle) -> Bool {
   }
 
   claim every other: Handle { other == job or @leaves_alone(other, old self) }
+  claim if (old self).state(job) == :set_aside { @has_left_a_gap(job, old self) }
 
   slot = @slot_of(job) else return false
+  if @jobs[slot].line == :set_aside { @latest_gap = Gap { job, previous: @lines.previous(slot) } }
   @payloads.remove(slot)
 
   // This slot is the first to be reused, while it's still in the processor's cache.
@@ -550,12 +558,14 @@ pub fn Ring.revive(edit self, job: Handle) -> Bool {
   claim if result {
     @record(job) == Job { ..before, line: :waiting, attempts_left: @settings.max_attempts }
       and @is_last_in(:waiting, job)
+      and @has_left_a_gap(job, old self)
   }
 
   claim every other: Handle { other == job or @leaves_alone(other, old self) }
 
   slot = @slot_of(job) else return false
   if @jobs[slot].line != :set_aside { return false }
+  @latest_gap = Gap { job, previous: @lines.previous(slot) }
   @jobs[slot].attempts_left = @settings.max_attempts
   @send_to_back(slot, :waiting)
   true
@@ -573,21 +583,26 @@ pub fn Ring.first_set_aside(self) -> Handle? {
   @handle_of(try @first_in(:set_aside))
 }
 
-// The job that was set aside after this one. Ask for it before you acknowledge or revive this one,
-// since it's none for a job that isn't set aside.
+// The job that was set aside after this one. For the latest job to leave the list, it answers as if
+// that were still there. For any other that isn't set aside it gives the first, so that a loop
+// misses none. Returns none if the handle is from another ring.
 pub fn Ring.next_set_aside(self, job: Handle) -> Handle? {
-  claim if result is some(next) {
-    @state(next) == :set_aside and @state(job) == :set_aside and @turn(job) < @turn(next)
-  }
-
+  claim if result is some(next) { @is_listed_after(next, job) }
   claim every later: Handle {
-    if @state(job) == :set_aside and @state(later) == :set_aside and @turn(job) < @turn(later) {
+    if @is_listed_after(later, job) {
       result is some(next) and (next == later or @turn(next) < @turn(later))
     }
   }
 
-  slot = try @slot_of(job)
-  if @jobs[slot].line == :set_aside { @handle_of(try @lines.next(slot)) } else { none }
+  previous: Slot? = if (try @state(job)) == :set_aside {
+    job.slot
+  } else if @latest_gap?.job == job {
+    @latest_gap?.previous
+  } else {
+    none
+  }
+
+  if previous is some(slot) { @handle_of(try @lines.next(slot)) } else { @first_set_aside() }
 }
 
 // Moves the oldest job to the head if enough finished space is pinned, and returns it. You never
@@ -856,6 +871,7 @@ fn Ring.take_back(edit self, slot: Slot, retry_in: Line) {
 inline fn Ring.send_to_back(edit self, slot: Slot, line: Line) {
   proved require slot < @jobs.size,
     @is_arriving(slot) or @jobs[slot].line is :delayed | :in_progress | :set_aside
+  proved require @latest_gap?.previous != slot
   proved require line == :set_aside
     or (line is :waiting | :overdue and @jobs[slot].attempts_left > 0)
 
@@ -1029,6 +1045,24 @@ spec fn Ring.is_last_in(self, line: Line, job: Handle) -> Bool {
   }
 }
 
+// Whether `later` is set aside, and a loop that's at `job` has yet to reach it.
+pub spec fn Ring.is_listed_after(self, later: Handle, job: Handle) -> Bool {
+  if @state(later) != :set_aside or @state(job) is none { return false }
+  if @state(job) == :set_aside { return @turn(job) < @turn(later) }
+  if @latest_gap is some(gap) and gap.job == job and gap.previous is some(previous) {
+    @lines.rank(previous) < @turn(later)
+  } else {
+    true
+  }
+}
+
+// Whether a job that has left the list is followed by just the jobs that followed it before.
+spec fn Ring.has_left_a_gap(self, job: Handle, before: Ring) -> Bool {
+  every later: Handle {
+    @is_listed_after(later, job) == before.is_listed_after(later, job)
+  }
+}
+
 // Whether a job's delivery has failed, and it's now set aside, delayed until `start`, or else in
 // line. Wherever it went, it was the last to arrive.
 spec fn Ring.has_rejected(self, job: Handle, before: Ring, start: MonotonicTime?) -> Bool {
@@ -1145,6 +1179,7 @@ spec fn Ring.has_the_last_place(self, slot: Int) -> Bool {
 spec fn Ring.differs_only_in_lines_from(self, before: Ring) -> Bool {
   @ring_id == before.ring_id
     and @next_id == before.next_id
+    and @latest_gap == before.latest_gap
     and @deadlines.added >= before.deadlines.added
     and identical(@settings, before.settings)
     and identical(@payloads, before.payloads)

@@ -100,6 +100,12 @@ pub fn look_for(edit ring: Ring, wanted: Handle, choices: [Choice]) -> Bool {
 
   var listed = ring.first_set_aside()
   while listed is some(job) {
+    invariant if (old ring).state(wanted) == :set_aside {
+      listed is some(at)
+        and ring.state(at) == :set_aside
+        and (at == wanted or ring.is_listed_after(wanted, at))
+    }
+
     if job == wanted { return true }
     match choices.get(job.id) else :keep {
       :revive => _ = ring.revive(job)

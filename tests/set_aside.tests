@@ -86,7 +86,7 @@ test "a loop misses none, even if other jobs leave or join the list in the meant
         :acknowledge_this => _ = ring.acknowledge(job)
         :revive(other) => _ = ring.revive(jobs[other])
         :acknowledge(other) => _ = ring.acknowledge(jobs[other])
-        :add_another => if ring.count(:set_aside) < 20 {
+        :add_another => if jobs.size < one_attempt.max_jobs {
           while ring.deliver(now) is not none {}  // Workers take the revived jobs.
           jobs.append(set_aside(edit ring, 1))
         }
