@@ -95,6 +95,50 @@ test "a job may start at the latest possible time" {
   expect ring.deliver(MonotonicTime.distant_future())?.job == job
 }
 
+test "deliveries at the latest possible time give each job once" {
+  var ring = Ring.new(usual)
+  latest = MonotonicTime.distant_future()
+  (a, b) = (ring.push_at("A", at(10)), ring.push_at("B", at(20)))
+  (first, second) = (try ring.deliver(latest), try ring.deliver(latest))
+  expect (first.job, first.attempt, second.job, second.attempt) == (a, 1, b, 1)
+  expect ring.deliver(latest) is none
+
+  ring.expire(latest)
+  expect ring.count(:in_progress) == 2 and ring.next_deadline() is none
+  expect ring.reject(first)
+  again = try ring.deliver(latest)
+  expect again.job == a and again.attempt == 2
+}
+
+test "a deadline there never comes, however the delivery got it, but a start time does" {
+  latest = MonotonicTime.distant_future()
+  (timeout, now, asked) = each(
+    (30s, latest - 30s, at(0)),
+    (30s, latest - 1us, at(0)),
+    (Duration.from_ms(Int.max_value()), at(0), at(0)),
+    (30s, at(0), latest),
+  )
+
+  var ring = Ring.new(Settings { ..usual, timeout })
+  job = ring.push("job")
+  delivery = try ring.deliver(now)
+  expect ring.extend(delivery, asked) and ring.next_deadline() is none
+  expect ring.deliver(latest) is none and ring.state(job) == :in_progress
+
+  delayed = ring.push_at("delayed", latest)
+  expect ring.next_deadline() == latest and drain(edit ring, latest) == [delayed]
+  expect ring.hand_back_until(delivery, latest)
+  expect ring.next_deadline() == latest and drain(edit ring, latest) == [job]
+}
+
+test "a deadline just before it does come" {
+  var ring = Ring.new(usual)
+  latest = MonotonicTime.distant_future()
+  job = ring.push("job")
+  _ = ring.deliver(latest - 30s - 1us)
+  expect ring.next_deadline() == latest - 1us and drain(edit ring, latest) == [job]
+}
+
 test "a rejection may name a start time, unless that was the last attempt" {
   var ring =
     Ring.new(Settings { ..each(usual, with_pauses(1s, 1h), with_pauses(1h, 1h)), max_attempts: 2 })
