@@ -152,6 +152,15 @@ pub fn deliver_then_wait(
   }
 }
 
+// Whatever the time and the timeout, a job is never taken back at the time that it was delivered.
+// So delivering at one time until there's none gives each job once.
+pub fn deliver_twice(edit ring: Ring, now: MonotonicTime) -> Bool {
+  claim result
+
+  first = ring.deliver(now) else return true
+  ring.deliver(now)?.job != first.job and ring.state(first.job) == :in_progress
+}
+
 // A delayed job isn't handed out early, even if it's moved, and doesn't hold up a job that comes
 // after it. Once the ring is told its start time, it's in line, and stays there.
 pub fn push_then_wait(

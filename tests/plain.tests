@@ -63,7 +63,7 @@ pub fn PlainRing.deliver(edit self, now: MonotonicTime) -> Int? {
 
 pub fn PlainRing.expire(edit self, now: MonotonicTime) {
   for id in @ids(:in_progress).sorted_by(id => @jobs[id].deadline) {
-    if now < @jobs[id].deadline { continue }
+    if now < @jobs[id].deadline or @jobs[id].deadline == MonotonicTime.distant_future() { continue }
     @jobs[id].timed_out = true
     @count_failure(id)
   }
@@ -137,6 +137,7 @@ pub fn PlainRing.place_in_list(self, id: Int) -> Int {
 
 pub fn PlainRing.next_deadline(self) -> MonotonicTime? {
   @jobs
+    .filter(job => job.state != :in_progress or job.deadline != MonotonicTime.distant_future())
     .filter_map(job => if job.state == :in_progress { some(job.deadline) } else { job.start })
     .min()
 }
