@@ -11,7 +11,7 @@ These hold for delayed jobs too.
 2. A job's bytes are the ones that I pushed, however often it or any other job has been moved.
 3. Moving a job doesn't change its turn, or its start time.
 4. A late or repeated acknowledgment never removes a different job. That includes a job in another ring, even one that was made from the same settings.
-5. A job that isn't acknowledged in time is offered again, and never before its deadline, until it has used up its attempts. Then it's set aside.
+5. A job that isn't acknowledged in time is offered again, and never before its deadline, until it has used up its attempts. Then it's set aside. A deadline at the latest possible time never comes.
 6. A slow job doesn't keep me from using the finished space behind it, once there's enough of that.
 7. No memory is allocated after startup.
 8. A delayed job is never handed out before the ring is told its start time. Until then it holds up no other job, and from then on it's in line.
@@ -32,7 +32,6 @@ These hold for delayed jobs too.
 ### Deadlines
 - Each delivery gets its exact deadline, even if `deliver` is told an earlier time than it was before.
 - A job times out at its deadline exactly, but only once `deliver` or `expire` is told that time. Until then it's in progress, and its worker may still reject it, hand it back or ask for more time.
-- A job that's delivered at `MonotonicTime.distant_future()` is due at once, since no deadline is later than that.
 - A job that timed out goes ahead of all other waiting jobs. Those that time out together are offered again in the order of their deadlines, and those with the same deadline in the order they were delivered, even if one was given more time.
 
 ### Start times

@@ -42,7 +42,7 @@ The ring reads no clock and takes no lock. demo/main.stet shows several workers 
 | `hand_back_until(delivery, start)` | The same, but the job is delayed until `start`. It takes its place at the back right away, and is passed over until then. |
 | `extend(delivery, deadline)` | Makes a delivery's deadline the later of its own and this one, and uses no attempt. Returns false if that delivery is over. |
 | `expire(now)` | Takes back the jobs that timed out, and lets in those whose start times have come, as `deliver` does. |
-| `next_deadline()` | The earliest of all deadlines and start times. It ignores jobs that are already in line. Once `deliver` gives none, a worker can sleep until then, or until a job is pushed, rejected, handed back or revived. |
+| `next_deadline()` | The earliest of all deadlines and start times. It ignores jobs that are already in line, and deadlines that never come. Once `deliver` gives none, a worker can sleep until then, or until a job is pushed, rejected, handed back or revived. |
 | `first_set_aside()`, `next_set_aside(job)` | List the jobs that used up `max_attempts`. They keep their space until you acknowledge or revive them. |
 | `revive(job)` | Sends a job that was set aside to the back, with `max_attempts` more attempts. |
 | `relocate()` | Moves one old job now, if the pinned bytes reach `relocation_threshold`, so that a later `push` has less to do. |
@@ -53,6 +53,8 @@ The ring reads no clock and takes no lock. demo/main.stet shows several workers 
 With a `back_off`, a rejected job starts again at the time of that delivery plus a pause. That's `first_pause` for its first attempt, doubled for each further one, up to `longest_pause`. Attempts that timed out count towards the doubling, but a timeout brings no pause. Nor does `revive`, which starts the doubling again. Work that takes longer than its pause to fail has already used it up, so call `reject_until` if you want to wait from the time of the failure. Rejecting a job's last attempt sets it aside at once.
 
 Hand a job back when it's not the job's fault that you can't start it. Its next delivery shows the same attempt number and gets a whole timeout, and the one that you handed back adds nothing to the doubling. There's no limit on how often, so a loop that delivers and calls `hand_back` never runs out of jobs. To wait for a busy service, call `hand_back_until` with a later time. Once the ring is told that time, the job goes ahead of just those that took their places after it was handed back, so new jobs can't starve it. A job that's delayed by a push or a rejection only takes its place when its time comes.
+
+A deadline at `MonotonicTime.distant_future()` never comes, whether the delivery got it from its time, the timeout or `extend`. The job stays in progress until it's acknowledged, rejected or handed back. A start time there does come. So to fetch every job once, as at shutdown, deliver at that time until there's none.
 
 A loop from `first_set_aside()` may revive, acknowledge or keep each job, and then ask for `next_set_aside(job)`. The latest job to leave the list answers as if it still had its place there. Any other job that isn't set aside leads to the first that is, and another ring's handle leads to none. So a loop may see a job twice in two cases:
 - The loop's job has left the list, and another leaves before the loop asks for the next. It then starts again from the first, and sees the ones that it kept.
@@ -89,14 +91,14 @@ These are proved for any settings and any order of calls, as long as the call do
 - **Moving a job keeps its turn,** and its state, attempts, deadline and start time.
 - **A call leaves other jobs as they were,** except that `deliver` and `expire` act on those that are due. A refused push changes nothing, and nor does a call that returns false.
 - **An acknowledgment removes its own job or none.** A late one never removes a newer job. Nor does it touch another ring, as long as the two drew different random bits or were each given a different `ring_id`. Each ring makes its own draw of 128 bits, whatever its settings.
-- **A job times out at its deadline, and never before.** The deadline is `timeout` after the `now` that it was delivered at, unless it's given more time. Once `deliver` or `expire` is told that time, the job waits again, or is set aside if that was its last attempt. A job starts with `max_attempts` attempts, and `revive` gives it that many again.
+- **A job times out at its deadline, and never before.** The deadline is `timeout` after the `now` that it was delivered at, unless it's given more time. Once `deliver` or `expire` is told that time, the job waits again, or is set aside if that was its last attempt. But a deadline at the latest possible time never comes, so no job is taken back at the time that it was delivered. A job starts with `max_attempts` attempts, and `revive` gives it that many again.
 - **More time never shortens a deadline.** `extend` makes the deadline the later of the two, and changes nothing else about the job.
 - **Handing a job back never sets it aside, and leaves it exactly the attempts that it had before that delivery.** The job takes its place at the back of the line right then, and keeps it while it's delayed until any start time that was named. From that time on, only jobs that timed out or took their places earlier go before it.
 - **A delivery can be rejected, extended or handed back until it's over, and never after.** That's so even if its job is in progress again with the same attempt number.
 - **A delayed job is never handed out early, and holds up no other.** It keeps its start time until it's acknowledged, or `deliver` or `expire` is told that time. From then on it's in line. `delayed_count()` is the number that are delayed.
 - **A rejected job waits as described above,** until the start time that was named, or else for exactly its pause. No start time or deadline is later than `MonotonicTime.distant_future()`.
 - **`deliver` hands out a job whenever one is ready, and passes none over.** Jobs that timed out go first, and the rest in the order that they took their places in line. Those that time out together go by deadline, and then in the order that they were delivered. Those that take their places as they start together go by start time, and then in the order that they were delayed.
-- **Once `deliver` gives none, no job is ready before `next_deadline()`,** unless one is pushed, rejected, handed back or revived. `next_deadline()` is the earliest of all deadlines and start times.
+- **Once `deliver` gives none, no job is ready before `next_deadline()`,** unless one is pushed, rejected, handed back or revived. `next_deadline()` is the earliest of all start times and all deadlines but those that never come.
 - **A push can use every unused byte once those reach `relocation_threshold`.** Before then it can use all but the pinned ones, and an empty ring has none of those. It still refuses a job that's over `max_job_size`, or if the ring holds `max_jobs`. `used_bytes()` is the total size of the jobs held.
 - **Acknowledging or moving a job never makes the ring refuse a push that it would have accepted.**
 - **A push moves jobs just when it needs the pinned space,** and moves no more bytes than the ring holds. `relocate` moves a job just when `pinned_bytes()` is above 0 and reaches the threshold.

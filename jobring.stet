@@ -89,6 +89,10 @@ table Line    | state: State  | is_chain: Bool | has_start: Bool {
 
 const line_count = Line.all.size
 
+// A deadline that's later than this never comes. Deadlines stop at the latest possible time, so a
+// job that's delivered then would otherwise be due at once.
+const last_deadline = MonotonicTime.distant_future() - 1us
+
 // The two small fields are side by side, so that this takes 32 bytes in a development build too.
 data Job {
   id: Int,
@@ -405,20 +409,21 @@ pub fn Ring.deliver(edit self, now: MonotonicTime) -> Delivery? {
 }
 
 // Takes back each job in progress whose deadline is `now` or earlier. It waits again, or is set
-// aside if that was its last attempt. Each delayed job whose start time is `now` or earlier joins
-// the line: at its place if it was handed back, and otherwise at the back.
+// aside if that was its last attempt. A deadline at the latest possible time never comes. Each
+// delayed job whose start time is `now` or earlier joins the line: at its place if it was handed
+// back, and otherwise at the back.
 pub fn Ring.expire(edit self, now: MonotonicTime) {
   claim every job: Handle { @has_only_aged(job, old self, now) }
   claim @keeps_the_order_of(old self)
 
-  @take_back_timed_out(now)
+  @take_back_timed_out(min(now, last_deadline))
 
   // This test keeps rings that delay nothing from paying for it.
   if @delayed_count() > 0 { @release_delayed(now) }
 }
 
-// The earliest of all deadlines and start times. An idle worker can sleep until then, or until a
-// job is pushed, rejected, handed back or revived.
+// The earliest of all start times, and of the deadlines that will come. An idle worker can sleep
+// until then, or until a job is pushed, rejected, handed back or revived.
 pub fn Ring.next_deadline(self) -> MonotonicTime? {
   claim every job: Handle {
     if @due_time(job) is some(time) { result is some(next) and next <= time }
@@ -429,6 +434,7 @@ pub fn Ring.next_deadline(self) -> MonotonicTime? {
   }
 
   deadline = @deadlines.first_time() else return @starts.first_time()
+  if deadline > last_deadline { return @starts.first_time() }
   start = @starts.first_time() else return deadline
   min(deadline, start)
 }
@@ -1011,8 +1017,11 @@ spec fn Ring.deadline(self, job: Handle) -> MonotonicTime? {
   @deadlines.timer(try @slot_of(job))?.time
 }
 
-// A job's deadline or its start time, whichever it has.
-spec fn Ring.due_time(self, job: Handle) -> MonotonicTime? { @deadline(job) else @start_time(job) }
+// A job's deadline or its start time, whichever it has, unless that's a deadline that never comes.
+spec fn Ring.due_time(self, job: Handle) -> MonotonicTime? {
+  if @deadline(job) == MonotonicTime.distant_future() { return none }
+  @deadline(job) else @start_time(job)
+}
 
 // Of two jobs in one line, or two with places in the queue, the one with the lower turn is nearer
 // the front. If they're in progress or delayed, that's only so if they have the same time.
@@ -1089,7 +1098,8 @@ spec fn Ring.leaves_alone(self, job: Handle, before: Ring) -> Bool {
 
 spec fn Ring.keeps_its_place(self, job: Handle, before: Ring) -> Bool {
   @record(job) == before.record(job)
-    and @due_time(job) == before.due_time(job)
+    and @deadline(job) == before.deadline(job)
+    and @start_time(job) == before.start_time(job)
     and @turn(job) == before.turn(job)
 }
 

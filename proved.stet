@@ -128,6 +128,10 @@ pub fn take_out_then_ask(edit ring: Ring, job: Handle, is_revived: Bool) -> Bool
   has_left and ring.next_set_aside(job) == next
 }
 
+fn has_come(deadline: MonotonicTime, now: MonotonicTime) -> Bool {
+  deadline <= now and deadline != MonotonicTime.distant_future()
+}
+
 // A worker has the whole timeout to itself, even if its job is moved in the meantime. After that,
 // the job is no longer its own.
 pub fn deliver_then_wait(
@@ -144,7 +148,7 @@ pub fn deliver_then_wait(
   second = ring.deliver(now)
 
   is_offered_again = second?.job == first.job
-  if now < start + ring.settings.timeout {
+  if not has_come(start + ring.settings.timeout, now) {
     not is_offered_again and ring.state(first.job) == :in_progress
   } else {
     ring.state(first.job) == :set_aside
@@ -193,7 +197,8 @@ pub fn extend_then_wait(
   delivery = ring.deliver(start) else return true
   if not ring.extend(delivery, asked) { return false }
   ring.expire(now)
-  (ring.state(delivery.job) == :in_progress) == (now < start + ring.settings.timeout or now < asked)
+  (ring.state(delivery.job) == :in_progress)
+    != has_come(max(start + ring.settings.timeout, asked), now)
 }
 
 // With a back-off, a job that's rejected is never retried at once, or put off for too long.
@@ -248,7 +253,7 @@ pub fn hand_back_then_deliver(
   if second.attempt != first.attempt or second == first { return false }
   if ring.hand_back(first) or ring.reject(first) or ring.extend(first, now) { return false }
   ring.expire(now)
-  (ring.state(first.job) == :in_progress) == (now < start + ring.settings.timeout)
+  (ring.state(first.job) == :in_progress) != has_come(start + ring.settings.timeout, now)
 }
 
 // A job that's handed back doesn't starve. Once the ring is told its start time, a job that was
