@@ -2,7 +2,6 @@
 
 ## Open questions about the spec
 - **What comes after a revived job that has been set aside again?** It's the latest job to leave the list, but it's also back in the list, at the end. As built, `next_set_aside` goes by its new place, as it always has. So if a loop revives a job, and that fails again before the loop asks for the next, the loop ends early, against rule 13. Going by the old place would be worse: with B and then A in the list, A would lead back to B, and a loop that only reads would never end. The handle is the same in both loops, so the ring can't tell them apart. To serve both, it would need a new call that takes a cursor, or to put the job back in its old place, which changes the list's order.
-- **Is it all right that a pattern `Delivery { job, attempt }` now has to end in `..`?** Programs that never hand a job back were to build unchanged, and one with that pattern doesn't. Two deliveries of a job can now have the same attempt number, so a `Delivery` needs a private field to tell them apart. Without it, a worker that had handed a job back could extend, reject or hand back the next worker's delivery, against rule 9. The field could go in the handle, but Stet would then refuse handles as the keys of a Map or a Set, which would break more programs.
 
 ## Rules that must always hold
 These hold for delayed jobs too.
@@ -26,6 +25,7 @@ These hold for delayed jobs too.
 - If a job meets more than one limit, its refusal is the first of `:too_large`, `:too_many_jobs` and `:no_room`.
 - Acknowledging a job that was never delivered cancels it, and it counts as acknowledged.
 - A late acknowledgment counts for its own job, even if that has since been offered to another worker, delayed or set aside. It does nothing once the job is gone.
+- A pattern on a `Delivery` or on `Settings` has to allow for more fields, by ending in `..`.
 - Each ring draws 128 random bits, even if it's given a `ring_id`. So a program has to grant the package `may use Random`, and a handle takes 40 bytes.
 - A job that's set aside keeps its bytes and its handle, and counts against the ring's limits, until it's acknowledged or revived. A ring that's full of such jobs refuses new ones, and drops none.
 
