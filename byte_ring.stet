@@ -211,6 +211,7 @@ pub fn ByteRing.make_room(edit self, size: Size) {
   spec var left = @extents.map(extent => extent.size)
   while size > @room() {
     decreases left.sum()
+
     // No size is negative, so that total can't fall for ever.
     invariant left.size == @slot_count() and every size_left in left { size_left >= 0 }
     invariant @moved_bytes - old @moved_bytes == @used - left.sum()

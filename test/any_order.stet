@@ -159,6 +159,21 @@ fn deliver_past_delayed_jobs() {
   check_time("jobs passed over", began, 1s)
 }
 
+// None of these deadlines comes, and no call looks through them for one that does.
+fn deliver_at_the_latest_time() {
+  count = 1_000_000
+  var ring = ring_for(count), delivered = 0
+  began = Clock.monotonic()
+  for _ in 0..count { _ = ring.push("") }
+  while ring.deliver(MonotonicTime.distant_future()) is not none {
+    delivered += 1
+    if ring.next_deadline() is not none { panic("a deadline that never comes was counted") }
+  }
+
+  if delivered != count { panic("a job didn't come just once") }
+  check_time("the latest time", began, 5s)
+}
+
 fn main() {
   deliver_with_stale_times()
   start_in_shuffled_order()
@@ -166,4 +181,5 @@ fn main() {
   hand_back_in_shuffled_order()
   return_in_shuffled_order()
   deliver_past_delayed_jobs()
+  deliver_at_the_latest_time()
 }

@@ -51,7 +51,13 @@ fn main() {
 
   ring.expire(start + 2s)
   if ring.count(:set_aside) != held.size { panic("a job wasn't set aside") }
-  for job in held { finish(edit ring, pattern, job) }
+  var listed = ring.first_set_aside()
+  for job in held {
+    if listed != job { panic("the list of jobs that are set aside missed one") }
+    finish(edit ring, pattern, job)
+    listed = ring.next_set_aside(job)
+  }
+
   if ring.used_bytes() != 0 or ring.relocated_bytes() == 0 { panic("the totals are wrong") }
   Console.print("{held.size} jobs were left, after moving {ring.relocated_bytes()} bytes")
 }
