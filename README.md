@@ -54,7 +54,7 @@ With a `back_off`, a rejected job starts again at the time of that delivery plus
 
 Hand a job back when it's not the job's fault that you can't start it. Its next delivery shows the same attempt number and gets a whole timeout, and the one that you handed back adds nothing to the doubling. There's no limit on how often, so a loop that delivers and calls `hand_back` never runs out of jobs. To wait for a busy service, call `hand_back_until` with a later time. Once the ring is told that time, the job goes ahead of just those that took their places after it was handed back, so new jobs can't starve it. A job that's delayed by a push or a rejection only takes its place when its time comes.
 
-A deadline at `MonotonicTime.distant_future()` never comes, whether the delivery got it from its time, the timeout or `extend`. The job stays in progress until it's acknowledged, rejected or handed back. A start time there does come. So to fetch every job once, as at shutdown, deliver at that time until there's none.
+A deadline at `MonotonicTime.distant_future()` never comes, whether the delivery got it from its time, the timeout or `extend`. The job stays in progress until it's acknowledged, rejected or handed back. A start time there does come. So to fetch each waiting job once, as at shutdown, deliver at that time until there's none. Any job in progress that has an earlier deadline times out then.
 
 A loop from `first_set_aside()` may revive, acknowledge or keep each job, and then ask for `next_set_aside(job)`. The latest job to leave the list answers as if it still had its place there. Any other job that isn't set aside leads to the first that is, and another ring's handle leads to none. So a loop may see a job twice in two cases:
 - The loop's job has left the list, and another leaves before the loop asks for the next. It then starts again from the first, and sees the ones that it kept.
@@ -69,9 +69,9 @@ A ring takes `capacity + max_job_size + 152 * max_jobs` bytes, all at startup.
 
 Once at least `relocation_threshold` bytes are unused, pinned or not, a push can use them all. If it needs pinned ones, it moves jobs, oldest first and no more than it takes. With fewer unused, it moves nothing, and can use all but the pinned ones. The threshold is an eighth of the capacity unless you set it, so by default there's room for any job that leaves the ring at most 7/8 full. A threshold of 0 lets you use every byte, but a ring that's kept full may then copy most of its contents for each push.
 
-Times may come in any order. Apart from copying bytes, a call takes constant time for each job that it acts on while times come in order, or nearly so, and logarithmic time when they don't. One `push` may move every job that the ring holds, and one `deliver` or `expire` acts on every job that's due. A million jobs with shuffled start times are pushed and delivered in about 2 s. Two batches of 80,000 deliveries, with the earlier time second, take under 40 ms (test/any_order.stet).
+Times may come in any order. Apart from copying bytes, a call takes constant time for each job that it acts on while times come in order, or nearly so, and logarithmic time when they don't. For jobs that are handed back, the start times have to be exactly in order. One `push` may move every job that the ring holds, and one `deliver` or `expire` acts on every job that's due. A million jobs with shuffled start times are pushed and delivered in about 2 s, or 3 s if they were handed back with those times. Two batches of 80,000 deliveries, with the earlier time second, take under 40 ms (test/any_order.stet).
 
-A program's first release repeats some of the package's proofs. For the example above, with an empty cache, it takes about 35 s on four cores.
+A program's first release repeats some of the package's proofs. For the example above, with an empty cache, it takes about 30 s on four cores.
 
 These are the times to push, deliver and acknowledge a job on one core, with acknowledgments in random order (`stet build bench/main.stet -o tmp/bench && tmp/bench`):
 
@@ -97,7 +97,7 @@ These are proved for any settings and any order of calls, as long as the call do
 - **A delivery can be rejected, extended or handed back until it's over, and never after.** That's so even if its job is in progress again with the same attempt number.
 - **A delayed job is never handed out early, and holds up no other.** It keeps its start time until it's acknowledged, or `deliver` or `expire` is told that time. From then on it's in line. `delayed_count()` is the number that are delayed.
 - **A rejected job waits as described above,** until the start time that was named, or else for exactly its pause. No start time or deadline is later than `MonotonicTime.distant_future()`.
-- **`deliver` hands out a job whenever one is ready, and passes none over.** Jobs that timed out go first, and the rest in the order that they took their places in line. Those that time out together go by deadline, and then in the order that they were delivered. Those that take their places as they start together go by start time, and then in the order that they were delayed.
+- **`deliver` hands out a job whenever one is ready, and skips none that is.** Jobs that timed out go first, and the rest in the order that they took their places in line. Those that time out together go by deadline, and then in the order that they were delivered. Those that were delayed by a push or a rejection, and start together, go by start time, and then in the order that they were delayed.
 - **Once `deliver` gives none, no job is ready before `next_deadline()`,** unless one is pushed, rejected, handed back or revived. `next_deadline()` is the earliest of all start times and all deadlines but those that never come.
 - **A push can use every unused byte once those reach `relocation_threshold`.** Before then it can use all but the pinned ones, and an empty ring has none of those. It still refuses a job that's over `max_job_size`, or if the ring holds `max_jobs`. `used_bytes()` is the total size of the jobs held.
 - **Acknowledging or moving a job never makes the ring refuse a push that it would have accepted.**
@@ -109,7 +109,7 @@ Only tested:
 - That rings draw different bits (test/many_rings.stet makes a million).
 - That the system provides all of a ring's pages at startup, and that it takes the memory stated above (test/memory.stet).
 - The order of jobs that are set aside by timing out.
-- That a loop over the jobs that are set aside ends, and misses none when other jobs leave or join the list in the meantime.
+- That a loop over the jobs that are set aside ends, that it misses none when other jobs leave or join the list in the meantime, and when it sees one twice.
 - That a call takes no step for each job that's delayed or in progress (test/any_order.stet has time limits).
 - Which jobs are moved, that a push moves no more of them than it takes, and the exact value of `pinned_bytes()`.
 
