@@ -1,12 +1,7 @@
 import random
 import sim
 import tasks
-
-const small = Settings { capacity: 16, max_jobs: 4, max_job_size: 8, timeout: 10s, max_attempts: 2 }
-
-fn at(time: Duration) -> MonotonicTime { MonotonicTime.distant_past() + time }
-
-fn Ring.text(self, job: Handle) -> Text? { (try @payload(job)).utf8_lossy() }
+import ./tests/helpers { at, small, text_of }
 
 test "jobs are delivered in order, and acknowledged in any" {
   var ring = Ring.new(small)
@@ -14,10 +9,10 @@ test "jobs are delivered in order, and acknowledged in any" {
   second = ring.push("second")
   expect ring.state(first) == :waiting and ring.used_bytes() == 9
 
-  expect ring.deliver(at(0s))?.job == first
-  expect ring.deliver(at(0s))?.job == second
-  expect ring.deliver(at(0s)) is none
-  expect ring.text(first) == "one" and ring.text(second) == "second"
+  expect ring.deliver(at(0))?.job == first
+  expect ring.deliver(at(0))?.job == second
+  expect ring.deliver(at(0)) is none
+  expect text_of(ring, first) == "one" and text_of(ring, second) == "second"
 
   expect ring.acknowledge(second)
   expect ring.state(second) == :acknowledged and ring.payload(second) is none
@@ -34,7 +29,7 @@ test "a repeated acknowledgment doesn't remove the job that took over the slot" 
   heir = ring.push("heir")
   expect heir.slot == gone.slot
   expect not ring.acknowledge(gone)
-  expect ring.text(heir) == "heir" and ring.state(gone) == :acknowledged
+  expect text_of(ring, heir) == "heir" and ring.state(gone) == :acknowledged
 }
 
 test "a ring ignores another ring's handles" {
@@ -47,20 +42,20 @@ test "a ring ignores another ring's handles" {
     expect ring.state(foreign) is none and ring.payload(foreign) is none
   }
 
-  expect ring.text(own) == "own"
+  expect text_of(ring, own) == "own"
 }
 
 test "a late report doesn't reach a job in the ring that replaced its own" {
   var ring = Ring.new(small)
   _ = ring.push("old")
-  late = try ring.deliver(at(0s))
+  late = try ring.deliver(at(0))
 
   ring = Ring.new(small)
   job = ring.push("new")
-  _ = ring.deliver(at(0s))
+  _ = ring.deliver(at(0))
   expect not ring.reject(late)
   expect not ring.acknowledge(late.job)
-  expect ring.state(job) == :in_progress and ring.text(job) == "new"
+  expect ring.state(job) == :in_progress and text_of(ring, job) == "new"
 }
 
 test "nor does it if the new ring was made from the old one's settings, id and all" {
@@ -70,7 +65,7 @@ test "nor does it if the new ring was made from the old one's settings, id and a
   ring = Ring.new(ring.settings)
   job = ring.push("new")
   expect not ring.acknowledge(late)
-  expect ring.text(job) == "new"
+  expect text_of(ring, job) == "new"
 }
 
 test "a ring has the id that it's given" {
@@ -100,11 +95,11 @@ test "a refusal can be printed" {
 test "a ring may have no bytes, or no slots" {
   var no_bytes = Ring.new(Settings { ..small, capacity: 0, max_jobs: 1, max_job_size: 0 })
   job = no_bytes.push("")
-  expect no_bytes.text(job) == ""
+  expect text_of(no_bytes, job) == ""
 
   var no_slots = Ring.new(Settings { ..small, max_jobs: 0 })
   expect no_slots.push("") fails :too_many_jobs
-  expect no_slots.deliver(at(0s)) is none
+  expect no_slots.deliver(at(0)) is none
 }
 
 test "settings that make no sense are refused with a panic" {
@@ -157,47 +152,47 @@ test "a job is offered again at its deadline, and ahead of the backlog" {
   second = ring.push("second")
   third = ring.push("third")
   expect ring.next_deadline() is none
-  expect ring.deliver(at(0s)) == Delivery { job: slow, attempt: 1, turn: 0 }
-  expect ring.next_deadline() == at(10s)
+  expect ring.deliver(at(0)) == Delivery { job: slow, attempt: 1, turn: 0 }
+  expect ring.next_deadline() == at(10)
 
-  expect ring.deliver(at(10s - 1us))?.job == second
-  expect ring.deliver(at(10s)) == Delivery { job: slow, attempt: 2, turn: 2 }
-  expect ring.deliver(at(10s))?.job == third
+  expect ring.deliver(at(10) - 1us)?.job == second
+  expect ring.deliver(at(10)) == Delivery { job: slow, attempt: 2, turn: 2 }
+  expect ring.deliver(at(10))?.job == third
 }
 
 test "a late acknowledgment counts for its own job" {
   var ring = Ring.new(small)
   job = ring.push("job")
-  _ = ring.deliver(at(0s))
-  ring.expire(at(10s))
+  _ = ring.deliver(at(0))
+  ring.expire(at(10))
   expect ring.state(job) == :waiting and ring.count(:waiting) == 1
-  if each(false, true) { expect ring.deliver(at(10s))?.job == job }
+  if each(false, true) { expect ring.deliver(at(10))?.job == job }
 
   expect ring.acknowledge(job)
-  expect ring.deliver(at(1h)) is none
+  expect ring.deliver(at(3600)) is none
 }
 
 test "deadlines are kept even if the times arrive out of order" {
   var ring = Ring.new(small)
   jobs = [ring.push("a"), ring.push("b"), ring.push("c")]
-  for time in [24h, 1s, 2s] { _ = ring.deliver(at(time)) }
+  for time in [86_400, 1, 2] { _ = ring.deliver(at(time)) }
 
-  ring.expire(at(11s))
+  ring.expire(at(11))
   expect jobs.map(job => ring.state(job)) == [:in_progress, :waiting, :in_progress]
-  expect ring.next_deadline() == at(12s)
+  expect ring.next_deadline() == at(12)
 }
 
 test "jobs with the same deadline time out in the order that they were delivered" {
   var ring = Ring.new(small)
   jobs = [ring.push("a"), ring.push("b"), ring.push("c"), ring.push("d")]
-  for time in [1s, 2s, 1s, 1s] { _ = ring.deliver(at(time)) }
-  for index in [0, 2, 3, 1] { expect ring.deliver(at(12s))?.job == jobs[index] }
+  for time in [1, 2, 1, 1] { _ = ring.deliver(at(time)) }
+  for index in [0, 2, 3, 1] { expect ring.deliver(at(12))?.job == jobs[index] }
 }
 
 test "a timeout may be as good as forever" {
   var ring = Ring.new(Settings { ..small, timeout: Duration.from_ms(Int.max_value()) })
   _ = ring.push("job")
-  expect ring.deliver(at(1h)) is not none
+  expect ring.deliver(at(3600)) is not none
   expect ring.deliver(MonotonicTime.distant_future() - 1us) is none
 }
 
@@ -205,35 +200,35 @@ test "a job that keeps failing is set aside with its bytes, and can be revived" 
   var ring = Ring.new(small)
   job = ring.push("poison")
   for _ in 0..small.max_attempts {
-    delivery = try ring.deliver(at(0s))
-    if each(false, true) { ring.expire(at(10s)) } else { expect ring.reject(delivery) }
+    delivery = try ring.deliver(at(0))
+    if each(false, true) { ring.expire(at(10)) } else { expect ring.reject(delivery) }
   }
 
-  expect ring.state(job) == :set_aside and ring.text(job) == "poison"
-  expect ring.deliver(at(1h)) is none
+  expect ring.state(job) == :set_aside and text_of(ring, job) == "poison"
+  expect ring.deliver(at(3600)) is none
 
   expect ring.revive(job)
   expect not ring.revive(job)
-  expect ring.deliver(at(1h)) == Delivery { job, attempt: 3, turn: 2 }
-  expect ring.deliver(at(2h)) == Delivery { job, attempt: 4, turn: 3 }
-  expect ring.deliver(at(3h)) is none
+  expect ring.deliver(at(3600)) == Delivery { job, attempt: 3, turn: 2 }
+  expect ring.deliver(at(7200)) == Delivery { job, attempt: 4, turn: 3 }
+  expect ring.deliver(at(10800)) is none
 }
 
 test "a rejected job goes to the back of the line" {
   var ring = Ring.new(small)
   jobs = [ring.push("a"), ring.push("b")]
-  expect ring.reject(try ring.deliver(at(0s)))
-  expect ring.deliver(at(0s))?.job == jobs[1]
-  expect ring.deliver(at(0s))?.job == jobs[0]
+  expect ring.reject(try ring.deliver(at(0)))
+  expect ring.deliver(at(0))?.job == jobs[1]
+  expect ring.deliver(at(0))?.job == jobs[0]
 }
 
 test "a late rejection doesn't take a job from its next worker" {
   var ring = Ring.new(Settings { ..small, max_attempts: 1 })
   job = ring.push("job")
-  late = try ring.deliver(at(0s))
-  ring.expire(at(10s))
+  late = try ring.deliver(at(0))
+  ring.expire(at(10))
   expect ring.revive(job)
-  expect ring.deliver(at(10s))?.job == job
+  expect ring.deliver(at(10))?.job == job
 
   expect not ring.reject(late)
   expect ring.state(job) == :in_progress
@@ -242,8 +237,8 @@ test "a late rejection doesn't take a job from its next worker" {
 test "jobs that are set aside are listed in order, and keep their space until acknowledged" {
   var ring = Ring.new(Settings { ..small, max_attempts: 1 })
   jobs = [ring.push("12345678"), ring.push("abcdefgh")]
-  first = try ring.deliver(at(0s))
-  expect ring.reject(try ring.deliver(at(0s)))
+  first = try ring.deliver(at(0))
+  expect ring.reject(try ring.deliver(at(0)))
   expect ring.reject(first)
 
   expect ring.first_set_aside() == jobs[1]
@@ -271,17 +266,17 @@ test "a straggler is moved for a new job, and keeps its handle, its bytes and it
 
   newcomer = ring.push("newest")
   expect ring.pinned_bytes() == 0 and ring.relocated_bytes() == 4
-  expect ring.text(straggler) == "slow" and ring.text(newcomer) == "newest"
-  expect ring.deliver(at(0s))?.job == straggler
+  expect text_of(ring, straggler) == "slow" and text_of(ring, newcomer) == "newest"
+  expect ring.deliver(at(0))?.job == straggler
 }
 
 test "a job that's moved while in progress keeps its delivery and its deadline" {
   var ring = Ring.new(small)
   straggler = pin(edit ring, 6)
-  delivery = try ring.deliver(at(0s))
+  delivery = try ring.deliver(at(0))
   expect ring.relocate() == straggler
   expect ring.relocate() is none
-  expect ring.next_deadline() == at(10s)
+  expect ring.next_deadline() == at(10)
   expect ring.reject(delivery)
 }
 
@@ -316,7 +311,7 @@ test "a straggler never stops the traffic behind it, and is moved about once a l
   }
 
   // A lap has room for 11 or 12 jobs beside the straggler.
-  expect ring.text(straggler) == "slow"
+  expect text_of(ring, straggler) == "slow"
   expect 1000 / 12 <= ring.relocated_bytes() / 4 <= 1000 / 11
 }
 

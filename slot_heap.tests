@@ -1,11 +1,10 @@
 import random
+import ./tests/helpers { at }
 import ./timers { Timer }
 
-fn timer(seconds: Int, turn: Size) -> Timer {
-  Timer { time: MonotonicTime.distant_past() + seconds * 1s, turn: u64(turn) }
-}
+fn timer(seconds: Int, turn: Size) -> Timer { Timer { time: at(seconds), turn: u64(turn) } }
 
-fn SlotHeap.drain(edit self, timers: [Timer]) -> List<Slot> {
+fn SlotHeap.remove_all(edit self, timers: [Timer]) -> List<Slot> {
   var slots = List<Slot>()
   while @first() is some(slot) {
     slots.push(slot)
@@ -19,7 +18,7 @@ test "slots come out by time, and then by turn" {
   timers = [timer(5, 3), timer(9, 0), timer(5, 1), timer(2, 2)]
   var heap = SlotHeap.new(4)
   for slot in 0..4 { heap.add(Slot(slot), timers) }
-  expect heap.drain(timers) == [3, 2, 0, 1]
+  expect heap.remove_all(timers) == [3, 2, 0, 1]
 }
 
 test "the slot that fills a gap may have to move up" {
@@ -28,7 +27,7 @@ test "the slot that fills a gap may have to move up" {
   for slot in 0..7 { heap.add(Slot(slot), timers) }
   heap.remove(3, timers)
   expect heap.slots[1] == 6
-  expect heap.drain(timers) == [0, 2, 6, 5, 1, 4]
+  expect heap.remove_all(timers) == [0, 2, 6, 5, 1, 4]
 }
 
 test "a heap agrees with a plain list, as slots come and go" (seed: u32) {
@@ -37,8 +36,8 @@ test "a heap agrees with a plain list, as slots come and go" (seed: u32) {
   for turn in 0..200 {
     slot = Slot(rng.below(40))
     expect heap.has(slot) == held.has(slot)
-    if held.find(slot) is some(at) {
-      heap.remove(held.remove(at), timers)
+    if held.find(slot) is some(found) {
+      heap.remove(held.remove(found), timers)
     } else {
       timers[slot] = timer(rng.below(12), turn)
       heap.add(slot, timers)
@@ -48,5 +47,5 @@ test "a heap agrees with a plain list, as slots come and go" (seed: u32) {
     expect heap.first() == held.min_by(other => timers[other].time)
   }
 
-  expect heap.drain(timers) == held.sorted_by(slot => timers[slot].time)
+  expect heap.remove_all(timers) == held.sorted_by(slot => timers[slot].time)
 }

@@ -1,4 +1,4 @@
-fn at(seconds: Int) -> MonotonicTime { MonotonicTime.distant_past() + seconds * 1s }
+import ./tests/helpers { at }
 
 test "only a timer that's far out of order goes in the heap" {
   later = each(0..=max_passed + 1)

@@ -1,24 +1,6 @@
 // Workers that hand jobs back, as a program that imports the package sees them.
-import jobring { BackOff, Handle, Ring, Settings }
-
-const usual = Settings {
-  capacity: 1000,
-  max_jobs: 100,
-  max_job_size: 10,
-  timeout: 30s,
-  max_attempts: 5,
-}
-
-const with_pauses = Settings { ..usual, back_off: BackOff { first_pause: 1s, longest_pause: 60s } }
-
-fn at(seconds: Int) -> MonotonicTime { MonotonicTime.distant_past() + seconds * 1s }
-
-// Delivers jobs until there are none, and returns each with its attempt number.
-fn drain(edit ring: Ring, now: MonotonicTime) -> List<(Handle, Int)> {
-  var offers = List<(Handle, Int)>()
-  while ring.deliver(now) is some(delivery) { offers.push((delivery.job, delivery.attempt)) }
-  offers
-}
+import jobring { Handle, Ring, Settings }
+import ./helpers { at, drain, one_attempt, usual, with_pauses }
 
 test "a job that's handed back goes to the back, and gets the same attempt and a whole timeout" {
   var ring = Ring.new(usual)
@@ -38,7 +20,7 @@ test "a job that's handed back goes to the back, and gets the same attempt and a
 }
 
 test "a last attempt can be handed back any number of times, and so can a revived job's" {
-  var ring = Ring.new(Settings { ..usual, max_attempts: 1 })
+  var ring = Ring.new(one_attempt)
   a = ring.push("A")
   for _ in 0..1000 {
     delivery = try ring.deliver(at(0))
@@ -56,7 +38,7 @@ test "a last attempt can be handed back any number of times, and so can a revive
 }
 
 test "handing back brings no pause, and adds nothing to the doubling" {
-  var ring = Ring.new(with_pauses)
+  var ring = Ring.new(with_pauses(1s, 60s))
   a = ring.push("A")
   expect ring.reject(try ring.deliver(at(0)))
   second = try ring.deliver(at(1))
@@ -83,7 +65,7 @@ test "a delivery that timed out, or whose job is gone, can't be handed back" {
 }
 
 test "a delivery that was handed back doesn't reach the next, which has its attempt number" {
-  var ring = Ring.new(Settings { ..usual, max_attempts: 1 })
+  var ring = Ring.new(one_attempt)
   job = ring.push("job")
   first = try ring.deliver(at(0))
   expect ring.hand_back(first)
@@ -112,7 +94,7 @@ test "a job that's handed back loses the place that a timeout gave it, and any m
 }
 
 test "a job with the most attempts that there can be is handed back like any other" {
-  var ring = Ring.new(Settings { ..with_pauses, max_attempts: u32.max_value() })
+  var ring = Ring.new(Settings { ..with_pauses(1s, 60s), max_attempts: u32.max_value() })
   job = ring.push("job")
   expect ring.hand_back(try ring.deliver(at(0)))
   expect ring.reject(try ring.deliver(at(0)))
@@ -120,7 +102,7 @@ test "a job with the most attempts that there can be is handed back like any oth
 }
 
 test "a job that's handed back with a start time is delayed, but has its place in line" {
-  var ring = Ring.new(each(usual, with_pauses, Settings { ..usual, max_attempts: 1 }))
+  var ring = Ring.new(each(usual, with_pauses(1s, 60s), one_attempt))
   a = ring.push("A")
   b = ring.push_at("B", at(10))
   expect ring.hand_back_until(try ring.deliver(at(0)), at(10))
@@ -158,11 +140,13 @@ test "jobs keep the order that they were handed back in, behind any that timed o
   expect drain(edit ring, at(30)) == [(c, 2), (a, 1), (b, 1), (d, 1)]
 }
 
-test "a service that takes ten jobs a second gets all of them, in order and on attempt 1" {
-  var ring = Ring.new(usual), pushed = List<Handle>(), acknowledged = List<Handle>()
-  for _ in 0..100 { pushed.push(ring.push("job")) }
+test "a service that takes ten jobs a second gets them in order and on attempt 1, as new ones come" {
+  (new_jobs, seconds) = each((0, 10), (10, 600))
+  var ring = Ring.new(Settings { ..usual, max_jobs: 100 })
+  var pushed = List<Handle>(), acknowledged = List<Handle>()
+  for second in 0..seconds {
+    for _ in 0..(if second == 0 { 100 } else { new_jobs }) { pushed.push(ring.push("job")) }
 
-  for second in 0..=9 {
     var taken = 0
     while ring.deliver(at(second)) is some(delivery) {
       expect delivery.attempt == 1
@@ -175,29 +159,7 @@ test "a service that takes ten jobs a second gets all of them, in order and on a
       }
     }
 
-    expect acknowledged.size == 10 * (second + 1) and ring.count(:set_aside) == 0
-  }
-
-  expect acknowledged == pushed
-}
-
-test "they don't starve while ten new jobs come each second" {
-  var ring = Ring.new(Settings { ..usual, max_jobs: 200 })
-  var pushed = List<Handle>(), acknowledged = List<Handle>()
-  for second in 0..600 {
-    for _ in 0..(if second == 0 { 100 } else { 10 }) { pushed.push(ring.push("j")) }
-
-    var taken = 0
-    while ring.deliver(at(second)) is some(delivery) {
-      taken += 1
-      if taken <= 10 {
-        expect ring.acknowledge(delivery.job)
-        acknowledged.push(delivery.job)
-      } else {
-        expect ring.hand_back_until(delivery, at(second + 1))
-      }
-    }
-
     expect acknowledged[10 * second..] == pushed[10 * second..10 * (second + 1)]
+    expect ring.count(:set_aside) == 0
   }
 }

@@ -2,6 +2,7 @@
 import clock { FakeRandom }
 import jobring { BackOff, Delivery, Handle, Ring, Settings, State }
 import random
+import ./helpers { at }
 import ./plain { PlainRing }
 
 type Small = Int where 0 <= it <= 9
@@ -49,10 +50,6 @@ fn Pair.new(
   }
 
   Pair { ring: Ring.new(settings), plain: PlainRing { settings } }
-}
-
-fn at(seconds: Int) -> MonotonicTime {
-  MonotonicTime.distant_past() + Duration.from_seconds(seconds)
 }
 
 // Returns an item and its position.

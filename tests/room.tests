@@ -1,14 +1,6 @@
 // When a push finds room, as a program that imports the package sees it.
-import jobring { Handle, Ring, Settings }
-
-// The threshold is 125.
-const usual = Settings {
-  capacity: 1000,
-  max_jobs: 200,
-  max_job_size: 900,
-  timeout: 30s,
-  max_attempts: 5,
-}
+import jobring { Handle, Ring }
+import ./helpers { usual }
 
 // Pushes jobs of these sizes, and then acknowledges every second one. Returns the oldest.
 fn leave_holes(edit ring: Ring, sizes: [Int]) -> Handle {

@@ -1,22 +1,13 @@
 // Loops over the jobs that are set aside, as a program that imports the package sees them.
-import jobring { Handle, Ring, Settings, State }
-
-const one_attempt = Settings {
-  capacity: 1000,
-  max_jobs: 200,
-  max_job_size: 900,
-  timeout: 30s,
-  max_attempts: 1,
-}
-
-const now = MonotonicTime.distant_past()
+import jobring { Handle, Ring, State }
+import ./helpers { at, one_attempt }
 
 // Pushes jobs to a ring that has none in line, and rejects each.
 fn set_aside(edit ring: Ring, count: Size) -> List<Handle> {
   var jobs = List<Handle>()
   for _ in 0..count {
     jobs.push(ring.push("j"))
-    expect ring.deliver(now) is some(delivery) and ring.reject(delivery)
+    expect ring.deliver(at(0)) is some(delivery) and ring.reject(delivery)
   }
 
   jobs
@@ -63,7 +54,7 @@ test "a job that's set aside later comes after that place, even in the same slot
 test "a revived job that's set aside again has its new place, so a loop that keeps them all ends" {
   var ring = Ring.new(one_attempt)
   [a, b] = set_aside(edit ring, 2) else panic("there are two")
-  expect ring.revive(a) and ring.reject(try ring.deliver(now))
+  expect ring.revive(a) and ring.reject(try ring.deliver(at(0)))
   expect ring.first_set_aside() == b and ring.next_set_aside(b) == a
   expect ring.next_set_aside(a) is none
 }
@@ -87,7 +78,7 @@ test "a loop misses none, even if other jobs leave or join the list in the meant
         :revive(other) => _ = ring.revive(jobs[other])
         :acknowledge(other) => _ = ring.acknowledge(jobs[other])
         :add_another => if jobs.size < one_attempt.max_jobs {
-          while ring.deliver(now) is not none {}  // Workers take the revived jobs.
+          while ring.deliver(at(0)) is not none {}  // Workers take the revived jobs.
           jobs.append(set_aside(edit ring, 1))
         }
       }

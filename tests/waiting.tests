@@ -1,26 +1,6 @@
 // Jobs that wait for their time, as a program that imports the package sees them.
-import jobring { BackOff, Handle, Ring, Settings }
-
-const usual = Settings {
-  capacity: 1000,
-  max_jobs: 10,
-  max_job_size: 60,
-  timeout: 30s,
-  max_attempts: 5,
-}
-
-fn at(seconds: Int) -> MonotonicTime { MonotonicTime.distant_past() + seconds * 1s }
-
-fn with_pauses(first_pause: Duration, longest_pause: Duration) -> Settings {
-  Settings { ..usual, back_off: BackOff { first_pause, longest_pause } }
-}
-
-// Delivers jobs until there are none, and returns them.
-fn drain(edit ring: Ring, now: MonotonicTime) -> List<Handle> {
-  var jobs = List<Handle>()
-  while ring.deliver(now) is some(delivery) { jobs.push(delivery.job) }
-  jobs
-}
+import jobring { Ring, Settings }
+import ./helpers { at, drain, one_attempt, text_of, usual, with_pauses }
 
 test "delayed jobs join the back of the line, in order of their start times" {
   var ring = Ring.new(usual)
@@ -34,12 +14,12 @@ test "delayed jobs join the back of the line, in order of their start times" {
   expect ring.deliver(at(0))?.job == b
   expect ring.deliver(at(4)) is none
   e = ring.push("E")
-  expect drain(edit ring, at(10)) == [e, c, a, d]
+  expect drain(edit ring, at(10)) == [(e, 1), (c, 1), (a, 1), (d, 1)]
   expect ring.delayed_count() == 0 and ring.next_deadline() == at(30)
 }
 
 test "a delayed job keeps its start time and its bytes when it's moved" {
-  var ring = Ring.new(Settings { ..usual, capacity: 100 })
+  var ring = Ring.new(Settings { ..usual, capacity: 100, max_job_size: 60 })
   a = ring.push_at("0123456789", at(50))
   b = ring.push("b".repeat(60))
   c = ring.push("c".repeat(10))
@@ -47,9 +27,9 @@ test "a delayed job keeps its start time and its bytes when it's moved" {
   d = ring.push("d".repeat(60))
   expect ring.relocated_bytes() == 10 and ring.start_time(a) == at(50)
 
-  expect drain(edit ring, at(49)) == [c, d]
+  expect drain(edit ring, at(49)) == [(c, 1), (d, 1)]
   expect ring.deliver(at(50))?.job == a
-  expect ring.payload(a)?.utf8_lossy() == "0123456789"
+  expect text_of(ring, a) == "0123456789"
 }
 
 test "a start time goes with its job, and a job that has joined the line stays there" {
@@ -75,7 +55,7 @@ test "a start time that has passed only counts once the ring is next told so" {
   expect ring.deliver(at(10) - 1us) is none
 
   plain = ring.push("plain")
-  expect drain(edit ring, at(10)) == [plain, late]
+  expect drain(edit ring, at(10)) == [(plain, 1), (late, 1)]
 }
 
 test "a job that timed out goes before one that started earlier" {
@@ -84,7 +64,7 @@ test "a job that timed out goes before one that started earlier" {
   _ = ring.deliver(at(0))
   delayed = ring.push_at("delayed", at(1))
   if each(false, true) { ring.expire(at(1)) }
-  expect drain(edit ring, at(30)) == [slow, delayed]
+  expect drain(edit ring, at(30)) == [(slow, 2), (delayed, 1)]
 }
 
 test "a job may start at the latest possible time" {
@@ -126,9 +106,9 @@ test "a deadline there never comes, however the delivery got it, but a start tim
   expect ring.deliver(latest) is none and ring.state(job) == :in_progress
 
   delayed = ring.push_at("delayed", latest)
-  expect ring.next_deadline() == latest and drain(edit ring, latest) == [delayed]
+  expect ring.next_deadline() == latest and drain(edit ring, latest) == [(delayed, 1)]
   expect ring.hand_back_until(delivery, latest)
-  expect ring.next_deadline() == latest and drain(edit ring, latest) == [job]
+  expect ring.next_deadline() == latest and drain(edit ring, latest) == [(job, 1)]
 }
 
 test "a deadline just before it does come" {
@@ -136,7 +116,7 @@ test "a deadline just before it does come" {
   latest = MonotonicTime.distant_future()
   job = ring.push("job")
   _ = ring.deliver(latest - 30s - 1us)
-  expect ring.next_deadline() == latest - 1us and drain(edit ring, latest) == [job]
+  expect ring.next_deadline() == latest - 1us and drain(edit ring, latest) == [(job, 2)]
 }
 
 test "a rejection may name a start time, unless that was the last attempt" {
@@ -162,7 +142,7 @@ test "equal start times go in the order of the delays, and not of the pushes" {
   c = ring.push_at("C", at(10))
   later = ring.push_at("later", at(11))
   expect ring.reject_until(first, at(10))
-  expect drain(edit ring, at(11)) == [b, c, a, later]
+  expect drain(edit ring, at(11)) == [(b, 2), (c, 1), (a, 2), (later, 1)]
 }
 
 test "the pause doubles up to the longest, and starts again when the job is revived" {
@@ -246,7 +226,7 @@ test "more time never shortens a deadline, or reaches a later delivery" {
 }
 
 test "a delivery that has ended gets no more time" {
-  var ring = Ring.new(each(usual, with_pauses(1s, 1s), Settings { ..usual, max_attempts: 1 }))
+  var ring = Ring.new(each(usual, with_pauses(1s, 1s), one_attempt))
   job = ring.push("job")
   delivery = try ring.deliver(at(0))
   match each(0..3) {
