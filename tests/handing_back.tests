@@ -1,4 +1,4 @@
-// Workers that hand jobs back, as a program that imports the package sees them.
+// Workers that hand jobs back.
 import jobring { Handle, Ring, Settings }
 import ./helpers { at, drain, one_attempt, usual, with_pauses }
 

@@ -1,6 +1,6 @@
-// Loops over the jobs that are set aside, as a program that imports the package sees them.
-import jobring { Handle, Ring, State }
-import ./helpers { at, one_attempt }
+// Jobs that are set aside, and loops over the list of them.
+import jobring { Handle, Ring, Settings, State }
+import ./helpers { at, drain, one_attempt, small, text_of }
 
 // Pushes jobs to a ring that has none in line, and rejects each.
 fn set_aside(edit ring: Ring, count: Size) -> List<Handle> {
@@ -11,6 +11,40 @@ fn set_aside(edit ring: Ring, count: Size) -> List<Handle> {
   }
 
   jobs
+}
+
+test "a job that keeps failing is set aside with its bytes, and can be revived" {
+  var ring = Ring.new(small)
+  job = ring.push("poison")
+  for _ in 0..small.max_attempts {
+    delivery = try ring.deliver(at(0))
+    if each(false, true) { ring.expire(at(10)) } else { expect ring.reject(delivery) }
+  }
+
+  expect ring.state(job) == :set_aside and text_of(ring, job) == "poison"
+  expect ring.deliver(at(3600)) is none
+
+  expect ring.revive(job)
+  expect not ring.revive(job)
+  expect drain(edit ring, at(3600)) == [(job, 3)]
+  expect drain(edit ring, at(7200)) == [(job, 4)]
+  expect ring.deliver(at(10800)) is none
+}
+
+test "jobs that are set aside are listed in order, and keep their space until acknowledged" {
+  var ring = Ring.new(Settings { ..small, max_attempts: 1 })
+  jobs = [ring.push("12345678"), ring.push("abcdefgh")]
+  first = try ring.deliver(at(0))
+  expect ring.reject(try ring.deliver(at(0)))
+  expect ring.reject(first)
+
+  expect ring.first_set_aside() == jobs[1]
+  expect ring.next_set_aside(jobs[1]) == jobs[0] and ring.next_set_aside(jobs[0]) is none
+  expect ring.push("x") fails :no_room
+  expect ring.acknowledge(jobs[1])
+  newcomer = ring.push("x")
+  _ = ring.push("y")
+  expect ring.next_set_aside(newcomer) == jobs[0]
 }
 
 test "a loop sees each job once, whether it revives, acknowledges or keeps it" {
