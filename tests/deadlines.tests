@@ -79,6 +79,21 @@ test "deliveries at the latest possible time give each job once" {
   expect again.job == a and again.attempt == 2
 }
 
+test "they take back a job that was already in progress, or set it aside" {
+  is_last_attempt = each(false, true)
+  var ring = Ring.new(if is_last_attempt { one_attempt } else { usual })
+  a = ring.push("A")
+  expect ring.deliver(at(0))?.job == a
+  (b, c) = (ring.push_at("B", at(100)), ring.push("C"))
+
+  offers = drain(edit ring, MonotonicTime.distant_future())
+  if is_last_attempt {
+    expect offers == [(c, 1), (b, 1)] and ring.state(a) == :set_aside
+  } else {
+    expect offers == [(a, 2), (c, 1), (b, 1)]
+  }
+}
+
 test "a deadline there never comes, however the delivery got it, but a start time does" {
   latest = MonotonicTime.distant_future()
   (timeout, now, asked) = each(

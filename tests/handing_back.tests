@@ -1,6 +1,6 @@
 // Workers that hand jobs back.
 import jobring { Handle, Ring, Settings }
-import ./helpers { at, drain, one_attempt, usual, with_pauses }
+import ./helpers { at, drain, one_attempt, text_of, usual, with_pauses }
 
 test "a job that's handed back goes to the back, and gets the same attempt and a whole timeout" {
   var ring = Ring.new(usual)
@@ -138,6 +138,41 @@ test "jobs keep the order that they were handed back in, behind any that timed o
   expect ring.hand_back_until(first, at(20)) and ring.hand_back_until(second, at(10))
   d = ring.push("D")
   expect drain(edit ring, at(30)) == [(c, 2), (a, 1), (b, 1), (d, 1)]
+}
+
+test "a job that's passed over keeps its start time, its place and its bytes when it's moved" {
+  var ring = Ring.new(usual)
+  (a, x, b) = (ring.push("0123456789"), ring.push("x".repeat(600)), ring.push("B"))
+  delivery = try ring.deliver(at(0))
+  expect delivery.job == a and ring.hand_back_until(delivery, at(10))
+  c = ring.push("C")
+  expect ring.acknowledge(x)
+  d = ring.push("d".repeat(900))
+
+  expect ring.relocated_bytes() == 10 and ring.start_time(a) == at(10)
+  expect drain(edit ring, at(10)) == [(b, 1), (a, 1), (c, 1), (d, 1)]
+  expect text_of(ring, a) == "0123456789"
+}
+
+test "if it's acknowledged, the next job in its slot gets neither its start time nor its place" {
+  var ring = Ring.new(Settings { ..usual, max_jobs: 2 })
+  a = ring.push("A")
+  expect ring.hand_back_until(try ring.deliver(at(0)), at(10))
+  b = ring.push("B")
+  expect ring.acknowledge(a)
+  expect ring.delayed_count() == 0 and ring.next_deadline() is none
+
+  c = ring.push_at("C", at(10))
+  expect drain(edit ring, at(10)) == [(b, 1), (c, 1)]
+}
+
+test "if it's later rejected with a start time, it doesn't get that place again" {
+  var ring = Ring.new(usual)
+  a = ring.push("A")
+  expect ring.hand_back_until(try ring.deliver(at(0)), at(10))
+  expect ring.reject_until(try ring.deliver(at(10)), at(20))
+  b = ring.push("B")
+  expect drain(edit ring, at(20)) == [(b, 1), (a, 2)]
 }
 
 test "a service that takes ten jobs a second gets them in order and on attempt 1, as new ones come" {

@@ -41,6 +41,17 @@ test "a refusal says which limit was met" {
   expect ring.count(:waiting) == 4
 }
 
+test "if a job meets several limits, its size comes first, then the count, and then the room" {
+  var ring = Ring.new(Settings { ..usual, max_jobs: 2 })
+  (_, second) = (ring.push("x".repeat(900)), ring.push("x".repeat(100)))
+  expect push_either_way(edit ring, 901) fails :too_large
+  expect push_either_way(edit ring, 1) fails :too_many_jobs
+
+  expect ring.acknowledge(second)
+  expect push_either_way(edit ring, 101) fails :no_room
+  expect push_either_way(edit ring, 100) succeeds
+}
+
 test "a refusal can be printed" {
   expect "{Refusal.too_large}" == "the job is larger than the ring's max_job_size"
   expect "{Refusal.too_many_jobs}" == "the ring already holds max_jobs jobs"
@@ -122,6 +133,15 @@ test "with fewer unused than that, it moves nothing, and can have all but the pi
   expect push_either_way(edit ring, each(25, 50)) fails :no_room
   expect push_either_way(edit ring, 24) succeeds
   expect ring.relocated_bytes() == 0
+}
+
+test "with a threshold above the capacity, nothing is ever moved" {
+  var ring = Ring.new(Settings { ..usual, relocation_threshold: 2000 })
+  _ = leave_holes(edit ring, [1, 900, 1])
+  expect ring.relocate() is none
+  expect push_either_way(edit ring, 99) fails :no_room
+  expect push_either_way(edit ring, 98) succeeds
+  expect ring.pinned_bytes() == 900 and ring.relocated_bytes() == 0
 }
 
 test "a straggler never stops the traffic behind it, and is moved about once a lap" {

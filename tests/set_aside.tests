@@ -13,6 +13,16 @@ fn set_aside(edit ring: Ring, count: Size) -> List<Handle> {
   jobs
 }
 
+fn whole_list(ring: Ring) -> List<Handle> {
+  var jobs = List<Handle>(), listed = ring.first_set_aside()
+  while listed is some(job) {
+    jobs.push(job)
+    listed = ring.next_set_aside(job)
+  }
+
+  jobs
+}
+
 test "a job that keeps failing is set aside with its bytes, and can be revived" {
   var ring = Ring.new(small)
   job = ring.push("poison")
@@ -45,6 +55,18 @@ test "jobs that are set aside are listed in order, and keep their space until ac
   newcomer = ring.push("x")
   _ = ring.push("y")
   expect ring.next_set_aside(newcomer) == jobs[0]
+}
+
+test "jobs that are set aside by one expiry are listed in order of their deadlines" {
+  var ring = Ring.new(one_attempt)
+  (a, b, c) = (ring.push("A"), ring.push("B"), ring.push("C"))
+  expect ring.deliver(at(10))?.job == a
+  second = try ring.deliver(at(0))
+  expect second.job == b and ring.deliver(at(0))?.job == c
+  expect ring.extend(second, at(45))
+
+  ring.expire(at(50))
+  expect whole_list(ring) == [c, a, b]
 }
 
 test "a loop sees each job once, whether it revives, acknowledges or keeps it" {
@@ -91,6 +113,18 @@ test "a revived job that's set aside again has its new place, so a loop that kee
   expect ring.revive(a) and ring.reject(try ring.deliver(at(0)))
   expect ring.first_set_aside() == b and ring.next_set_aside(b) == a
   expect ring.next_set_aside(a) is none
+}
+
+test "a revived job answers from its old place while it's in progress, and then from its new one" {
+  var ring = Ring.new(one_attempt)
+  (a, b, c) = (ring.push("A"), ring.push("B"), ring.push("C"))
+  expect drain(edit ring, at(0)) == [(a, 1), (b, 1), (c, 1)]
+  ring.expire(at(30))
+
+  expect ring.revive(b) and ring.next_set_aside(b) == c
+  expect ring.deliver(at(30))?.job == b and ring.next_set_aside(b) == c
+  ring.expire(at(60))
+  expect whole_list(ring) == [a, c, b] and ring.next_set_aside(b) is none
 }
 
 type FewJobs = Int where 0 <= it < 8
