@@ -1,5 +1,5 @@
 // Stores one payload for each slot, in a ring of bytes. Payloads go in at the head, and can be
-// removed in any order. This module knows nothing about whose turn it is.
+// removed in any order. This module knows nothing about the order of delivery.
 //
 // Going round from the oldest payload to the newest, there are payloads and the holes that removed
 // ones have left. The holes are pinned: they can't be reused yet. The rest of the ring, from the

@@ -55,8 +55,8 @@ pub type State = waiting | in_progress | acknowledged | set_aside
 pub type Delivery {
   pub readonly job: Handle,
   pub readonly attempt: Int,
-  // The turn of its deadline's timer, which tells it from the ring's other deliveries.
-  turn: u64,
+  // The serial number of its deadline's timer, which tells it from the ring's other deliveries.
+  serial: u64,
 }
 
 Delivery is Equal
@@ -370,7 +370,7 @@ pub fn Ring.deliver(edit self, now: MonotonicTime) -> Delivery? {
     if (old self).is_ready(job, now) { result is not none }
   }
 
-  claim if result is some(Delivery { job, attempt, turn }) {
+  claim if result is some(Delivery { job, attempt, serial }) {
     before = (old self).record(job)
     (old self).is_ready(job, now)
       and attempt == before.attempts + 1
@@ -383,7 +383,7 @@ pub fn Ring.deliver(edit self, now: MonotonicTime) -> Delivery? {
       }
       and @deadline(job) == now + @settings.timeout
       and @is_last_in(:in_progress, job)
-      and turn == @turn(job)
+      and serial == @rank(job)
   }
 
   claim if result is some(delivery) { @has_made(delivery) and not (old self).has_made(delivery) }
@@ -405,7 +405,7 @@ pub fn Ring.deliver(edit self, now: MonotonicTime) -> Delivery? {
   slot = try @first_in_line()
   proof was_ahead(at_first, self, @handle_of(slot), now)
   @lease(slot, now)
-  Delivery { job: @handle_of(slot), attempt: @jobs[slot].attempts, turn: @deadlines.turn_of(slot) }
+  Delivery { job: @handle_of(slot), attempt: @jobs[slot].attempts, serial: @deadlines.serial(slot) }
 }
 
 // Takes back each job in progress whose deadline is `now` or earlier. It waits again, or is set
@@ -546,7 +546,7 @@ pub fn Ring.extend(edit self, delivery: Delivery, deadline: MonotonicTime) -> Bo
     (old self).deadline(job) is some(was) and @deadline(job) == max(was, deadline)
   }
 
-  claim @record(job) == before and @turn(job) == (old self).turn(job)
+  claim @record(job) == before and @rank(job) == (old self).rank(job)
   claim every other: Handle { other == job or @leaves_alone(other, old self) }
 
   slot = @slot_leased_by(delivery) else return false
@@ -582,7 +582,7 @@ pub fn Ring.first_set_aside(self) -> Handle? {
   claim if result is some(first) { @state(first) == :set_aside }
   claim every job: Handle {
     if @state(job) == :set_aside {
-      result is some(first) and (first == job or @turn(first) < @turn(job))
+      result is some(first) and (first == job or @rank(first) < @rank(job))
     }
   }
 
@@ -596,7 +596,7 @@ pub fn Ring.next_set_aside(self, job: Handle) -> Handle? {
   claim if result is some(next) { @is_listed_after(next, job) }
   claim every later: Handle {
     if @is_listed_after(later, job) {
-      result is some(next) and (next == later or @turn(next) < @turn(later))
+      result is some(next) and (next == later or @rank(next) < @rank(later))
     }
   }
 
@@ -763,7 +763,7 @@ fn Ring.slot_of(self, handle: Handle) -> Slot? {
 // Returns the job's slot if the job is still in progress under this delivery.
 fn Ring.slot_leased_by(self, delivery: Delivery) -> Slot? {
   slot = try @slot_of(delivery.job)
-  is_leased = @jobs[slot].line == :in_progress and @deadlines.turn_of(slot) == delivery.turn
+  is_leased = @jobs[slot].line == :in_progress and @deadlines.serial(slot) == delivery.serial
   if is_leased { slot } else { none }
 }
 
@@ -793,9 +793,11 @@ fn Ring.size_of(self, line: Line) -> Int { @line_sizes[Int(line)] }
 fn Ring.lease(edit self, slot: Slot, now: MonotonicTime) {
   proved require slot < @jobs.size, @jobs[slot].line is :waiting | :overdue
   claim @moves_only(slot, old self) and @deadlines.timer(slot)?.time == now + @settings.timeout
-  claim @deadlines.turn(slot) == old @deadlines.added
+  claim @deadlines.serial(slot) == old @deadlines.added
   claim every other, job in @jobs {
-    if other != slot and job.line == :in_progress { @deadlines.turn(other) < @deadlines.turn(slot) }
+    if other != slot and job.line == :in_progress {
+      @deadlines.serial(Slot(other)) < @deadlines.serial(slot)
+    }
   }
 
   spec before = (old @jobs)[slot]
@@ -905,7 +907,7 @@ fn Ring.delay(edit self, slot: Slot, line: Line, start: MonotonicTime) {
   claim @moves_only(slot, old self) and @jobs[slot] == Job { ..(old @jobs)[slot], line }
   claim @starts.timer(slot)?.time == start and @queue.place(slot) == (old @queue).place(slot)
   claim every other, job in @jobs {
-    if other != slot and job.line == :delayed { @starts.turn(other) < @starts.turn(slot) }
+    if other != slot and job.line == :delayed { @starts.serial(Slot(other)) < @starts.serial(slot) }
   }
 
   leave(@jobs[slot].line, slot, edit @lines, edit @queue, edit @deadlines, edit @starts)
@@ -1023,13 +1025,13 @@ spec fn Ring.due_time(self, job: Handle) -> MonotonicTime? {
   @deadline(job) else @start_time(job)
 }
 
-// Of two jobs in one line, or two with places in the queue, the one with the lower turn is nearer
+// Of two jobs in one line, or two with places in the queue, the one with the lower rank is nearer
 // the front. If they're in progress or delayed, that's only so if they have the same time.
-spec fn Ring.turn(self, job: Handle) -> Int {
+spec fn Ring.rank(self, job: Handle) -> Int {
   match @record(job).line {
     :vacant => 0
-    :in_progress => @deadlines.turn(job.slot)
-    :delayed => @starts.turn(job.slot)
+    :in_progress => @deadlines.serial(job.slot)
+    :delayed => @starts.serial(job.slot)
     :waiting | :passed_over => @queue.place(job.slot)
     :overdue | :set_aside => @lines.rank(job.slot)
   }
@@ -1037,11 +1039,11 @@ spec fn Ring.turn(self, job: Handle) -> Int {
 
 // Whether a delivery's job is still in progress under it.
 spec fn Ring.is_current(self, delivery: Delivery) -> Bool {
-  @record(delivery.job).line == :in_progress and @turn(delivery.job) == delivery.turn
+  @record(delivery.job).line == :in_progress and @rank(delivery.job) == delivery.serial
 }
 
-// Whether the ring has given out a delivery's turn. It may be over by now.
-spec fn Ring.has_made(self, delivery: Delivery) -> Bool { delivery.turn < @deadlines.added }
+// Whether the ring has given out a delivery's serial number. It may be over by now.
+spec fn Ring.has_made(self, delivery: Delivery) -> Bool { delivery.serial < @deadlines.added }
 
 spec fn Line.has_a_place(self) -> Bool { self is :waiting | :passed_over }
 
@@ -1049,7 +1051,7 @@ spec fn Ring.is_last_in(self, line: Line, job: Handle) -> Bool {
   @record(job).line == line and every other: Handle {
     its_line = @record(other).line
     if other != job and (its_line == line or (its_line.has_a_place() and line.has_a_place())) {
-      @turn(other) < @turn(job)
+      @rank(other) < @rank(job)
     }
   }
 }
@@ -1057,9 +1059,9 @@ spec fn Ring.is_last_in(self, line: Line, job: Handle) -> Bool {
 // Whether `later` is set aside, and a loop that's at `job` has yet to reach it.
 pub spec fn Ring.is_listed_after(self, later: Handle, job: Handle) -> Bool {
   if @state(later) != :set_aside or @state(job) is none { return false }
-  if @state(job) == :set_aside { return @turn(job) < @turn(later) }
+  if @state(job) == :set_aside { return @rank(job) < @rank(later) }
   if @latest_gap is some(gap) and gap.job == job and gap.previous is some(previous) {
-    @lines.rank(previous) < @turn(later)
+    @lines.rank(previous) < @rank(later)
   } else {
     true
   }
@@ -1089,7 +1091,7 @@ spec fn Ring.has_handed_back(self, job: Handle, before: Ring, line: Line) -> Boo
       == Job { ..was, line, attempts: was.attempts - 1, attempts_left: u32(was.attempts_left + 1) }
 }
 
-// Whether a job has the state, bytes, attempts, times and turn that it had before.
+// Whether a job has the state, bytes, attempts, times and rank that it had before.
 spec fn Ring.leaves_alone(self, job: Handle, before: Ring) -> Bool {
   @state(job) == before.state(job)
     and @payload(job) == before.payload(job)
@@ -1100,7 +1102,7 @@ spec fn Ring.keeps_its_place(self, job: Handle, before: Ring) -> Bool {
   @record(job) == before.record(job)
     and @deadline(job) == before.deadline(job)
     and @start_time(job) == before.start_time(job)
-    and @turn(job) == before.turn(job)
+    and @rank(job) == before.rank(job)
 }
 
 // Whether a job has timed out or joined the line if it was due, and is otherwise as it was.
@@ -1111,7 +1113,7 @@ spec fn Ring.has_only_aged(self, job: Handle, before: Ring, now: MonotonicTime) 
       @record(job) == was.after_failure(:overdue)
     } else {
       @record(job) == Job { ..was, line: :waiting }
-        and (was.line == :delayed or @turn(job) == before.turn(job))
+        and (was.line == :delayed or @rank(job) == before.rank(job))
     }
   } else {
     @keeps_its_place(job, before)
@@ -1122,8 +1124,8 @@ spec fn Ring.has_only_aged(self, job: Handle, before: Ring, now: MonotonicTime) 
 // those that are about to, then those that have places, and then those that are about to take them.
 pub spec fn Ring.is_ahead(self, a: Handle, b: Handle) -> Bool {
   match (@record(a).line, @record(b).line) {
-    (:overdue, :overdue) => @turn(a) < @turn(b)
-    (:waiting | :passed_over, :waiting | :passed_over) => @turn(a) < @turn(b)
+    (:overdue, :overdue) => @rank(a) < @rank(b)
+    (:waiting | :passed_over, :waiting | :passed_over) => @rank(a) < @rank(b)
     (:in_progress, :in_progress) => @deadlines.is_before(a.slot, b.slot)
     (:delayed, :delayed) => @starts.is_before(a.slot, b.slot)
     (:overdue, :in_progress) => true

@@ -32,11 +32,11 @@ test "a job is offered again at its deadline, and ahead of the backlog" {
   second = ring.push("second")
   third = ring.push("third")
   expect ring.next_deadline() is none
-  expect ring.deliver(at(0)) == Delivery { job: slow, attempt: 1, turn: 0 }
+  expect ring.deliver(at(0)) == Delivery { job: slow, attempt: 1, serial: 0 }
   expect ring.next_deadline() == at(10)
 
   expect ring.deliver(at(10) - 1us)?.job == second
-  expect ring.deliver(at(10)) == Delivery { job: slow, attempt: 2, turn: 2 }
+  expect ring.deliver(at(10)) == Delivery { job: slow, attempt: 2, serial: 2 }
   expect ring.deliver(at(10))?.job == third
 }
 
@@ -49,6 +49,6 @@ test "a revived job's deliveries carry on from its earlier ones" {
   }
 
   expect ring.revive(job)
-  expect ring.deliver(at(10)) == Delivery { job, attempt: 3, turn: 2 }
-  expect ring.deliver(at(20)) == Delivery { job, attempt: 4, turn: 3 }
+  expect ring.deliver(at(10)) == Delivery { job, attempt: 3, serial: 2 }
+  expect ring.deliver(at(20)) == Delivery { job, attempt: 4, serial: 3 }
 }

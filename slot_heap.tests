@@ -2,7 +2,7 @@ import random
 import ./tests/helpers { at }
 import ./timers { Timer }
 
-fn timer(seconds: Int, turn: Size) -> Timer { Timer { time: at(seconds), turn: u64(turn) } }
+fn timer(seconds: Int, serial: Size) -> Timer { Timer { time: at(seconds), serial: u64(serial) } }
 
 fn SlotHeap.remove_all(edit self, timers: [Timer]) -> List<Slot> {
   var slots = List<Slot>()
@@ -14,7 +14,7 @@ fn SlotHeap.remove_all(edit self, timers: [Timer]) -> List<Slot> {
   slots
 }
 
-test "slots come out by time, and then by turn" {
+test "slots come out by time, and then by serial number" {
   timers = [timer(5, 3), timer(9, 0), timer(5, 1), timer(2, 2)]
   var heap = SlotHeap.new(4)
   for slot in 0..4 { heap.add(Slot(slot), timers) }
@@ -33,13 +33,13 @@ test "the slot that fills a gap may have to move up" {
 test "a heap agrees with a plain list, as slots come and go" (seed: u32) {
   var heap = SlotHeap.new(40), timers = List.filled(40, timer(0, 0)), held = List<Slot>()
   var rng = random.new(seed)
-  for turn in 0..200 {
+  for serial in 0..200 {
     slot = Slot(rng.below(40))
     expect heap.has(slot) == held.has(slot)
     if held.find(slot) is some(found) {
       heap.remove(held.remove(found), timers)
     } else {
-      timers[slot] = timer(rng.below(12), turn)
+      timers[slot] = timer(rng.below(12), serial)
       heap.add(slot, timers)
       held.push(slot)
     }

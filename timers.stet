@@ -13,12 +13,12 @@ const in_order = 0
 // How many timers a new one may pass at the back of the chain. Beyond that, the heap is as quick.
 const max_passed = 8
 
-// Of two timers with the same time, the one with the lower turn comes first.
-pub data Timer { time: MonotonicTime, turn: u64 }
+// Of two timers with the same time, the one with the lower serial number comes first.
+pub data Timer { time: MonotonicTime, serial: u64 }
 Timer is Ordered
 
 pub type Timers {
-  // How many timers have been added, which is the next one's turn.
+  // How many timers have been added, which is the next one's serial number.
   pub readonly added: u64 = 0,
   timers: List<Timer>,
   chain: Chains,
@@ -37,13 +37,13 @@ pub type Timers {
       if @chain.is_before(a, b) { @timers[a] <= @timers[b] }
     }
   }
-  // No two timers have the same turn.
+  // No two timers have the same serial number.
   claim every slot in 0..@timers.size {
-    if @has(slot) { @timers[slot].turn < @added }
+    if @has(slot) { @timers[slot].serial < @added }
   }
   claim every a in 0..@timers.size {
     every b in 0..@timers.size {
-      if a != b and @has(a) and @has(b) { @timers[a].turn != @timers[b].turn }
+      if a != b and @has(a) and @has(b) { @timers[a].serial != @timers[b].serial }
     }
   }
 
@@ -53,16 +53,12 @@ pub spec fn Timers.has(self, slot: Int) -> Bool {
   0 <= slot < @timers.size and (@chain.chain_of(slot) != no_chain or @heap.holds(slot))
 }
 
-pub spec fn Timers.turn(self, slot: Int) -> Int {
-  if @has(slot) { @timers[slot].turn } else { 0 }
-}
-
 // Whether both slots have timers, and `a`'s comes first.
 pub spec fn Timers.is_before(self, a: Int, b: Int) -> Bool {
   @has(a)
     and @has(b)
     and (@timers[a].time < @timers[b].time
-      or (@timers[a].time == @timers[b].time and @turn(a) < @turn(b)))
+      or (@timers[a].time == @timers[b].time and @timers[a].serial < @timers[b].serial))
 }
 
 pub spec fn Timers.timer(self, slot: Int) -> Timer? {
@@ -85,7 +81,7 @@ pub fn Timers.new(slot_count: Size) -> Timers {
 
   // The list isn't filled with zeros, so that the system provides its pages now.
   Timers {
-    timers: List.filled(slot_count, Timer { time: MonotonicTime.distant_past(), turn: 0 }),
+    timers: List.filled(slot_count, Timer { time: MonotonicTime.distant_past(), serial: 0 }),
     chain: Chains.new(slot_count, 1),
     heap: SlotHeap.new(slot_count),
   }
@@ -97,11 +93,11 @@ pub fn Timers.time(self, slot: Slot) -> MonotonicTime {
   @timers[slot].time
 }
 
-// No other timer has had this turn, or ever will.
-pub fn Timers.turn_of(self, slot: Slot) -> u64 {
+// No other timer has had this serial number, or ever will.
+pub fn Timers.serial(self, slot: Slot) -> u64 {
   proved require @has(slot)
 
-  @timers[slot].turn
+  @timers[slot].serial
 }
 
 // The slot whose timer comes first.
@@ -134,12 +130,12 @@ pub fn Timers.first_due(self, now: MonotonicTime) -> Slot? {
 
 pub inline fn Timers.add(edit self, slot: Slot, time: MonotonicTime) {
   proved require slot < @slot_count(), not @has(slot), @added < u64.max_value()
-  claim @timer(slot) == Timer { time, turn: old @added } and @added == old @added + 1
+  claim @timer(slot) == Timer { time, serial: old @added } and @added == old @added + 1
   claim @differs_only_at(old self, slot)
 
-  turn = @added
+  serial = @added
   @added += 1
-  @insert(slot, Timer { time, turn })
+  @insert(slot, Timer { time, serial })
 }
 
 pub inline fn Timers.remove(edit self, slot: Slot) {
@@ -149,7 +145,7 @@ pub inline fn Timers.remove(edit self, slot: Slot) {
   if @heap.has(slot) { @heap.remove(slot, @timers) } else { @chain.remove(slot) }
 }
 
-// Makes a timer's time the later of its own and this one. It keeps its turn.
+// Makes a timer's time the later of its own and this one. It keeps its serial number.
 pub fn Timers.postpone(edit self, slot: Slot, time: MonotonicTime) {
   proved require @has(slot)
   claim (old self).timer(slot) is some(was)
@@ -163,9 +159,9 @@ pub fn Timers.postpone(edit self, slot: Slot, time: MonotonicTime) {
 }
 
 inline fn Timers.insert(edit self, slot: Slot, timer: Timer) {
-  proved require slot < @slot_count(), not @has(slot), timer.turn < @added
+  proved require slot < @slot_count(), not @has(slot), timer.serial < @added
   proved require every other in 0..@slot_count() {
-    if @has(other) { @timers[other].turn != timer.turn }
+    if @has(other) { @timers[other].serial != timer.serial }
   }
 
   claim @timer(slot) == timer and @differs_only_at(old self, slot) and @added == old @added
