@@ -4,7 +4,7 @@
 // Each chain is a circle through a link of its own, which comes after the slots' links. So adding
 // or removing a slot has no special case for either end.
 //
-// The claims say where each slot is by its Place, and the type's claims tie the links to those.
+// The claims say where each slot is by its Location, and the type's claims tie the links to those.
 
 pub type Slot = u32
 
@@ -14,57 +14,61 @@ pub const max_slots = (1 << 32) - max_chains
 
 data Link { previous: u32, next: u32 }
 
-// A chain has its slots in order of rank. Ranks may have gaps, so a removal changes no other place.
-pub spec data Place { chain: Int, rank: Int }
+// A chain has its slots in order of rank. Ranks may have gaps, so a removal changes no other rank.
+pub spec data Location { chain: Int, rank: Int }
 
 pub const no_chain = -1
 
-pub type Chains { pub readonly slot_count: Size, links: List<Link>, places: ProofOnly<List<Place>> }
-  claim @slot_count <= @links.size <= 1 << 32 and @places.size == @links.size
-  claim every end in @slot_count..@links.size { @places[end].chain == end - @slot_count }
+pub type Chains {
+  pub readonly slot_count: Size,
+  links: List<Link>,
+  locations: ProofOnly<List<Location>>,
+}
+  claim @slot_count <= @links.size <= 1 << 32 and @locations.size == @links.size
+  claim every end in @slot_count..@links.size { @locations[end].chain == end - @slot_count }
   // Neighbors are in the same chain, and point at each other.
   claim every at in 0..@links.size {
     @links[at].next < @links.size and @links[at].previous < @links.size
   }
   claim every a in 0..@links.size {
     every b in 0..@links.size {
-      if (@places[a].chain != no_chain and @links[a].next == b)
-          or (@places[b].chain != no_chain and @links[b].previous == a) {
-        @places[a].chain == @places[b].chain
+      if (@locations[a].chain != no_chain and @links[a].next == b)
+          or (@locations[b].chain != no_chain and @links[b].previous == a) {
+        @locations[a].chain == @locations[b].chain
           and @links[a].next == b
           and @links[b].previous == a
-          and (a >= @slot_count or b >= @slot_count or @places[a].rank < @places[b].rank)
+          and (a >= @slot_count or b >= @slot_count or @locations[a].rank < @locations[b].rank)
       }
     }
   }
   // A link skips no slot of its chain.
   claim every at in 0..@links.size {
     every later in 0..@slot_count {
-      if @places[later].chain == @places[at].chain
-          and @places[at].chain != no_chain
-          and (at >= @slot_count or @places[at].rank < @places[later].rank) {
-        @links[at].next < @slot_count and @places[@links[at].next].rank <= @places[later].rank
+      if @locations[later].chain == @locations[at].chain
+          and @locations[at].chain != no_chain
+          and (at >= @slot_count or @locations[at].rank < @locations[later].rank) {
+        @links[at].next < @slot_count and @locations[@links[at].next].rank <= @locations[later].rank
       }
     }
   }
-  // No two slots have the same place.
+  // No two slots have the same location.
   claim every a in 0..@slot_count {
     every b in 0..@slot_count {
-      if @places[a].chain == @places[b].chain and @places[b].chain != no_chain and a != b {
-        @places[a].rank != @places[b].rank
+      if @locations[a].chain == @locations[b].chain and @locations[b].chain != no_chain and a != b {
+        @locations[a].rank != @locations[b].rank
       }
     }
   }
 
 pub spec fn Chains.chain_count(self) -> Int { @links.size - @slot_count }
 
-pub spec fn Chains.place(self, slot: Int) -> Place {
-  if 0 <= slot < @slot_count { @places[slot] } else { Place { chain: no_chain, rank: 0 } }
+pub spec fn Chains.location(self, slot: Int) -> Location {
+  if 0 <= slot < @slot_count { @locations[slot] } else { Location { chain: no_chain, rank: 0 } }
 }
 
-pub spec fn Chains.chain_of(self, slot: Int) -> Int { @place(slot).chain }
+pub spec fn Chains.chain_of(self, slot: Int) -> Int { @location(slot).chain }
 
-pub spec fn Chains.rank(self, slot: Int) -> Int { @place(slot).rank }
+pub spec fn Chains.rank(self, slot: Int) -> Int { @location(slot).rank }
 
 // Whether two slots are in one chain, with `a` nearer the front.
 pub spec fn Chains.is_before(self, a: Int, b: Int) -> Bool {
@@ -81,8 +85,8 @@ pub fn Chains.new(slot_count: Size, chain_count: Size) -> Chains {
   Chains {
     slot_count,
     links,
-    places: proof_only(
-      range_list(0, links.size).map(i => Place { chain: max(i - slot_count, no_chain), rank: 0 })
+    locations: proof_only(
+      range_list(0, links.size).map(i => Location { chain: max(i - slot_count, no_chain), rank: 0 })
     ),
   }
 }
@@ -182,36 +186,38 @@ pub fn Chains.remove(edit self, slot: Slot) {
   Link { previous, next } = @links[slot]
   @links[previous].next = next
   @links[next].previous = previous
-  @places = proof_only(@places.with_item_at(slot, Place { chain: no_chain, rank: 0 }))
+  @locations = proof_only(@locations.with_item_at(slot, Location { chain: no_chain, rank: 0 }))
 }
 
 pub spec fn Chains.differs_only_at(self, before: Chains, slot: Int) -> Bool {
   @slot_count == before.slot_count
     and @chain_count() == before.chain_count()
-    and every other in 0..@slot_count { other == slot or @place(other) == before.place(other) }
+    and every other in 0..@slot_count {
+      other == slot or @location(other) == before.location(other)
+    }
 }
 
 // `previous` is a slot, or a chain's own link.
 fn Chains.link_after(edit self, previous: u32, slot: Slot) {
-  proved require previous < @links.size, @places[previous].chain != no_chain
+  proved require previous < @links.size, @locations[previous].chain != no_chain
   proved require slot < @slot_count, @chain_of(slot) == no_chain
 
   next = @links[previous].next
-  spec Place { chain, rank } = @places[previous]
+  spec Location { chain, rank } = @locations[previous]
   spec is_first = previous >= @slot_count
   @links[slot] = Link { previous, next }
   @links[previous].next = slot
   @links[next].previous = slot
-  @places = proof_only(
-    @places
-      .map(place => if not is_first and place.chain == chain and place.rank > rank {
-        Place { chain, rank: place.rank + 1 }
+  @locations = proof_only(
+    @locations
+      .map(location => if not is_first and location.chain == chain and location.rank > rank {
+        Location { chain, rank: location.rank + 1 }
       } else {
-        place
+        location
       })
-      .with_item_at(slot, Place {
+      .with_item_at(slot, Location {
         chain,
-        rank: if is_first { @places[next].rank - 1 } else { rank + 1 },
+        rank: if is_first { @locations[next].rank - 1 } else { rank + 1 },
       })
   )
 }

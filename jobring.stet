@@ -140,7 +140,7 @@ pub unique type Ring {
       and @starts.has(slot) == job.line.has_start
   }
   claim every slot, job in @jobs {
-    if job.line == :passed_over { @queue.has_a_place(slot) }
+    if job.line == :passed_over { @queue.was_ever_placed(slot) }
   }
   claim if @latest_gap?.previous is some(slot) { @lines.chain_of(slot) == Int(Line.set_aside) }
   claim every line: Line {
@@ -852,7 +852,7 @@ fn Ring.put_back(edit self, slot: Slot) {
 
   @starts.remove(slot)
   @jobs[slot].reassign(:waiting, edit @line_sizes)
-  @queue.put_back(slot)
+  @queue.return_to_place(slot)
 }
 
 // Ends a delivery that its worker rejected.
@@ -1095,10 +1095,10 @@ spec fn Ring.has_handed_back(self, job: Handle, before: Ring, line: Line) -> Boo
 spec fn Ring.leaves_alone(self, job: Handle, before: Ring) -> Bool {
   @state(job) == before.state(job)
     and @payload(job) == before.payload(job)
-    and @keeps_its_place(job, before)
+    and @keeps_its_standing(job, before)
 }
 
-spec fn Ring.keeps_its_place(self, job: Handle, before: Ring) -> Bool {
+spec fn Ring.keeps_its_standing(self, job: Handle, before: Ring) -> Bool {
   @record(job) == before.record(job)
     and @deadline(job) == before.deadline(job)
     and @start_time(job) == before.start_time(job)
@@ -1116,7 +1116,7 @@ spec fn Ring.has_only_aged(self, job: Handle, before: Ring, now: MonotonicTime) 
         and (was.line == :delayed or @rank(job) == before.rank(job))
     }
   } else {
-    @keeps_its_place(job, before)
+    @keeps_its_standing(job, before)
   }
 }
 

@@ -37,7 +37,7 @@ pub type Queue {
   claim every slot, place in @places { place < @added or (place == no_place and not @has(slot)) }
   claim every a in 0..@places.size {
     every b in 0..@places.size {
-      if a != b and @has_a_place(a) { @places[a] != @places[b] }
+      if a != b and @was_ever_placed(a) { @places[a] != @places[b] }
     }
   }
 
@@ -49,7 +49,7 @@ pub spec fn Queue.has(self, slot: Int) -> Bool {
 
 pub spec fn Queue.place(self, slot: Int) -> Int { @places.get(slot) else no_place }
 
-pub spec fn Queue.has_a_place(self, slot: Int) -> Bool { @place(slot) < @added }
+pub spec fn Queue.was_ever_placed(self, slot: Int) -> Bool { @place(slot) < @added }
 
 pub spec fn Queue.differs_only_at(self, before: Queue, slot: Int) -> Bool {
   @slot_count() == before.slot_count() and every other in 0..@slot_count() {
@@ -102,8 +102,8 @@ pub inline fn Queue.remove(edit self, slot: Slot) {
 }
 
 // Returns a slot to the place that it had.
-pub fn Queue.put_back(edit self, slot: Slot) {
-  proved require @has_a_place(slot), not @has(slot)
+pub fn Queue.return_to_place(edit self, slot: Slot) {
+  proved require @was_ever_placed(slot), not @has(slot)
   claim @has(slot) and @place(slot) == (old self).place(slot) and @added == old @added
   claim @differs_only_at(old self, slot)
 

@@ -2,7 +2,7 @@ test "only a slot that returns out of order goes in the heap" {
   var queue = Queue.new(4)
   for slot in 0..4 { queue.push_back(Slot(slot)) }
   for slot in 0..3 { queue.remove(Slot(slot)) }
-  for slot in [1, 2, 0] { queue.put_back(Slot(slot)) }
+  for slot in [1, 2, 0] { queue.return_to_place(Slot(slot)) }
 
   for slot in 0..4 {
     expect queue.first() == Slot(slot) and queue.heap.has(Slot(slot)) == (slot == 0)
@@ -32,7 +32,7 @@ test "a queue agrees with a plain list, in which some slots are passed over" (st
         is_out[slot] = false
       }
       :toggle(slot) => {
-        if is_out[slot] { queue.put_back(slot) } else { queue.remove(slot) }
+        if is_out[slot] { queue.return_to_place(slot) } else { queue.remove(slot) }
         is_out[slot] = not is_out[slot]
       }
       :remove_first => if queue.first() is some(slot) {
