@@ -1,6 +1,6 @@
 // A queue of variable-length jobs in a fixed ring of bytes, which workers acknowledge in any order.
 //
-// Each job has a slot for as long as the ring holds it. The slot's place in a line is the job's
+// Each job has a slot for as long as the ring holds it. The slot's place in line is the job's
 // turn, and the ByteRing knows where the slot's bytes are. Neither depends on the other.
 
 pub module
@@ -73,21 +73,20 @@ Refusal is Shown {
   }
 }
 
-// Every slot is in exactly one line. Overdue jobs are those that timed out, and they go before the
-// other waiting ones. Two lines are for jobs that haven't reached their start times: one that's
-// passed over was handed back, and has its place in the queue, while one that's delayed has none
-// yet. A line that isn't a chain is in order of its jobs' places or timers.
-table Line    | state: State  | is_chain: Bool | has_start: Bool {
+// Every slot is at exactly one stage. The line is the overdue jobs, which timed out, and then the
+// queued ones. A delayed job is passed over if it was handed back, and so has its place in the
+// queue, or else scheduled. A stage that isn't a chain is in order of its jobs' places or timers.
+table Stage   | state: State  | is_chain: Bool | is_delayed: Bool {
   vacant      | :acknowledged | true           | false
-  waiting     | :waiting      | false          | false
+  queued      | :waiting      | false          | false
   overdue     | :waiting      | true           | false
-  delayed     | :waiting      | false          | true
+  scheduled   | :waiting      | false          | true
   passed_over | :waiting      | false          | true
   in_progress | :in_progress  | false          | false
   set_aside   | :set_aside    | true           | false
 }
 
-const line_count = Line.all.size
+const stage_count = Stage.all.size
 
 // A deadline that's later than this never comes. Deadlines stop at the latest possible time, so a
 // job that's delivered then would otherwise be due at once.
@@ -99,7 +98,7 @@ data Job {
   // Its deliveries, less those that were handed back. This doesn't start again when it's revived.
   attempts: Int = 0,
   attempts_left: u32 = 0,
-  line: Line,
+  stage: Stage,
   // The time of its latest delivery, which a pause is counted from.
   delivered_at: MonotonicTime = MonotonicTime.distant_past(),
 }
@@ -113,18 +112,18 @@ pub unique type Ring {
   pub readonly settings: Settings,
   ring_id: Identity,
   jobs: List<Job>,
-  lines: Chains,
+  chains: Chains,
   queue: Queue,
   deadlines: Timers,
   starts: Timers,
-  line_sizes: [Int; line_count],
+  stage_sizes: [Int; stage_count],
   payloads: ByteRing,
   next_id: Int = 0,
   latest_gap: Gap? = none,
 }
   claim @jobs.size == @settings.max_jobs
-    and @lines.slot_count == @jobs.size
-    and @lines.chain_count() == line_count
+    and @chains.slot_count == @jobs.size
+    and @chains.chain_count() == stage_count
     and @queue.slot_count() == @jobs.size
     and @deadlines.slot_count() == @jobs.size
     and @starts.slot_count() == @jobs.size
@@ -132,56 +131,56 @@ pub unique type Ring {
   claim @payloads.capacity == @settings.capacity
     and @payloads.slot_count() == @jobs.size
     and @payloads.max_payload_size() == @settings.max_job_size
-  // Each slot is in the line that it names, and in no other.
+  // Each slot is at the stage that it names, and at no other.
   claim every slot, job in @jobs {
-    @lines.chain_of(slot) == (if job.line.is_chain { Int(job.line) } else { no_chain })
-      and @queue.has(slot) == (job.line == :waiting)
-      and @deadlines.has(slot) == (job.line == :in_progress)
-      and @starts.has(slot) == job.line.has_start
+    @chains.chain_of(slot) == (if job.stage.is_chain { Int(job.stage) } else { no_chain })
+      and @queue.has(slot) == (job.stage == :queued)
+      and @deadlines.has(slot) == (job.stage == :in_progress)
+      and @starts.has(slot) == job.stage.is_delayed
   }
   claim every slot, job in @jobs {
-    if job.line == :passed_over { @queue.was_ever_placed(slot) }
+    if job.stage == :passed_over { @queue.was_ever_placed(slot) }
   }
-  claim if @latest_gap?.previous is some(slot) { @lines.chain_of(slot) == Int(Line.set_aside) }
-  claim every line: Line {
-    @line_sizes[Int(line)] == @jobs.count(job => job.line == line)
+  claim if @latest_gap?.previous is some(slot) { @chains.chain_of(slot) == Int(Stage.set_aside) }
+  claim every stage: Stage {
+    @stage_sizes[Int(stage)] == @jobs.count(job => job.stage == stage)
   }
-  claim @line_sizes[0]
-      + @line_sizes[1]
-      + @line_sizes[2]
-      + @line_sizes[3]
-      + @line_sizes[4]
-      + @line_sizes[5]
-      + @line_sizes[6]
+  claim @stage_sizes[0]
+      + @stage_sizes[1]
+      + @stage_sizes[2]
+      + @stage_sizes[3]
+      + @stage_sizes[4]
+      + @stage_sizes[5]
+      + @stage_sizes[6]
     == @jobs.size
   // Only a job takes up bytes, and one that's waiting has an attempt left.
   claim every slot, job in @jobs {
-    if job.line == :vacant { @payloads.contents(slot).size == 0 } else { job.id < @next_id }
+    if job.stage == :vacant { @payloads.contents(slot).size == 0 } else { job.id < @next_id }
   }
   claim every job in @jobs {
-    if job.line.state == :waiting { job.attempts_left > 0 }
+    if job.stage.state == :waiting { job.attempts_left > 0 }
   }
   // A job in progress has used an attempt, which `hand_back` can return.
   claim every job in @jobs {
-    in_use = if job.line == :in_progress { 1 } else { 0 }
+    in_use = if job.stage == :in_progress { 1 } else { 0 }
     job.attempts >= in_use and job.attempts_left + in_use <= @settings.max_attempts
   }
   // It holds no more jobs than it has accepted.
-  claim @jobs.size - @line_sizes[Int(Line.vacant)] <= @next_id
+  claim @jobs.size - @stage_sizes[Int(Stage.vacant)] <= @next_id
   // A job is delayed at most once for its push and once for each delivery that has ended. So
   // `reject` can't overflow that count, and never panics.
-  claim @starts.added + @line_sizes[Int(Line.in_progress)] <= @next_id + @deadlines.added
+  claim @starts.added + @stage_sizes[Int(Stage.in_progress)] <= @next_id + @deadlines.added
     and @deadlines.added <= Int.max_value()
   // In the same way, it takes at most one place in the queue for each of those.
   claim @queue.added
-      + @line_sizes[Int(Line.delayed)]
-      + @line_sizes[Int(Line.in_progress)]
-      + @line_sizes[Int(Line.set_aside)]
+      + @stage_sizes[Int(Stage.scheduled)]
+      + @stage_sizes[Int(Stage.in_progress)]
+      + @stage_sizes[Int(Stage.set_aside)]
     <= @next_id + @deadlines.added
   // No job is in two slots.
   claim every a in 0..@jobs.size {
     every b in 0..@jobs.size {
-      if a != b and @jobs[a].line != :vacant and @jobs[b].line != :vacant {
+      if a != b and @jobs[a].stage != :vacant and @jobs[b].stage != :vacant {
         @jobs[a].id != @jobs[b].id
       }
     }
@@ -269,16 +268,16 @@ pub fn Ring.new(settings: Settings) -> Ring uses Random {
     and result.ring_id.drawn == (bytes.load_le64(0), bytes.load_le64(8))
   claim every job: Handle { not result.holds(job) }
 
-  var lines = Chains.new(settings.max_jobs, line_count), line_sizes = [0; line_count]
+  var chains = Chains.new(settings.max_jobs, stage_count), stage_sizes = [0; stage_count]
   for slot in 0..settings.max_jobs {
     invariant every other in 0..settings.max_jobs {
-      lines.chain_of(other) == if other < slot { Int(Line.vacant) } else { no_chain }
+      chains.chain_of(other) == if other < slot { Int(Stage.vacant) } else { no_chain }
     }
 
-    lines.push_back(Int(Line.vacant), Slot(slot))
+    chains.push_back(Int(Stage.vacant), Slot(slot))
   }
 
-  line_sizes[Int(Line.vacant)] = settings.max_jobs
+  stage_sizes[Int(Stage.vacant)] = settings.max_jobs
 
   noise = Random.bytes(16)
   drawn = (noise.load_le64(0), noise.load_le64(8))
@@ -287,12 +286,12 @@ pub fn Ring.new(settings: Settings) -> Ring uses Random {
     settings,
     ring_id: Identity { given: settings.ring_id else 0, drawn },
     // If these were all zeros, the system would put off providing their pages.
-    jobs: List.filled(settings.max_jobs, Job { id: -1, line: :vacant }),
-    lines,
+    jobs: List.filled(settings.max_jobs, Job { id: -1, stage: :vacant }),
+    chains,
     queue: Queue.new(settings.max_jobs),
     deadlines: Timers.new(settings.max_jobs),
     starts: Timers.new(settings.max_jobs),
-    line_sizes,
+    stage_sizes,
     payloads: ByteRing.new(settings.capacity, settings.max_job_size, settings.max_jobs),
   }
 }
@@ -305,7 +304,7 @@ pub fn Ring.push(edit self, payload: [u8]) -> Handle fails Refusal {
   claim if succeeds {
     @state(result) == :waiting
       and @payload(result) == some(payload)
-      and @is_last_in(:waiting, result)
+      and @is_last_in(:queued, result)
       and @record(result).attempts == 0
       and @record(result).attempts_left == @settings.max_attempts
       and result.ring_id == @ring_id
@@ -339,7 +338,7 @@ pub fn Ring.push_at(edit self, payload: [u8], start: MonotonicTime) -> Handle fa
     @state(result) == :waiting
       and @payload(result) == some(payload)
       and @start_time(result) == start
-      and @is_last_in(:delayed, result)
+      and @is_last_in(:scheduled, result)
       and @record(result).attempts == 0
       and @record(result).attempts_left == @settings.max_attempts
       and @used_bytes() == old @used_bytes() + payload.size
@@ -376,7 +375,7 @@ pub fn Ring.deliver(edit self, now: MonotonicTime) -> Delivery? {
       and attempt == before.attempts + 1
       and @record(job) == Job {
         ..before,
-        line: :in_progress,
+        stage: :in_progress,
         attempts: attempt,
         attempts_left: u32(before.attempts_left - 1),
         delivered_at: now,
@@ -454,13 +453,13 @@ pub fn Ring.acknowledge(edit self, job: Handle) -> Bool {
   claim if (old self).state(job) == :set_aside { @has_left_a_gap(job, old self) }
 
   slot = @slot_of(job) else return false
-  if @jobs[slot].line == :set_aside { @latest_gap = Gap { job, previous: @lines.previous(slot) } }
+  if @jobs[slot].stage == :set_aside { @latest_gap = Gap { job, previous: @chains.previous(slot) } }
   @payloads.remove(slot)
 
   // This slot is the first to be reused, while it's still in the processor's cache.
-  leave(@jobs[slot].line, slot, edit @lines, edit @queue, edit @deadlines, edit @starts)
-  @jobs[slot].reassign(:vacant, edit @line_sizes)
-  @lines.push_front(Int(Line.vacant), slot)
+  leave(@jobs[slot].stage, slot, edit @chains, edit @queue, edit @deadlines, edit @starts)
+  @jobs[slot].reassign(:vacant, edit @stage_sizes)
+  @chains.push_front(Int(Stage.vacant), slot)
   true
 }
 
@@ -503,13 +502,13 @@ pub fn Ring.hand_back(edit self, delivery: Delivery) -> Bool {
 
   claim result == (old self).is_current(delivery)
   claim result or identical(self, old self)
-  claim if result { @has_handed_back(job, old self, :waiting) }
+  claim if result { @has_handed_back(job, old self, :queued) }
   claim every other: Handle { other == job or @leaves_alone(other, old self) }
   claim if result { @has_a_delay_to_spare() }  // `hand_back_until` relies on this.
 
   slot = @slot_leased_by(delivery) else return false
   @deadlines.remove(slot)
-  @jobs[slot].reassign(:waiting, edit @line_sizes)
+  @jobs[slot].reassign(:queued, edit @stage_sizes)
   @jobs[slot].attempts -= 1
   @jobs[slot].attempts_left += 1
   @queue.push_back(slot)
@@ -562,18 +561,18 @@ pub fn Ring.revive(edit self, job: Handle) -> Bool {
   claim result == ((old self).state(job) == :set_aside)
   claim result or identical(self, old self)
   claim if result {
-    @record(job) == Job { ..before, line: :waiting, attempts_left: @settings.max_attempts }
-      and @is_last_in(:waiting, job)
+    @record(job) == Job { ..before, stage: :queued, attempts_left: @settings.max_attempts }
+      and @is_last_in(:queued, job)
       and @has_left_a_gap(job, old self)
   }
 
   claim every other: Handle { other == job or @leaves_alone(other, old self) }
 
   slot = @slot_of(job) else return false
-  if @jobs[slot].line != :set_aside { return false }
-  @latest_gap = Gap { job, previous: @lines.previous(slot) }
+  if @jobs[slot].stage != :set_aside { return false }
+  @latest_gap = Gap { job, previous: @chains.previous(slot) }
   @jobs[slot].attempts_left = @settings.max_attempts
-  @send_to_back(slot, :waiting)
+  @send_to_back(slot, :queued)
   true
 }
 
@@ -608,7 +607,7 @@ pub fn Ring.next_set_aside(self, job: Handle) -> Handle? {
     none
   }
 
-  if previous is some(slot) { @handle_of(try @lines.next(slot)) } else { @first_set_aside() }
+  if previous is some(slot) { @handle_of(try @chains.next(slot)) } else { @first_set_aside() }
 }
 
 // Moves the oldest job to the head if enough finished space is pinned, and returns it. You never
@@ -643,39 +642,39 @@ pub fn Ring.state(self, job: Handle) -> State? {
     result is not none
   }
 
-  if @slot_of(job) is some(slot) { return @jobs[slot].line.state }
+  if @slot_of(job) is some(slot) { return @jobs[slot].stage.state }
   if job.ring_id == @ring_id and job.id < @next_id { :acknowledged } else { none }
 }
 
 // When a delayed job may join the line. It's none for any other job.
 pub fn Ring.start_time(self, job: Handle) -> MonotonicTime? {
-  claim (result is not none) == (@record(job).line is :delayed | :passed_over)
+  claim (result is not none) == (@record(job).stage is :scheduled | :passed_over)
 
   slot = try @slot_of(job)
-  if @jobs[slot].line.has_start { @starts.time(slot) } else { none }
+  if @jobs[slot].stage.is_delayed { @starts.time(slot) } else { none }
 }
 
 // How many of the waiting jobs are delayed.
 pub fn Ring.delayed_count(self) -> Int {
-  claim result == @jobs.count(job => job.line.has_start)
+  claim result == @jobs.count(job => job.stage.is_delayed)
 
-  @size_of(:delayed) + @size_of(:passed_over)
+  @size_of(:scheduled) + @size_of(:passed_over)
 }
 
 // How many of the jobs that the ring has accepted are in this state.
 pub fn Ring.count(self, state: State) -> Int {
-  spec held = @jobs.count(job => job.line != :vacant)
+  spec held = @jobs.count(job => job.stage != :vacant)
 
   claim never panics
   claim result
     == if state == :acknowledged {
       @next_id - held
     } else {
-      @jobs.count(job => job.line.state == state)
+      @jobs.count(job => job.stage.state == state)
     }
 
   match state {
-    :waiting => @size_of(:waiting) + @size_of(:overdue) + @delayed_count()
+    :waiting => @size_of(:queued) + @size_of(:overdue) + @delayed_count()
     :in_progress => @size_of(:in_progress)
     :acknowledged => @next_id - (@settings.max_jobs - @size_of(:vacant))
     :set_aside => @size_of(:set_aside)
@@ -711,9 +710,9 @@ inline fn Ring.accept(edit self, payload: [u8], start: MonotonicTime?) -> Handle
     @payloads.make_room(payload.size)
   }
 
-  @jobs[slot] = Job { id: @next_id, line: :vacant, attempts_left: @settings.max_attempts }
+  @jobs[slot] = Job { id: @next_id, stage: :vacant, attempts_left: @settings.max_attempts }
   @next_id += 1
-  if start is some(time) { @delay(slot, :delayed, time) } else { @send_to_back(slot, :waiting) }
+  if start is some(time) { @delay(slot, :scheduled, time) } else { @send_to_back(slot, :queued) }
   @payloads.add(slot, payload)
   @handle_of(slot)
 }
@@ -756,14 +755,14 @@ fn BackOff.pause_after(self, attempt: Int) -> Duration {
 // Returns the job's slot if the ring still holds the job.
 fn Ring.slot_of(self, handle: Handle) -> Slot? {
   job = try @jobs.get(handle.slot)
-  is_held = handle.ring_id == @ring_id and job.id == handle.id and job.line != :vacant
+  is_held = handle.ring_id == @ring_id and job.id == handle.id and job.stage != :vacant
   if is_held { handle.slot } else { none }
 }
 
 // Returns the job's slot if the job is still in progress under this delivery.
 fn Ring.slot_leased_by(self, delivery: Delivery) -> Slot? {
   slot = try @slot_of(delivery.job)
-  is_leased = @jobs[slot].line == :in_progress and @deadlines.serial(slot) == delivery.serial
+  is_leased = @jobs[slot].stage == :in_progress and @deadlines.serial(slot) == delivery.serial
   if is_leased { slot } else { none }
 }
 
@@ -785,17 +784,17 @@ fn Ring.first_in_line(self) -> Slot? {
   @first_in(:overdue) else @queue.first()
 }
 
-fn Ring.first_in(self, line: Line) -> Slot? { @lines.first(Int(line)) }
+fn Ring.first_in(self, stage: Stage) -> Slot? { @chains.first(Int(stage)) }
 
-fn Ring.size_of(self, line: Line) -> Int { @line_sizes[Int(line)] }
+fn Ring.size_of(self, stage: Stage) -> Int { @stage_sizes[Int(stage)] }
 
 // Starts a job's next attempt.
 fn Ring.lease(edit self, slot: Slot, now: MonotonicTime) {
-  proved require slot < @jobs.size, @jobs[slot].line is :waiting | :overdue
+  proved require slot < @jobs.size, @jobs[slot].stage is :queued | :overdue
   claim @moves_only(slot, old self) and @deadlines.timer(slot)?.time == now + @settings.timeout
   claim @deadlines.serial(slot) == old @deadlines.added
   claim every other, job in @jobs {
-    if other != slot and job.line == :in_progress {
+    if other != slot and job.stage == :in_progress {
       @deadlines.serial(Slot(other)) < @deadlines.serial(slot)
     }
   }
@@ -803,15 +802,15 @@ fn Ring.lease(edit self, slot: Slot, now: MonotonicTime) {
   spec before = (old @jobs)[slot]
   claim @jobs[slot] == Job {
     ..before,
-    line: :in_progress,
+    stage: :in_progress,
     attempts: before.attempts + 1,
     attempts_left: u32(before.attempts_left - 1),
     delivered_at: now,
   }
 
   if @deadlines.added == u64(Int.max_value()) { panic("2^63 jobs have been delivered") }
-  if @jobs[slot].line == :overdue { @lines.remove(slot) } else { @queue.remove(slot) }
-  @jobs[slot].reassign(:in_progress, edit @line_sizes)
+  if @jobs[slot].stage == :overdue { @chains.remove(slot) } else { @queue.remove(slot) }
+  @jobs[slot].reassign(:in_progress, edit @stage_sizes)
   @jobs[slot].attempts += 1
   @jobs[slot].attempts_left -= 1
   @jobs[slot].delivered_at = now
@@ -837,126 +836,128 @@ fn Ring.release_delayed(edit self, now: MonotonicTime) {
   claim every slot in 0..@jobs.size { not @starts.is_due(slot, now) }
 
   while @starts.first_due(now) is some(slot) {
-    decreases @size_of(:delayed) + @size_of(:passed_over)
+    decreases @size_of(:scheduled) + @size_of(:passed_over)
     invariant @has_released_some(old self, now)
 
-    if @jobs[slot].line == :passed_over { @put_back(slot) } else { @send_to_back(slot, :waiting) }
+    if @jobs[slot].stage == :passed_over { @put_back(slot) } else { @send_to_back(slot, :queued) }
   }
 }
 
 // Returns a job that was passed over to its place.
 fn Ring.put_back(edit self, slot: Slot) {
-  proved require slot < @jobs.size, @jobs[slot].line == :passed_over
-  claim @moves_only(slot, old self) and @jobs[slot] == Job { ..(old @jobs)[slot], line: :waiting }
+  proved require slot < @jobs.size, @jobs[slot].stage == :passed_over
+  claim @moves_only(slot, old self) and @jobs[slot] == Job { ..(old @jobs)[slot], stage: :queued }
   claim @queue.place(slot) == (old @queue).place(slot)
 
   @starts.remove(slot)
-  @jobs[slot].reassign(:waiting, edit @line_sizes)
+  @jobs[slot].reassign(:queued, edit @stage_sizes)
   @queue.return_to_place(slot)
 }
 
 // Ends a delivery that its worker rejected.
 fn Ring.retry(edit self, slot: Slot, start: MonotonicTime?) {
-  proved require slot < @jobs.size, @jobs[slot].line == :in_progress
+  proved require slot < @jobs.size, @jobs[slot].stage == :in_progress
   claim @moves_only(slot, old self) and @has_rejected(@handle_of(slot), old self, start)
 
   if start is some(time) and @jobs[slot].attempts_left > 0 {
-    @delay(slot, :delayed, time)
+    @delay(slot, :scheduled, time)
   } else {
-    @take_back(slot, :waiting)
+    @take_back(slot, :queued)
   }
 }
 
 // Ends a delivery that failed.
-fn Ring.take_back(edit self, slot: Slot, retry_in: Line) {
+fn Ring.take_back(edit self, slot: Slot, retry_in: Stage) {
   proved require slot < @jobs.size,
-    @jobs[slot].line == :in_progress,
-    retry_in is :waiting | :overdue
+    @jobs[slot].stage == :in_progress,
+    retry_in is :queued | :overdue
 
   @send_to_back(slot, if @jobs[slot].attempts_left == 0 { :set_aside } else { retry_in })
 }
 
-inline fn Ring.send_to_back(edit self, slot: Slot, line: Line) {
+inline fn Ring.send_to_back(edit self, slot: Slot, stage: Stage) {
   proved require slot < @jobs.size,
-    @is_arriving(slot) or @jobs[slot].line is :delayed | :in_progress | :set_aside
+    @is_arriving(slot) or @jobs[slot].stage is :scheduled | :in_progress | :set_aside
   proved require @latest_gap?.previous != slot
-  proved require line == :set_aside
-    or (line is :waiting | :overdue and @jobs[slot].attempts_left > 0)
+  proved require stage == :set_aside
+    or (stage is :queued | :overdue and @jobs[slot].attempts_left > 0)
 
-  claim @moves_only(slot, old self) and @jobs[slot] == Job { ..(old @jobs)[slot], line }
+  claim @moves_only(slot, old self) and @jobs[slot] == Job { ..(old @jobs)[slot], stage }
   claim every other, job in @jobs {
-    if other != slot and job.line == line and line.is_chain { @lines.is_before(other, slot) }
+    if other != slot and job.stage == stage and stage.is_chain { @chains.is_before(other, slot) }
   }
 
-  claim if line == :waiting { @has_the_last_place(slot) }
+  claim if stage == :queued { @has_the_last_place(slot) }
 
-  leave(@jobs[slot].line, slot, edit @lines, edit @queue, edit @deadlines, edit @starts)
-  @jobs[slot].reassign(line, edit @line_sizes)
-  if line == :waiting { @queue.push_back(slot) } else { @lines.push_back(Int(line), slot) }
+  leave(@jobs[slot].stage, slot, edit @chains, edit @queue, edit @deadlines, edit @starts)
+  @jobs[slot].reassign(stage, edit @stage_sizes)
+  if stage == :queued { @queue.push_back(slot) } else { @chains.push_back(Int(stage), slot) }
 }
 
 // Keeps a job from being delivered until its start time.
-fn Ring.delay(edit self, slot: Slot, line: Line, start: MonotonicTime) {
+fn Ring.delay(edit self, slot: Slot, stage: Stage, start: MonotonicTime) {
   proved require slot < @jobs.size, @jobs[slot].attempts_left > 0
-  proved require if line == :passed_over {
-    @jobs[slot].line == :waiting and @has_a_delay_to_spare()
+  proved require if stage == :passed_over {
+    @jobs[slot].stage == :queued and @has_a_delay_to_spare()
   } else {
-    line == :delayed and (@is_arriving(slot) or @jobs[slot].line == :in_progress)
+    stage == :scheduled and (@is_arriving(slot) or @jobs[slot].stage == :in_progress)
   }
 
-  claim @moves_only(slot, old self) and @jobs[slot] == Job { ..(old @jobs)[slot], line }
+  claim @moves_only(slot, old self) and @jobs[slot] == Job { ..(old @jobs)[slot], stage }
   claim @starts.timer(slot)?.time == start and @queue.place(slot) == (old @queue).place(slot)
   claim every other, job in @jobs {
-    if other != slot and job.line == :delayed { @starts.serial(Slot(other)) < @starts.serial(slot) }
+    if other != slot and job.stage == :scheduled {
+      @starts.serial(Slot(other)) < @starts.serial(slot)
+    }
   }
 
-  leave(@jobs[slot].line, slot, edit @lines, edit @queue, edit @deadlines, edit @starts)
-  @jobs[slot].reassign(line, edit @line_sizes)
+  leave(@jobs[slot].stage, slot, edit @chains, edit @queue, edit @deadlines, edit @starts)
+  @jobs[slot].reassign(stage, edit @stage_sizes)
   @starts.add(slot, start)
 }
 
-// Takes a slot out of the line that it's in. The caller puts it in another.
+// Takes a slot out of the stage that it's at. The caller puts it in another.
 inline fn leave(
-  line: Line,
+  stage: Stage,
   slot: Slot,
-  edit lines: Chains,
+  edit chains: Chains,
   edit queue: Queue,
   edit deadlines: Timers,
   edit starts: Timers,
 ) {
-  proved require match line {
-    :waiting => queue.has(slot)
+  proved require match stage {
+    :queued => queue.has(slot)
     :in_progress => deadlines.has(slot)
-    :delayed | :passed_over => starts.has(slot)
-    :vacant | :overdue | :set_aside => lines.chain_of(slot) != no_chain
+    :scheduled | :passed_over => starts.has(slot)
+    :vacant | :overdue | :set_aside => chains.chain_of(slot) != no_chain
   }
 
-  claim lines.differs_only_at(old lines, slot)
+  claim chains.differs_only_at(old chains, slot)
     and queue.differs_only_at(old queue, slot)
     and deadlines.differs_only_at(old deadlines, slot)
     and starts.differs_only_at(old starts, slot)
   claim deadlines.added == old deadlines.added and starts.added == old starts.added
   claim queue.added == old queue.added and queue.place(slot) == (old queue).place(slot)
-  claim lines.chain_of(slot) == if line.is_chain { no_chain } else { (old lines).chain_of(slot) }
-  claim queue.has(slot) == (line != :waiting and (old queue).has(slot))
-  claim deadlines.has(slot) == (line != :in_progress and (old deadlines).has(slot))
-  claim starts.has(slot) == (not line.has_start and (old starts).has(slot))
+  claim chains.chain_of(slot) == if stage.is_chain { no_chain } else { (old chains).chain_of(slot) }
+  claim queue.has(slot) == (stage != :queued and (old queue).has(slot))
+  claim deadlines.has(slot) == (stage != :in_progress and (old deadlines).has(slot))
+  claim starts.has(slot) == (not stage.is_delayed and (old starts).has(slot))
 
-  match line {
-    :waiting => queue.remove(slot)
+  match stage {
+    :queued => queue.remove(slot)
     :in_progress => deadlines.remove(slot)
-    :delayed | :passed_over => starts.remove(slot)
-    :vacant | :overdue | :set_aside => lines.remove(slot)
+    :scheduled | :passed_over => starts.remove(slot)
+    :vacant | :overdue | :set_aside => chains.remove(slot)
   }
 }
 
-// Counts a job as part of another line. The caller moves its slot there.
-fn Job.reassign(edit self, line: Line, edit line_sizes: [Int; line_count]) {
-  proved require every size in line_sizes { 0 <= size <= max_slots }
+// Counts a job as part of another stage. The caller moves its slot there.
+fn Job.reassign(edit self, stage: Stage, edit stage_sizes: [Int; stage_count]) {
+  proved require every size in stage_sizes { 0 <= size <= max_slots }
 
-  line_sizes[Int(@line)] -= 1
-  line_sizes[Int(line)] += 1
-  @line = line
+  stage_sizes[Int(@stage)] -= 1
+  stage_sizes[Int(stage)] += 1
+  @stage = stage
 }
 
 // The claims above are written in terms of these definitions, which are never compiled.
@@ -1010,9 +1011,9 @@ spec fn BackOff.pause(self, attempt: Int) -> Duration {
 
 spec fn Ring.holds(self, job: Handle) -> Bool { @payload(job) is not none }
 
-// A job's line and attempts. If the ring doesn't hold the job, its line is `:vacant`.
+// A job's stage and attempts. If the ring doesn't hold the job, its stage is `:vacant`.
 spec fn Ring.record(self, job: Handle) -> Job {
-  if @slot_of(job) is some(slot) { @jobs[slot] } else { Job { id: job.id, line: :vacant } }
+  if @slot_of(job) is some(slot) { @jobs[slot] } else { Job { id: job.id, stage: :vacant } }
 }
 
 spec fn Ring.deadline(self, job: Handle) -> MonotonicTime? {
@@ -1025,32 +1026,32 @@ spec fn Ring.due_time(self, job: Handle) -> MonotonicTime? {
   @deadline(job) else @start_time(job)
 }
 
-// Of two jobs in one line, or two with places in the queue, the one with the lower rank is nearer
+// Of two jobs at one stage, or two with places in the queue, the one with the lower rank is nearer
 // the front. If they're in progress or delayed, that's only so if they have the same time.
 spec fn Ring.rank(self, job: Handle) -> Int {
-  match @record(job).line {
+  match @record(job).stage {
     :vacant => 0
     :in_progress => @deadlines.serial(job.slot)
-    :delayed => @starts.serial(job.slot)
-    :waiting | :passed_over => @queue.place(job.slot)
-    :overdue | :set_aside => @lines.rank(job.slot)
+    :scheduled => @starts.serial(job.slot)
+    :queued | :passed_over => @queue.place(job.slot)
+    :overdue | :set_aside => @chains.rank(job.slot)
   }
 }
 
 // Whether a delivery's job is still in progress under it.
 spec fn Ring.is_current(self, delivery: Delivery) -> Bool {
-  @record(delivery.job).line == :in_progress and @rank(delivery.job) == delivery.serial
+  @record(delivery.job).stage == :in_progress and @rank(delivery.job) == delivery.serial
 }
 
 // Whether the ring has given out a delivery's serial number. It may be over by now.
 spec fn Ring.has_made(self, delivery: Delivery) -> Bool { delivery.serial < @deadlines.added }
 
-spec fn Line.has_a_place(self) -> Bool { self is :waiting | :passed_over }
+spec fn Stage.has_a_place(self) -> Bool { self is :queued | :passed_over }
 
-spec fn Ring.is_last_in(self, line: Line, job: Handle) -> Bool {
-  @record(job).line == line and every other: Handle {
-    its_line = @record(other).line
-    if other != job and (its_line == line or (its_line.has_a_place() and line.has_a_place())) {
+spec fn Ring.is_last_in(self, stage: Stage, job: Handle) -> Bool {
+  @record(job).stage == stage and every other: Handle {
+    its_stage = @record(other).stage
+    if other != job and (its_stage == stage or (its_stage.has_a_place() and stage.has_a_place())) {
       @rank(other) < @rank(job)
     }
   }
@@ -1061,7 +1062,7 @@ pub spec fn Ring.is_listed_after(self, later: Handle, job: Handle) -> Bool {
   if @state(later) != :set_aside or @state(job) is none { return false }
   if @state(job) == :set_aside { return @rank(job) < @rank(later) }
   if @latest_gap is some(gap) and gap.job == job and gap.previous is some(previous) {
-    @lines.rank(previous) < @rank(later)
+    @chains.rank(previous) < @rank(later)
   } else {
     true
   }
@@ -1078,17 +1079,17 @@ spec fn Ring.has_left_a_gap(self, job: Handle, before: Ring) -> Bool {
 // line. Wherever it went, it was the last to arrive.
 spec fn Ring.has_rejected(self, job: Handle, before: Ring, start: MonotonicTime?) -> Bool {
   was = before.record(job)
-  @record(job) == was.after_failure(if start is none { :waiting } else { :delayed })
-    and @is_last_in(@record(job).line, job)
+  @record(job) == was.after_failure(if start is none { :queued } else { :scheduled })
+    and @is_last_in(@record(job).stage, job)
     and @start_time(job) == if was.attempts_left > 0 { start } else { none }
 }
 
-// Whether a job has its latest attempt again, and was the last to arrive in this line.
-spec fn Ring.has_handed_back(self, job: Handle, before: Ring, line: Line) -> Bool {
+// Whether a job has its latest attempt again, and was the last to arrive at this stage.
+spec fn Ring.has_handed_back(self, job: Handle, before: Ring, stage: Stage) -> Bool {
   was = before.record(job)
-  @is_last_in(line, job)
+  @is_last_in(stage, job)
     and @record(job)
-      == Job { ..was, line, attempts: was.attempts - 1, attempts_left: u32(was.attempts_left + 1) }
+      == Job { ..was, stage, attempts: was.attempts - 1, attempts_left: u32(was.attempts_left + 1) }
 }
 
 // Whether a job has the state, bytes, attempts, times and rank that it had before.
@@ -1109,11 +1110,11 @@ spec fn Ring.keeps_its_standing(self, job: Handle, before: Ring) -> Bool {
 spec fn Ring.has_only_aged(self, job: Handle, before: Ring, now: MonotonicTime) -> Bool {
   if before.is_due(job, now) {
     was = before.record(job)
-    if was.line == :in_progress {
+    if was.stage == :in_progress {
       @record(job) == was.after_failure(:overdue)
     } else {
-      @record(job) == Job { ..was, line: :waiting }
-        and (was.line == :delayed or @rank(job) == before.rank(job))
+      @record(job) == Job { ..was, stage: :queued }
+        and (was.stage == :scheduled or @rank(job) == before.rank(job))
     }
   } else {
     @keeps_its_standing(job, before)
@@ -1123,14 +1124,14 @@ spec fn Ring.has_only_aged(self, job: Handle, before: Ring, now: MonotonicTime) 
 // The order in which jobs that are ready are delivered: those that have already timed out, then
 // those that are about to, then those that have places, and then those that are about to take them.
 pub spec fn Ring.is_ahead(self, a: Handle, b: Handle) -> Bool {
-  match (@record(a).line, @record(b).line) {
+  match (@record(a).stage, @record(b).stage) {
     (:overdue, :overdue) => @rank(a) < @rank(b)
-    (:waiting | :passed_over, :waiting | :passed_over) => @rank(a) < @rank(b)
+    (:queued | :passed_over, :queued | :passed_over) => @rank(a) < @rank(b)
     (:in_progress, :in_progress) => @deadlines.is_before(a.slot, b.slot)
-    (:delayed, :delayed) => @starts.is_before(a.slot, b.slot)
+    (:scheduled, :scheduled) => @starts.is_before(a.slot, b.slot)
     (:overdue, :in_progress) => true
-    (:overdue | :in_progress, :waiting | :passed_over | :delayed) => true
-    (:waiting | :passed_over, :delayed) => true
+    (:overdue | :in_progress, :queued | :passed_over | :scheduled) => true
+    (:queued | :passed_over, :scheduled) => true
     else => false
   }
 }
@@ -1146,7 +1147,7 @@ spec fn Ring.keeps_the_order_of(self, before: Ring) -> Bool {
   }
 }
 
-spec fn Ring.is_in_line(self, job: Handle) -> Bool { @record(job).line is :waiting | :overdue }
+spec fn Ring.is_in_line(self, job: Handle) -> Bool { @record(job).stage is :queued | :overdue }
 
 spec fn Ring.is_due(self, job: Handle, now: MonotonicTime) -> Bool {
   @due_time(job) is some(time) and time <= now
@@ -1156,8 +1157,8 @@ spec fn Ring.is_ready(self, job: Handle, now: MonotonicTime) -> Bool {
   @is_in_line(job) or (@is_due(job, now) and @record(job).attempts_left > 0)
 }
 
-spec fn Job.after_failure(self, retry_in: Line) -> Job {
-  Job { ..self, line: if @attempts_left > 0 { retry_in } else { :set_aside } }
+spec fn Job.after_failure(self, retry_in: Stage) -> Job {
+  Job { ..self, stage: if @attempts_left > 0 { retry_in } else { :set_aside } }
 }
 
 // The private methods' claims are about slots, and use these. They keep each proof short, which
@@ -1169,26 +1170,26 @@ spec fn Ring.has_a_delay_to_spare(self) -> Bool {
   @starts.added + @size_of(:in_progress) < @next_id + @deadlines.added
 }
 
-// Whether a slot has a job that was just accepted, and that isn't in a line yet.
+// Whether a slot has a job that was just accepted, and that has no stage yet.
 spec fn Ring.is_arriving(self, slot: Slot) -> Bool {
   require slot < @jobs.size
 
-  @jobs[slot].line == :vacant
+  @jobs[slot].stage == :vacant
     and @jobs[slot].id < @next_id
     and @jobs.size - @size_of(:vacant) < @next_id
     and @has_a_delay_to_spare()
-    and @queue.added + @size_of(:delayed) + @size_of(:in_progress) + @size_of(:set_aside)
+    and @queue.added + @size_of(:scheduled) + @size_of(:in_progress) + @size_of(:set_aside)
       < @next_id + @deadlines.added
-    and every job in @jobs { job.line == :vacant or job.id != @jobs[slot].id }
+    and every job in @jobs { job.stage == :vacant or job.id != @jobs[slot].id }
 }
 
 spec fn Ring.has_the_last_place(self, slot: Int) -> Bool {
   every other, job in @jobs {
-    if other != slot and job.line.has_a_place() { @queue.place(other) < @queue.place(slot) }
+    if other != slot and job.stage.has_a_place() { @queue.place(other) < @queue.place(slot) }
   }
 }
 
-spec fn Ring.differs_only_in_lines_from(self, before: Ring) -> Bool {
+spec fn Ring.differs_only_in_stages_from(self, before: Ring) -> Bool {
   @ring_id == before.ring_id
     and @next_id == before.next_id
     and @latest_gap == before.latest_gap
@@ -1199,31 +1200,31 @@ spec fn Ring.differs_only_in_lines_from(self, before: Ring) -> Bool {
 
 spec fn Ring.keeps_slot(self, slot: Int, before: Ring) -> Bool {
   @jobs.get(slot) == before.jobs.get(slot)
-    and @lines.rank(slot) == before.lines.rank(slot)
+    and @chains.rank(slot) == before.chains.rank(slot)
     and @queue.place(slot) == before.queue.place(slot)
     and @deadlines.timer(slot) == before.deadlines.timer(slot)
     and @starts.timer(slot) == before.starts.timer(slot)
 }
 
 spec fn Ring.moves_only(self, slot: Int, before: Ring) -> Bool {
-  @differs_only_in_lines_from(before)
+  @differs_only_in_stages_from(before)
     and every other in 0..@jobs.size { other == slot or @keeps_slot(other, before) }
 }
 
 // Whether all that has changed is that some jobs that were due have timed out. They've gone behind
 // those that already had, and stayed in order.
 spec fn Ring.has_timed_out_some(self, before: Ring, now: MonotonicTime) -> Bool {
-  @differs_only_in_lines_from(before)
+  @differs_only_in_stages_from(before)
     and every slot, job in @jobs {
       @keeps_slot(slot, before)
         or (before.deadlines.is_due(slot, now) and job == before.jobs[slot].after_failure(:overdue))
     }
     and every a in 0..@jobs.size {
       every b in 0..@jobs.size {
-        if before.jobs[b].line == :in_progress
-            and @jobs[b].line == :overdue
-            and (before.jobs[a].line == :overdue or before.deadlines.is_before(a, b)) {
-          @jobs[a].line == :set_aside or @lines.is_before(a, b)
+        if before.jobs[b].stage == :in_progress
+            and @jobs[b].stage == :overdue
+            and (before.jobs[a].stage == :overdue or before.deadlines.is_before(a, b)) {
+          @jobs[a].stage == :set_aside or @chains.is_before(a, b)
         }
       }
     }
@@ -1231,20 +1232,20 @@ spec fn Ring.has_timed_out_some(self, before: Ring, now: MonotonicTime) -> Bool 
 
 // The same, for delayed jobs that have joined the line.
 spec fn Ring.has_released_some(self, before: Ring, now: MonotonicTime) -> Bool {
-  @differs_only_in_lines_from(before)
+  @differs_only_in_stages_from(before)
     and every slot, job in @jobs {
       @keeps_slot(slot, before)
         or (before.starts.is_due(slot, now)
-          and job == Job { ..before.jobs[slot], line: :waiting }
-          and (before.jobs[slot].line == :delayed
+          and job == Job { ..before.jobs[slot], stage: :queued }
+          and (before.jobs[slot].stage == :scheduled
             or @queue.place(slot) == before.queue.place(slot)))
     }
     and every a in 0..@jobs.size {
       every b in 0..@jobs.size {
-        if before.jobs[b].line == :delayed
-            and @jobs[b].line == :waiting
-            and (before.jobs[a].line.has_a_place() or before.starts.is_before(a, b)) {
-          @jobs[a].line.has_a_place() and @queue.place(a) < @queue.place(b)
+        if before.jobs[b].stage == :scheduled
+            and @jobs[b].stage == :queued
+            and (before.jobs[a].stage.has_a_place() or before.starts.is_before(a, b)) {
+          @jobs[a].stage.has_a_place() and @queue.place(a) < @queue.place(b)
         }
       }
     }
