@@ -33,7 +33,7 @@ pub type Queue {
       if @chains.is_before(a, b) { @places[a] < @places[b] }
     }
   }
-  // Every slot that has ever joined has a place, which no other slot has.
+  // A slot keeps the latest place that it was given, which no other slot has.
   claim every slot, place in @places { place < @added or (place == no_place and not @has(slot)) }
   claim every a in 0..@places.size {
     every b in 0..@places.size {
@@ -87,12 +87,21 @@ pub inline fn Queue.push_back(edit self, slot: Slot) {
   claim @has(slot) and @place(slot) == old @added and @added == old @added + 1
   claim @differs_only_at(old self, slot)
 
-  @places[slot] = @added
-  @added += 1
+  @reserve_place(slot)
   @chains.push_back(joined, slot)
 }
 
-// Takes a slot out of the queue. Its place is kept until it next joins the back.
+// Gives a slot a new place, behind all the others, but leaves it out until it returns there.
+pub inline fn Queue.reserve_place(edit self, slot: Slot) {
+  proved require slot < @slot_count(), not @has(slot), @added < no_place
+  claim not @has(slot) and @place(slot) == old @added and @added == old @added + 1
+  claim @differs_only_at(old self, slot)
+
+  @places[slot] = @added
+  @added += 1
+}
+
+// Takes a slot out of the queue. Its place is kept until it's given a new one.
 pub inline fn Queue.remove(edit self, slot: Slot) {
   proved require @has(slot)
   claim not @has(slot) and @place(slot) == (old self).place(slot) and @added == old @added

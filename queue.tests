@@ -15,7 +15,7 @@ test "only a slot that returns out of order goes in the heap" {
 type FewSlots = u32 where it < 6
 
 // A toggle takes a slot out if it's in the queue, and otherwise returns it to its place.
-type Step = send_to_back(FewSlots) | toggle(FewSlots) | remove_first
+type Step = send_to_back(FewSlots) | reserve_place(FewSlots) | toggle(FewSlots) | remove_first
 
 test "a queue agrees with a plain list, in which some slots are passed over" (steps: List<Step>) {
   var queue = Queue.new(6), plain = List.filled_by(6, slot => Slot(slot))
@@ -24,12 +24,12 @@ test "a queue agrees with a plain list, in which some slots are passed over" (st
 
   for step in steps {
     match step {
-      :send_to_back(slot) => {
+      :send_to_back(slot) | :reserve_place(slot) => {
         if not is_out[slot] { queue.remove(slot) }
-        queue.push_back(slot)
+        is_out[slot] = step is :reserve_place(_)
+        if is_out[slot] { queue.reserve_place(slot) } else { queue.push_back(slot) }
         plain.retain(other => other != slot)
         plain.push(slot)
-        is_out[slot] = false
       }
       :toggle(slot) => {
         if is_out[slot] { queue.return_to_place(slot) } else { queue.remove(slot) }
