@@ -160,21 +160,21 @@ pub fn JobTable.first_at(self, stage: Stage) -> Slot? { @chains.first(Int(stage)
 // to its place instead. A slot that was vacant gets a new job, which has no attempts yet.
 //
 // This is inline so that each caller is left with just the arms that it needs.
-pub inline fn JobTable.move(edit self, slot: Slot, to: Destination) {
-  proved require slot < @records.size, may_move(@records[slot].stage, to.stage())
+pub inline fn JobTable.move(edit self, slot: Slot, from: Stage, to: Destination) {
+  proved require slot < @records.size, @records[slot].stage == from, may_move(from, to.stage())
   spec was = (old @records)[slot]
 
   claim @changes_only(slot, old self)
   claim @records[slot]
-    == if was.stage == :vacant {
+    == if from == :vacant {
       Job { id: old @next_id, stage: to.stage() }
     } else {
       Job { ..was, stage: to.stage() }
     }
 
-  claim @next_id == old @next_id + if was.stage == :vacant { 1 } else { 0 }
+  claim @next_id == old @next_id + if from == :vacant { 1 } else { 0 }
   claim @latest_gap
-    == if was.stage == :set_aside {
+    == if from == :set_aside {
       some(Gap { id: was.id, previous: (old @chains).previous(slot) })
     } else {
       old @latest_gap
@@ -186,13 +186,12 @@ pub inline fn JobTable.move(edit self, slot: Slot, to: Destination) {
     else => true
   }
 
-  claim if was.stage == :passed_over {
+  claim if from == :passed_over {
     @queue.place(slot) == (old @queue).place(slot)
   } else {
     to == :vacant or @is_last(slot)
   }
 
-  from = @records[slot].stage
   match from {
     :vacant | :overdue => @chains.remove(slot)
     :queued => @queue.remove(slot)
@@ -230,6 +229,43 @@ pub inline fn JobTable.move(edit self, slot: Slot, to: Destination) {
       @deadlines.add(slot, deadline)
     }
   }
+}
+
+// Ends a delivery that failed. The job goes to `retry_at`, unless that was its last attempt.
+pub fn JobTable.retry_or_set_aside(edit self, slot: Slot, retry_at: Destination) {
+  proved require slot < @records.size, @records[slot].stage == :in_progress
+  proved require retry_at is :queued | :overdue | :scheduled(_)
+
+  to: Destination = if @records[slot].attempts_left > 0 { retry_at } else { :set_aside }
+  @move(slot, from: :in_progress, to)
+}
+
+pub fn JobTable.postpone_deadline(edit self, slot: Slot, deadline: MonotonicTime) {
+  proved require slot < @records.size, @records[slot].stage == :in_progress
+
+  @deadlines.postpone(slot, deadline)
+}
+
+pub fn JobTable.allow_attempts(edit self, slot: Slot, count: u32) {
+  proved require slot < @records.size
+
+  @records[slot].attempts_left = count
+}
+
+pub fn JobTable.use_attempt(edit self, slot: Slot, now: MonotonicTime) {
+  proved require slot < @records.size, @records[slot].attempts_left > 0
+
+  @records[slot].attempts += 1
+  @records[slot].attempts_left -= 1
+  @records[slot].delivered_at = now
+}
+
+pub fn JobTable.refund_attempt(edit self, slot: Slot) {
+  proved require slot < @records.size
+  proved require @records[slot].attempts > 0, @records[slot].attempts_left < u32.max_value()
+
+  @records[slot].attempts -= 1
+  @records[slot].attempts_left += 1
 }
 
 // Of two jobs at one stage, or two with places in the queue, the one with the lower rank is nearer
@@ -270,4 +306,83 @@ pub spec fn JobTable.changes_only(self, slot: Int, before: JobTable) -> Bool {
   @records.size == before.records.size
     and @deadlines.added >= before.deadlines.added
     and every other in 0..@records.size { other == slot or @keeps_slot(other, before) }
+}
+
+// Ends the deliveries whose deadlines have come, earliest first.
+pub fn JobTable.time_out(edit self, now: MonotonicTime) {
+  claim @has_timed_out_some(old self, now)
+  claim every slot in 0..@records.size { not @deadlines.is_due(slot, now) }
+
+  while @deadlines.first_due(now) is some(slot) {
+    decreases @size_of(:in_progress)
+    invariant @has_timed_out_some(old self, now)
+
+    @retry_or_set_aside(slot, :overdue)
+  }
+}
+
+pub spec fn Job.after_failure(self, retry_at: Stage) -> Job {
+  Job { ..self, stage: if @attempts_left > 0 { retry_at } else { :set_aside } }
+}
+
+// Whether all that has changed is that some jobs that were due have timed out. They've gone behind
+// those that already had, and stayed in order.
+pub spec fn JobTable.has_timed_out_some(self, before: JobTable, now: MonotonicTime) -> Bool {
+  @has_the_jobs_of(before)
+    and every slot, job in @records {
+      @keeps_slot(slot, before)
+        or (before.deadlines.is_due(slot, now)
+          and job == before.records[slot].after_failure(:overdue))
+    }
+    and every a in 0..@records.size {
+      every b in 0..@records.size {
+        if before.records[b].stage == :in_progress
+            and @records[b].stage == :overdue
+            and (before.records[a].stage == :overdue or before.deadlines.is_before(a, b)) {
+          @records[a].stage == :set_aside or @chains.is_before(a, b)
+        }
+      }
+    }
+}
+
+// Lets the jobs whose start times have come join the line, earliest first.
+pub fn JobTable.release_delayed(edit self, now: MonotonicTime) {
+  claim @has_released_some(old self, now)
+  claim every slot in 0..@records.size { not @starts.is_due(slot, now) }
+
+  while @starts.first_due(now) is some(slot) {
+    decreases @size_of(:scheduled) + @size_of(:passed_over)
+    invariant @has_released_some(old self, now)
+
+    @move(slot, from: @records[slot].stage, to: :queued)
+  }
+}
+
+// The same, for delayed jobs that have joined the line.
+pub spec fn JobTable.has_released_some(self, before: JobTable, now: MonotonicTime) -> Bool {
+  @has_the_jobs_of(before)
+    and every slot, job in @records {
+      @keeps_slot(slot, before)
+        or (before.starts.is_due(slot, now)
+          and job == Job { ..before.records[slot], stage: :queued }
+          and (before.records[slot].stage == :scheduled
+            or @queue.place(slot) == before.queue.place(slot)))
+    }
+    and every a in 0..@records.size {
+      every b in 0..@records.size {
+        if before.records[b].stage == :scheduled
+            and @records[b].stage == :queued
+            and (before.records[a].stage.has_a_place() or before.starts.is_before(a, b)) {
+          @records[a].stage.has_a_place() and @queue.place(a) < @queue.place(b)
+        }
+      }
+    }
+}
+
+// Whether no job has come or gone, and none has been delivered or has left a gap.
+spec fn JobTable.has_the_jobs_of(self, before: JobTable) -> Bool {
+  @records.size == before.records.size
+    and @next_id == before.next_id
+    and @latest_gap == before.latest_gap
+    and @deadlines.added == before.deadlines.added
 }

@@ -9,9 +9,8 @@ pub module
 must only panic explicitly
 
 import ./byte_ring { ByteRing }
-import ./chains { Chains, Slot, max_slots, no_chain }
-import ./queue { Queue }
-import ./timers { Timers }
+import ./chains { Slot, max_slots }
+import ./job_table { Destination, Job, JobTable, Stage }
 
 pub type Attempts = u32 where it >= 1
 
@@ -73,120 +72,43 @@ Refusal is Shown {
   }
 }
 
-// Every slot is at exactly one stage. The line is the overdue jobs, which timed out, and then the
-// queued ones. A delayed job is passed over if it was handed back, and so has its place in the
-// queue, or else scheduled. A stage that isn't a chain is in order of its jobs' places or timers.
-table Stage   | state: State  | is_chain: Bool | is_delayed: Bool {
-  vacant      | :acknowledged | true           | false
-  queued      | :waiting      | false          | false
-  overdue     | :waiting      | true           | false
-  scheduled   | :waiting      | false          | true
-  passed_over | :waiting      | false          | true
-  in_progress | :in_progress  | false          | false
-  set_aside   | :set_aside    | true           | false
+table state_at(stage: Stage) -> State {
+  :queued or :overdue or :scheduled or :passed_over => :waiting
+  :in_progress => :in_progress
+  :vacant      => :acknowledged
+  :set_aside   => :set_aside
 }
-
-const stage_count = Stage.all.size
 
 // A deadline that's later than this never comes. Deadlines stop at the latest possible time, so a
 // job that's delivered then would otherwise be due at once.
 const last_deadline = MonotonicTime.distant_future() - 1us
 
-// The two small fields are side by side, so that this takes 32 bytes in a development build too.
-data Job {
-  id: Int,
-  // Its deliveries, less those that were handed back. This doesn't start again when it's revived.
-  attempts: Int = 0,
-  attempts_left: u32 = 0,
-  stage: Stage,
-  // The time of its latest delivery, which a pause is counted from.
-  delivered_at: MonotonicTime = MonotonicTime.distant_past(),
-}
-
-// Where a job was in the list of those that are set aside, before it was revived or acknowledged.
-// This names the job before it, since one that's set aside later may come after it.
-data Gap { job: Handle, previous: Slot? }
-
 // A copy of a ring would allocate, and would hand out every job a second time, so it's unique.
 pub unique type Ring {
   pub readonly settings: Settings,
   ring_id: Identity,
-  jobs: List<Job>,
-  chains: Chains,
-  queue: Queue,
-  deadlines: Timers,
-  starts: Timers,
-  stage_sizes: [Int; stage_count],
+  jobs: JobTable,
   payloads: ByteRing,
-  next_id: Int = 0,
-  latest_gap: Gap? = none,
 }
-  claim @jobs.size == @settings.max_jobs
-    and @chains.slot_count == @jobs.size
-    and @chains.chain_count() == stage_count
-    and @queue.slot_count() == @jobs.size
-    and @deadlines.slot_count() == @jobs.size
-    and @starts.slot_count() == @jobs.size
   claim if @settings.ring_id is some(id) { @ring_id.given == id }
-  claim @payloads.capacity == @settings.capacity
-    and @payloads.slot_count() == @jobs.size
+  claim @jobs.records.size == @settings.max_jobs
+    and @payloads.capacity == @settings.capacity
+    and @payloads.slot_count() == @settings.max_jobs
     and @payloads.max_payload_size() == @settings.max_job_size
-  // Each slot is at the stage that it names, and at no other.
-  claim every slot, job in @jobs {
-    @chains.chain_of(slot) == (if job.stage.is_chain { Int(job.stage) } else { no_chain })
-      and @queue.has(slot) == (job.stage == :queued)
-      and @deadlines.has(slot) == (job.stage == :in_progress)
-      and @starts.has(slot) == job.stage.is_delayed
-  }
-  claim every slot, job in @jobs {
-    if job.stage == :passed_over { @queue.was_ever_placed(slot) }
-  }
-  claim if @latest_gap?.previous is some(slot) { @chains.chain_of(slot) == Int(Stage.set_aside) }
-  claim every stage: Stage {
-    @stage_sizes[Int(stage)] == @jobs.count(job => job.stage == stage)
-  }
-  claim @stage_sizes[0]
-      + @stage_sizes[1]
-      + @stage_sizes[2]
-      + @stage_sizes[3]
-      + @stage_sizes[4]
-      + @stage_sizes[5]
-      + @stage_sizes[6]
-    == @jobs.size
   // Only a job takes up bytes, and one that's waiting has an attempt left.
-  claim every slot, job in @jobs {
-    if job.stage == :vacant { @payloads.contents(slot).size == 0 } else { job.id < @next_id }
+  claim every slot, job in @jobs.records {
+    if job.stage == :vacant { @payloads.contents(slot).size == 0 }
   }
-  claim every job in @jobs {
-    if job.stage.state == :waiting { job.attempts_left > 0 }
+  claim every job in @jobs.records {
+    if state_at(job.stage) == :waiting { job.attempts_left > 0 }
   }
   // A job in progress has used an attempt, which `hand_back` can return.
-  claim every job in @jobs {
+  claim every job in @jobs.records {
     in_use = if job.stage == :in_progress { 1 } else { 0 }
     job.attempts >= in_use and job.attempts_left + in_use <= @settings.max_attempts
   }
-  // It holds no more jobs than it has accepted.
-  claim @jobs.size - @stage_sizes[Int(Stage.vacant)] <= @next_id
-  // A job is delayed at most once for its push and once for each delivery that has ended. So
-  // `reject` can't overflow that count, and never panics.
-  claim @starts.added + @stage_sizes[Int(Stage.in_progress)] <= @next_id + @deadlines.added
-    and @deadlines.added <= Int.max_value()
-  // In the same way, it takes at most one place in the queue for each of those.
-  claim @queue.added
-      + @stage_sizes[Int(Stage.scheduled)]
-      + @stage_sizes[Int(Stage.in_progress)]
-      + @stage_sizes[Int(Stage.set_aside)]
-    <= @next_id + @deadlines.added
-  // No job is in two slots.
-  claim every a in 0..@jobs.size {
-    every b in 0..@jobs.size {
-      if a != b and @jobs[a].stage != :vacant and @jobs[b].stage != :vacant {
-        @jobs[a].id != @jobs[b].id
-      }
-    }
-  }
   // Only a push uses up an id, so no id is given out twice.
-  claim every pub method except [push, push_at] { @next_id == old @next_id }
+  claim every pub method except [push, push_at] { @jobs.next_id == old @jobs.next_id }
   claim every pub method {
     @ring_id == old @ring_id and identical(@settings, old @settings)
   }
@@ -263,21 +185,10 @@ pub unique type Ring {
 // Allocates all the memory that the ring will ever use: capacity + max_job_size bytes, and 152 more
 // for each of max_jobs.
 pub fn Ring.new(settings: Settings) -> Ring uses Random {
-  claim identical(result.settings, settings) and result.next_id == 0 and result.used_bytes() == 0
+  claim identical(result.settings, settings) and result.accepted() == 0 and result.used_bytes() == 0
   claim last Random.bytes(16) returned bytes
     and result.ring_id.drawn == (bytes.load_le64(0), bytes.load_le64(8))
   claim every job: Handle { not result.holds(job) }
-
-  var chains = Chains.new(settings.max_jobs, stage_count), stage_sizes = [0; stage_count]
-  for slot in 0..settings.max_jobs {
-    invariant every other in 0..settings.max_jobs {
-      chains.chain_of(other) == if other < slot { Int(Stage.vacant) } else { no_chain }
-    }
-
-    chains.push_back(Int(Stage.vacant), Slot(slot))
-  }
-
-  stage_sizes[Int(Stage.vacant)] = settings.max_jobs
 
   noise = Random.bytes(16)
   drawn = (noise.load_le64(0), noise.load_le64(8))
@@ -285,13 +196,7 @@ pub fn Ring.new(settings: Settings) -> Ring uses Random {
   Ring {
     settings,
     ring_id: Identity { given: settings.ring_id else 0, drawn },
-    // If these were all zeros, the system would put off providing their pages.
-    jobs: List.filled(settings.max_jobs, Job { id: -1, stage: :vacant }),
-    chains,
-    queue: Queue.new(settings.max_jobs),
-    deadlines: Timers.new(settings.max_jobs),
-    starts: Timers.new(settings.max_jobs),
-    stage_sizes,
+    jobs: JobTable.new(settings.max_jobs),
     payloads: ByteRing.new(settings.capacity, settings.max_job_size, settings.max_jobs),
   }
 }
@@ -300,7 +205,10 @@ pub fn Ring.new(settings: Settings) -> Ring uses Random {
 // and enough is unused, they're moved first, oldest first and no more of them than it takes.
 pub fn Ring.push(edit self, payload: [u8]) -> Handle fails Refusal {
   claim if fails { identical(self, old self) }
-  claim if succeeds { result.id == old @next_id and @next_id == result.id + 1 }
+  claim if succeeds {
+    result.id == old @jobs.next_id and @jobs.next_id == result.id + 1
+  }
+
   claim if succeeds {
     @state(result) == :waiting
       and @payload(result) == some(payload)
@@ -333,7 +241,10 @@ pub fn Ring.push(edit self, payload: [u8]) -> Handle fails Refusal {
 // Only then does it join the back of the line.
 pub fn Ring.push_at(edit self, payload: [u8], start: MonotonicTime) -> Handle fails Refusal {
   claim if fails { identical(self, old self) }
-  claim if succeeds { result.id == old @next_id and @next_id == result.id + 1 }
+  claim if succeeds {
+    result.id == old @jobs.next_id and @jobs.next_id == result.id + 1
+  }
+
   claim if succeeds {
     @state(result) == :waiting
       and @payload(result) == some(payload)
@@ -403,8 +314,13 @@ pub fn Ring.deliver(edit self, now: MonotonicTime) -> Delivery? {
   @expire(now)
   slot = try @first_in_line()
   proof was_ahead(at_first, self, @handle_of(slot), now)
-  @lease(slot, now)
-  Delivery { job: @handle_of(slot), attempt: @jobs[slot].attempts, serial: @deadlines.serial(slot) }
+  @jobs.move(slot, from: @jobs.records[slot].stage, to: :in_progress(now + @settings.timeout))
+  @jobs.use_attempt(slot, now)
+  Delivery {
+    job: @handle_of(slot),
+    attempt: @jobs.records[slot].attempts,
+    serial: @jobs.deadlines.serial(slot),
+  }
 }
 
 // Takes back each job in progress whose deadline is `now` or earlier. It waits again, or is set
@@ -415,10 +331,10 @@ pub fn Ring.expire(edit self, now: MonotonicTime) {
   claim every job: Handle { @has_only_aged(job, old self, now) }
   claim @keeps_the_order_of(old self)
 
-  @take_back_timed_out(min(now, last_deadline))
+  @jobs.time_out(min(now, last_deadline))
 
   // This test keeps rings that delay nothing from paying for it.
-  if @delayed_count() > 0 { @release_delayed(now) }
+  if @delayed_count() > 0 { @jobs.release_delayed(now) }
 }
 
 // The earliest of all start times, and of the deadlines that will come. An idle worker can sleep
@@ -429,12 +345,12 @@ pub fn Ring.next_deadline(self) -> MonotonicTime? {
   }
 
   claim if result is some(next) {
-    any slot in 0..@jobs.size { @due_time(@handle_of(Slot(slot))) == next }
+    any slot in 0..@jobs.records.size { @due_time(@handle_of(Slot(slot))) == next }
   }
 
-  deadline = @deadlines.first_time() else return @starts.first_time()
-  if deadline > last_deadline { return @starts.first_time() }
-  start = @starts.first_time() else return deadline
+  deadline = @jobs.deadlines.first_time() else return @jobs.starts.first_time()
+  if deadline > last_deadline { return @jobs.starts.first_time() }
+  start = @jobs.starts.first_time() else return deadline
   min(deadline, start)
 }
 
@@ -453,13 +369,8 @@ pub fn Ring.acknowledge(edit self, job: Handle) -> Bool {
   claim if (old self).state(job) == :set_aside { @has_left_a_gap(job, old self) }
 
   slot = @slot_of(job) else return false
-  if @jobs[slot].stage == :set_aside { @latest_gap = Gap { job, previous: @chains.previous(slot) } }
   @payloads.remove(slot)
-
-  // This slot is the first to be reused, while it's still in the processor's cache.
-  leave(@jobs[slot].stage, slot, edit @chains, edit @queue, edit @deadlines, edit @starts)
-  @jobs[slot].reassign(:vacant, edit @stage_sizes)
-  @chains.push_front(Int(Stage.vacant), slot)
+  @jobs.move(slot, from: @jobs.records[slot].stage, to: :vacant)
   true
 }
 
@@ -476,7 +387,7 @@ pub fn Ring.reject(edit self, delivery: Delivery) -> Bool {
   claim every other: Handle { other == job or @leaves_alone(other, old self) }
 
   slot = @slot_leased_by(delivery) else return false
-  @retry(slot, @backed_off_start(slot))
+  @jobs.retry_or_set_aside(slot, @destination_after_rejection(slot))
   true
 }
 
@@ -490,7 +401,7 @@ pub fn Ring.reject_until(edit self, delivery: Delivery, start: MonotonicTime) ->
   claim every other: Handle { other == job or @leaves_alone(other, old self) }
 
   slot = @slot_leased_by(delivery) else return false
-  @retry(slot, start)
+  @jobs.retry_or_set_aside(slot, :scheduled(start))
   true
 }
 
@@ -504,14 +415,10 @@ pub fn Ring.hand_back(edit self, delivery: Delivery) -> Bool {
   claim result or identical(self, old self)
   claim if result { @has_handed_back(job, old self, :queued) }
   claim every other: Handle { other == job or @leaves_alone(other, old self) }
-  claim if result { @has_a_delay_to_spare() }  // `hand_back_until` relies on this.
 
   slot = @slot_leased_by(delivery) else return false
-  @deadlines.remove(slot)
-  @jobs[slot].reassign(:queued, edit @stage_sizes)
-  @jobs[slot].attempts -= 1
-  @jobs[slot].attempts_left += 1
-  @queue.push_back(slot)
+  @jobs.move(slot, from: :in_progress, to: :queued)
+  @jobs.refund_attempt(slot)
   true
 }
 
@@ -528,8 +435,9 @@ pub fn Ring.hand_back_until(edit self, delivery: Delivery, start: MonotonicTime)
 
   claim every other: Handle { other == job or @leaves_alone(other, old self) }
 
-  if not @hand_back(delivery) { return false }
-  @delay(delivery.job.slot, :passed_over, start)
+  slot = @slot_leased_by(delivery) else return false
+  @jobs.move(slot, from: :in_progress, to: :passed_over(start))
+  @jobs.refund_attempt(slot)
   true
 }
 
@@ -549,7 +457,7 @@ pub fn Ring.extend(edit self, delivery: Delivery, deadline: MonotonicTime) -> Bo
   claim every other: Handle { other == job or @leaves_alone(other, old self) }
 
   slot = @slot_leased_by(delivery) else return false
-  @deadlines.postpone(slot, deadline)
+  @jobs.postpone_deadline(slot, deadline)
   true
 }
 
@@ -569,10 +477,9 @@ pub fn Ring.revive(edit self, job: Handle) -> Bool {
   claim every other: Handle { other == job or @leaves_alone(other, old self) }
 
   slot = @slot_of(job) else return false
-  if @jobs[slot].stage != :set_aside { return false }
-  @latest_gap = Gap { job, previous: @chains.previous(slot) }
-  @jobs[slot].attempts_left = @settings.max_attempts
-  @send_to_back(slot, :queued)
+  if @jobs.records[slot].stage != :set_aside { return false }
+  @jobs.move(slot, from: :set_aside, to: :queued)
+  @jobs.allow_attempts(slot, @settings.max_attempts)
   true
 }
 
@@ -585,7 +492,7 @@ pub fn Ring.first_set_aside(self) -> Handle? {
     }
   }
 
-  @handle_of(try @first_in(:set_aside))
+  @handle_of(try @jobs.first_at(:set_aside))
 }
 
 // The job that was set aside after this one. For the latest job to leave the list, it answers as if
@@ -601,13 +508,13 @@ pub fn Ring.next_set_aside(self, job: Handle) -> Handle? {
 
   previous: Slot? = if (try @state(job)) == :set_aside {
     job.slot
-  } else if @latest_gap?.job == job {
-    @latest_gap?.previous
+  } else if @jobs.latest_gap?.id == job.id {
+    @jobs.latest_gap?.previous
   } else {
     none
   }
 
-  if previous is some(slot) { @handle_of(try @chains.next(slot)) } else { @first_set_aside() }
+  if previous is some(slot) { @handle_of(try @jobs.chains.next(slot)) } else { @first_set_aside() }
 }
 
 // Moves the oldest job to the head if enough finished space is pinned, and returns it. You never
@@ -638,12 +545,12 @@ pub fn Ring.state(self, job: Handle) -> State? {
   claim (result is some(:waiting | :in_progress | :set_aside)) == @holds(job)
   claim if job.ring_id != @ring_id {
     result is none
-  } else if job.id < @next_id {
+  } else if job.id < @jobs.next_id {
     result is not none
   }
 
-  if @slot_of(job) is some(slot) { return @jobs[slot].stage.state }
-  if job.ring_id == @ring_id and job.id < @next_id { :acknowledged } else { none }
+  if @slot_of(job) is some(slot) { return state_at(@jobs.records[slot].stage) }
+  if job.ring_id == @ring_id and job.id < @jobs.next_id { :acknowledged } else { none }
 }
 
 // When a delayed job may join the line. It's none for any other job.
@@ -651,39 +558,39 @@ pub fn Ring.start_time(self, job: Handle) -> MonotonicTime? {
   claim (result is not none) == (@record(job).stage is :scheduled | :passed_over)
 
   slot = try @slot_of(job)
-  if @jobs[slot].stage.is_delayed { @starts.time(slot) } else { none }
+  if @jobs.records[slot].stage.is_delayed { @jobs.starts.time(slot) } else { none }
 }
 
 // How many of the waiting jobs are delayed.
 pub fn Ring.delayed_count(self) -> Int {
-  claim result == @jobs.count(job => job.stage.is_delayed)
+  claim result == @jobs.records.count(job => job.stage.is_delayed)
 
-  @size_of(:scheduled) + @size_of(:passed_over)
+  @jobs.size_of(:scheduled) + @jobs.size_of(:passed_over)
 }
 
 // How many of the jobs that the ring has accepted are in this state.
 pub fn Ring.count(self, state: State) -> Int {
-  spec held = @jobs.count(job => job.stage != :vacant)
+  spec held = @jobs.records.count(job => job.stage != :vacant)
 
   claim never panics
   claim result
     == if state == :acknowledged {
-      @next_id - held
+      @jobs.next_id - held
     } else {
-      @jobs.count(job => job.stage.state == state)
+      @jobs.records.count(job => state_at(job.stage) == state)
     }
 
   match state {
-    :waiting => @size_of(:queued) + @size_of(:overdue) + @delayed_count()
-    :in_progress => @size_of(:in_progress)
-    :acknowledged => @next_id - (@settings.max_jobs - @size_of(:vacant))
-    :set_aside => @size_of(:set_aside)
+    :waiting => @jobs.size_of(:queued) + @jobs.size_of(:overdue) + @delayed_count()
+    :in_progress => @jobs.size_of(:in_progress)
+    :acknowledged => @jobs.next_id - (@settings.max_jobs - @jobs.size_of(:vacant))
+    :set_aside => @jobs.size_of(:set_aside)
   }
 }
 
 // The total size of the jobs that the ring holds.
 pub fn Ring.used_bytes(self) -> Int {
-  claim result == range_list(0, @jobs.size).sum(slot => @payloads.contents(slot).size)
+  claim result == range_list(0, @jobs.records.size).sum(slot => @payloads.contents(slot).size)
 
   @payloads.used
 }
@@ -702,7 +609,7 @@ pub fn Ring.relocated_bytes(self) -> Int { @payloads.moved_bytes }
 // Stores a new job, which is delayed if it has a start time.
 inline fn Ring.accept(edit self, payload: [u8], start: MonotonicTime?) -> Handle fails Refusal {
   if payload.size > @settings.max_job_size { fail :too_large }
-  slot = @first_in(:vacant) else fail :too_many_jobs
+  slot = @jobs.first_at(:vacant) else fail :too_many_jobs
   if payload.size > @payloads.room() {
     // Going by the pinned bytes would be wrong here, since tidying the ring leaves fewer of them.
     unused = @settings.capacity - @used_bytes()
@@ -710,9 +617,8 @@ inline fn Ring.accept(edit self, payload: [u8], start: MonotonicTime?) -> Handle
     @payloads.make_room(payload.size)
   }
 
-  @jobs[slot] = Job { id: @next_id, stage: :vacant, attempts_left: @settings.max_attempts }
-  @next_id += 1
-  if start is some(time) { @delay(slot, :scheduled, time) } else { @send_to_back(slot, :queued) }
+  @jobs.move(slot, from: :vacant, to: if start is some(time) { :scheduled(time) } else { :queued })
+  @jobs.allow_attempts(slot, @settings.max_attempts)
   @payloads.add(slot, payload)
   @handle_of(slot)
 }
@@ -723,16 +629,16 @@ fn Ring.is_worth_moving_for(self, bytes: Int) -> Bool {
   bytes >= max(threshold, 1)
 }
 
-// When a job that's rejected may start again, if the ring has a back-off.
-fn Ring.backed_off_start(self, slot: Slot) -> MonotonicTime? {
-  proved require slot < @jobs.size
+// A job that's rejected waits for its pause if the ring has a back-off, and is otherwise queued.
+fn Ring.destination_after_rejection(self, slot: Slot) -> Destination {
+  proved require slot < @jobs.records.size
 
-  back_off = try @settings.back_off
-  job = @jobs[slot]
+  back_off = @settings.back_off else return :queued
+  job = @jobs.records[slot]
 
   // Unlike `job.attempts`, this starts again when the job is revived.
   attempt = Int(@settings.max_attempts) - job.attempts_left
-  job.delivered_at + back_off.pause_after(attempt)
+  :scheduled(job.delivered_at + back_off.pause_after(attempt))
 }
 
 // No pause can be doubled more than 60 times before it's the longest, however many attempts there
@@ -754,7 +660,7 @@ fn BackOff.pause_after(self, attempt: Int) -> Duration {
 
 // Returns the job's slot if the ring still holds the job.
 fn Ring.slot_of(self, handle: Handle) -> Slot? {
-  job = try @jobs.get(handle.slot)
+  job = try @jobs.records.get(handle.slot)
   is_held = handle.ring_id == @ring_id and job.id == handle.id and job.stage != :vacant
   if is_held { handle.slot } else { none }
 }
@@ -762,202 +668,27 @@ fn Ring.slot_of(self, handle: Handle) -> Slot? {
 // Returns the job's slot if the job is still in progress under this delivery.
 fn Ring.slot_leased_by(self, delivery: Delivery) -> Slot? {
   slot = try @slot_of(delivery.job)
-  is_leased = @jobs[slot].stage == :in_progress and @deadlines.serial(slot) == delivery.serial
+  is_leased =
+    @jobs.records[slot].stage == :in_progress and @jobs.deadlines.serial(slot) == delivery.serial
   if is_leased { slot } else { none }
 }
 
 fn Ring.handle_of(self, slot: Slot) -> Handle {
-  proved require slot < @jobs.size
+  proved require slot < @jobs.records.size
 
-  Handle { ring_id: @ring_id, slot, id: @jobs[slot].id }
+  Handle { ring_id: @ring_id, slot, id: @jobs.records[slot].id }
 }
 
 // The job that's to be delivered next.
 fn Ring.first_in_line(self) -> Slot? {
-  claim if result is some(slot) { slot < @jobs.size and @is_in_line(@handle_of(slot)) }
+  claim if result is some(slot) { slot < @jobs.records.size and @is_in_line(@handle_of(slot)) }
   claim every other: Handle {
     if @is_in_line(other) {
       result is some(slot) and (other == @handle_of(slot) or @is_ahead(@handle_of(slot), other))
     }
   }
 
-  @first_in(:overdue) else @queue.first()
-}
-
-fn Ring.first_in(self, stage: Stage) -> Slot? { @chains.first(Int(stage)) }
-
-fn Ring.size_of(self, stage: Stage) -> Int { @stage_sizes[Int(stage)] }
-
-// Starts a job's next attempt.
-fn Ring.lease(edit self, slot: Slot, now: MonotonicTime) {
-  proved require slot < @jobs.size, @jobs[slot].stage is :queued | :overdue
-  claim @moves_only(slot, old self) and @deadlines.timer(slot)?.time == now + @settings.timeout
-  claim @deadlines.serial(slot) == old @deadlines.added
-  claim every other, job in @jobs {
-    if other != slot and job.stage == :in_progress {
-      @deadlines.serial(Slot(other)) < @deadlines.serial(slot)
-    }
-  }
-
-  spec before = (old @jobs)[slot]
-  claim @jobs[slot] == Job {
-    ..before,
-    stage: :in_progress,
-    attempts: before.attempts + 1,
-    attempts_left: u32(before.attempts_left - 1),
-    delivered_at: now,
-  }
-
-  if @deadlines.added == u64(Int.max_value()) { panic("2^63 jobs have been delivered") }
-  if @jobs[slot].stage == :overdue { @chains.remove(slot) } else { @queue.remove(slot) }
-  @jobs[slot].reassign(:in_progress, edit @stage_sizes)
-  @jobs[slot].attempts += 1
-  @jobs[slot].attempts_left -= 1
-  @jobs[slot].delivered_at = now
-  @deadlines.add(slot, now + @settings.timeout)
-}
-
-// Takes back the jobs whose deadlines have come, earliest first.
-fn Ring.take_back_timed_out(edit self, now: MonotonicTime) {
-  claim @has_timed_out_some(old self, now)
-  claim every slot in 0..@jobs.size { not @deadlines.is_due(slot, now) }
-
-  while @deadlines.first_due(now) is some(slot) {
-    decreases @size_of(:in_progress)
-    invariant @has_timed_out_some(old self, now)
-
-    @take_back(slot, :overdue)
-  }
-}
-
-// Lets the jobs whose start times have come join the line, earliest first.
-fn Ring.release_delayed(edit self, now: MonotonicTime) {
-  claim @has_released_some(old self, now)
-  claim every slot in 0..@jobs.size { not @starts.is_due(slot, now) }
-
-  while @starts.first_due(now) is some(slot) {
-    decreases @size_of(:scheduled) + @size_of(:passed_over)
-    invariant @has_released_some(old self, now)
-
-    if @jobs[slot].stage == :passed_over { @put_back(slot) } else { @send_to_back(slot, :queued) }
-  }
-}
-
-// Returns a job that was passed over to its place.
-fn Ring.put_back(edit self, slot: Slot) {
-  proved require slot < @jobs.size, @jobs[slot].stage == :passed_over
-  claim @moves_only(slot, old self) and @jobs[slot] == Job { ..(old @jobs)[slot], stage: :queued }
-  claim @queue.place(slot) == (old @queue).place(slot)
-
-  @starts.remove(slot)
-  @jobs[slot].reassign(:queued, edit @stage_sizes)
-  @queue.return_to_place(slot)
-}
-
-// Ends a delivery that its worker rejected.
-fn Ring.retry(edit self, slot: Slot, start: MonotonicTime?) {
-  proved require slot < @jobs.size, @jobs[slot].stage == :in_progress
-  claim @moves_only(slot, old self) and @has_rejected(@handle_of(slot), old self, start)
-
-  if start is some(time) and @jobs[slot].attempts_left > 0 {
-    @delay(slot, :scheduled, time)
-  } else {
-    @take_back(slot, :queued)
-  }
-}
-
-// Ends a delivery that failed.
-fn Ring.take_back(edit self, slot: Slot, retry_in: Stage) {
-  proved require slot < @jobs.size,
-    @jobs[slot].stage == :in_progress,
-    retry_in is :queued | :overdue
-
-  @send_to_back(slot, if @jobs[slot].attempts_left == 0 { :set_aside } else { retry_in })
-}
-
-inline fn Ring.send_to_back(edit self, slot: Slot, stage: Stage) {
-  proved require slot < @jobs.size,
-    @is_arriving(slot) or @jobs[slot].stage is :scheduled | :in_progress | :set_aside
-  proved require @latest_gap?.previous != slot
-  proved require stage == :set_aside
-    or (stage is :queued | :overdue and @jobs[slot].attempts_left > 0)
-
-  claim @moves_only(slot, old self) and @jobs[slot] == Job { ..(old @jobs)[slot], stage }
-  claim every other, job in @jobs {
-    if other != slot and job.stage == stage and stage.is_chain { @chains.is_before(other, slot) }
-  }
-
-  claim if stage == :queued { @has_the_last_place(slot) }
-
-  leave(@jobs[slot].stage, slot, edit @chains, edit @queue, edit @deadlines, edit @starts)
-  @jobs[slot].reassign(stage, edit @stage_sizes)
-  if stage == :queued { @queue.push_back(slot) } else { @chains.push_back(Int(stage), slot) }
-}
-
-// Keeps a job from being delivered until its start time.
-fn Ring.delay(edit self, slot: Slot, stage: Stage, start: MonotonicTime) {
-  proved require slot < @jobs.size, @jobs[slot].attempts_left > 0
-  proved require if stage == :passed_over {
-    @jobs[slot].stage == :queued and @has_a_delay_to_spare()
-  } else {
-    stage == :scheduled and (@is_arriving(slot) or @jobs[slot].stage == :in_progress)
-  }
-
-  claim @moves_only(slot, old self) and @jobs[slot] == Job { ..(old @jobs)[slot], stage }
-  claim @starts.timer(slot)?.time == start and @queue.place(slot) == (old @queue).place(slot)
-  claim every other, job in @jobs {
-    if other != slot and job.stage == :scheduled {
-      @starts.serial(Slot(other)) < @starts.serial(slot)
-    }
-  }
-
-  leave(@jobs[slot].stage, slot, edit @chains, edit @queue, edit @deadlines, edit @starts)
-  @jobs[slot].reassign(stage, edit @stage_sizes)
-  @starts.add(slot, start)
-}
-
-// Takes a slot out of the stage that it's at. The caller puts it in another.
-inline fn leave(
-  stage: Stage,
-  slot: Slot,
-  edit chains: Chains,
-  edit queue: Queue,
-  edit deadlines: Timers,
-  edit starts: Timers,
-) {
-  proved require match stage {
-    :queued => queue.has(slot)
-    :in_progress => deadlines.has(slot)
-    :scheduled | :passed_over => starts.has(slot)
-    :vacant | :overdue | :set_aside => chains.chain_of(slot) != no_chain
-  }
-
-  claim chains.differs_only_at(old chains, slot)
-    and queue.differs_only_at(old queue, slot)
-    and deadlines.differs_only_at(old deadlines, slot)
-    and starts.differs_only_at(old starts, slot)
-  claim deadlines.added == old deadlines.added and starts.added == old starts.added
-  claim queue.added == old queue.added and queue.place(slot) == (old queue).place(slot)
-  claim chains.chain_of(slot) == if stage.is_chain { no_chain } else { (old chains).chain_of(slot) }
-  claim queue.has(slot) == (stage != :queued and (old queue).has(slot))
-  claim deadlines.has(slot) == (stage != :in_progress and (old deadlines).has(slot))
-  claim starts.has(slot) == (not stage.is_delayed and (old starts).has(slot))
-
-  match stage {
-    :queued => queue.remove(slot)
-    :in_progress => deadlines.remove(slot)
-    :scheduled | :passed_over => starts.remove(slot)
-    :vacant | :overdue | :set_aside => chains.remove(slot)
-  }
-}
-
-// Counts a job as part of another stage. The caller moves its slot there.
-fn Job.reassign(edit self, stage: Stage, edit stage_sizes: [Int; stage_count]) {
-  proved require every size in stage_sizes { 0 <= size <= max_slots }
-
-  stage_sizes[Int(@stage)] -= 1
-  stage_sizes[Int(stage)] += 1
-  @stage = stage
+  @jobs.first_at(:overdue) else @jobs.queue.first()
 }
 
 // The claims above are written in terms of these definitions, which are never compiled.
@@ -965,7 +696,7 @@ fn Job.reassign(edit self, stage: Stage, edit stage_sizes: [Int; stage_count]) {
 pub spec fn Ring.id(self) -> Identity { @ring_id }
 
 // How many jobs the ring has accepted.
-pub spec fn Ring.accepted(self) -> Int { @next_id }
+pub spec fn Ring.accepted(self) -> Int { @jobs.next_id }
 
 // How many attempts a job has used, and how many it has left.
 pub spec fn Ring.attempts(self, job: Handle) -> (Int, Int) {
@@ -1013,11 +744,11 @@ spec fn Ring.holds(self, job: Handle) -> Bool { @payload(job) is not none }
 
 // A job's stage and attempts. If the ring doesn't hold the job, its stage is `:vacant`.
 spec fn Ring.record(self, job: Handle) -> Job {
-  if @slot_of(job) is some(slot) { @jobs[slot] } else { Job { id: job.id, stage: :vacant } }
+  if @slot_of(job) is some(slot) { @jobs.records[slot] } else { Job { id: job.id, stage: :vacant } }
 }
 
 spec fn Ring.deadline(self, job: Handle) -> MonotonicTime? {
-  @deadlines.timer(try @slot_of(job))?.time
+  @jobs.deadlines.timer(try @slot_of(job))?.time
 }
 
 // A job's deadline or its start time, whichever it has, unless that's a deadline that never comes.
@@ -1026,16 +757,9 @@ spec fn Ring.due_time(self, job: Handle) -> MonotonicTime? {
   @deadline(job) else @start_time(job)
 }
 
-// Of two jobs at one stage, or two with places in the queue, the one with the lower rank is nearer
-// the front. If they're in progress or delayed, that's only so if they have the same time.
+// Orders the jobs at one stage, as the table does.
 spec fn Ring.rank(self, job: Handle) -> Int {
-  match @record(job).stage {
-    :vacant => 0
-    :in_progress => @deadlines.serial(job.slot)
-    :scheduled => @starts.serial(job.slot)
-    :queued | :passed_over => @queue.place(job.slot)
-    :overdue | :set_aside => @chains.rank(job.slot)
-  }
+  if @slot_of(job) is some(slot) { @jobs.rank(slot) } else { 0 }
 }
 
 // Whether a delivery's job is still in progress under it.
@@ -1044,9 +768,7 @@ spec fn Ring.is_current(self, delivery: Delivery) -> Bool {
 }
 
 // Whether the ring has given out a delivery's serial number. It may be over by now.
-spec fn Ring.has_made(self, delivery: Delivery) -> Bool { delivery.serial < @deadlines.added }
-
-spec fn Stage.has_a_place(self) -> Bool { self is :queued | :passed_over }
+spec fn Ring.has_made(self, delivery: Delivery) -> Bool { delivery.serial < @jobs.deadlines.added }
 
 spec fn Ring.is_last_in(self, stage: Stage, job: Handle) -> Bool {
   @record(job).stage == stage and every other: Handle {
@@ -1061,8 +783,8 @@ spec fn Ring.is_last_in(self, stage: Stage, job: Handle) -> Bool {
 pub spec fn Ring.is_listed_after(self, later: Handle, job: Handle) -> Bool {
   if @state(later) != :set_aside or @state(job) is none { return false }
   if @state(job) == :set_aside { return @rank(job) < @rank(later) }
-  if @latest_gap is some(gap) and gap.job == job and gap.previous is some(previous) {
-    @chains.rank(previous) < @rank(later)
+  if @jobs.latest_gap is some(gap) and gap.id == job.id and gap.previous is some(previous) {
+    @jobs.chains.rank(previous) < @rank(later)
   } else {
     true
   }
@@ -1127,8 +849,8 @@ pub spec fn Ring.is_ahead(self, a: Handle, b: Handle) -> Bool {
   match (@record(a).stage, @record(b).stage) {
     (:overdue, :overdue) => @rank(a) < @rank(b)
     (:queued | :passed_over, :queued | :passed_over) => @rank(a) < @rank(b)
-    (:in_progress, :in_progress) => @deadlines.is_before(a.slot, b.slot)
-    (:scheduled, :scheduled) => @starts.is_before(a.slot, b.slot)
+    (:in_progress, :in_progress) => @jobs.deadlines.is_before(a.slot, b.slot)
+    (:scheduled, :scheduled) => @jobs.starts.is_before(a.slot, b.slot)
     (:overdue, :in_progress) => true
     (:overdue | :in_progress, :queued | :passed_over | :scheduled) => true
     (:queued | :passed_over, :scheduled) => true
@@ -1155,100 +877,6 @@ spec fn Ring.is_due(self, job: Handle, now: MonotonicTime) -> Bool {
 
 spec fn Ring.is_ready(self, job: Handle, now: MonotonicTime) -> Bool {
   @is_in_line(job) or (@is_due(job, now) and @record(job).attempts_left > 0)
-}
-
-spec fn Job.after_failure(self, retry_in: Stage) -> Job {
-  Job { ..self, stage: if @attempts_left > 0 { retry_in } else { :set_aside } }
-}
-
-// The private methods' claims are about slots, and use these. They keep each proof short, which
-// matters because a program that imports the package repeats some of them.
-
-// Whether a job that was just pushed or handed back can be delayed within the bound on
-// `starts.added`.
-spec fn Ring.has_a_delay_to_spare(self) -> Bool {
-  @starts.added + @size_of(:in_progress) < @next_id + @deadlines.added
-}
-
-// Whether a slot has a job that was just accepted, and that has no stage yet.
-spec fn Ring.is_arriving(self, slot: Slot) -> Bool {
-  require slot < @jobs.size
-
-  @jobs[slot].stage == :vacant
-    and @jobs[slot].id < @next_id
-    and @jobs.size - @size_of(:vacant) < @next_id
-    and @has_a_delay_to_spare()
-    and @queue.added + @size_of(:scheduled) + @size_of(:in_progress) + @size_of(:set_aside)
-      < @next_id + @deadlines.added
-    and every job in @jobs { job.stage == :vacant or job.id != @jobs[slot].id }
-}
-
-spec fn Ring.has_the_last_place(self, slot: Int) -> Bool {
-  every other, job in @jobs {
-    if other != slot and job.stage.has_a_place() { @queue.place(other) < @queue.place(slot) }
-  }
-}
-
-spec fn Ring.differs_only_in_stages_from(self, before: Ring) -> Bool {
-  @ring_id == before.ring_id
-    and @next_id == before.next_id
-    and @latest_gap == before.latest_gap
-    and @deadlines.added >= before.deadlines.added
-    and identical(@settings, before.settings)
-    and identical(@payloads, before.payloads)
-}
-
-spec fn Ring.keeps_slot(self, slot: Int, before: Ring) -> Bool {
-  @jobs.get(slot) == before.jobs.get(slot)
-    and @chains.rank(slot) == before.chains.rank(slot)
-    and @queue.place(slot) == before.queue.place(slot)
-    and @deadlines.timer(slot) == before.deadlines.timer(slot)
-    and @starts.timer(slot) == before.starts.timer(slot)
-}
-
-spec fn Ring.moves_only(self, slot: Int, before: Ring) -> Bool {
-  @differs_only_in_stages_from(before)
-    and every other in 0..@jobs.size { other == slot or @keeps_slot(other, before) }
-}
-
-// Whether all that has changed is that some jobs that were due have timed out. They've gone behind
-// those that already had, and stayed in order.
-spec fn Ring.has_timed_out_some(self, before: Ring, now: MonotonicTime) -> Bool {
-  @differs_only_in_stages_from(before)
-    and every slot, job in @jobs {
-      @keeps_slot(slot, before)
-        or (before.deadlines.is_due(slot, now) and job == before.jobs[slot].after_failure(:overdue))
-    }
-    and every a in 0..@jobs.size {
-      every b in 0..@jobs.size {
-        if before.jobs[b].stage == :in_progress
-            and @jobs[b].stage == :overdue
-            and (before.jobs[a].stage == :overdue or before.deadlines.is_before(a, b)) {
-          @jobs[a].stage == :set_aside or @chains.is_before(a, b)
-        }
-      }
-    }
-}
-
-// The same, for delayed jobs that have joined the line.
-spec fn Ring.has_released_some(self, before: Ring, now: MonotonicTime) -> Bool {
-  @differs_only_in_stages_from(before)
-    and every slot, job in @jobs {
-      @keeps_slot(slot, before)
-        or (before.starts.is_due(slot, now)
-          and job == Job { ..before.jobs[slot], stage: :queued }
-          and (before.jobs[slot].stage == :scheduled
-            or @queue.place(slot) == before.queue.place(slot)))
-    }
-    and every a in 0..@jobs.size {
-      every b in 0..@jobs.size {
-        if before.jobs[b].stage == :scheduled
-            and @jobs[b].stage == :queued
-            and (before.jobs[a].stage.has_a_place() or before.starts.is_before(a, b)) {
-          @jobs[a].stage.has_a_place() and @queue.place(a) < @queue.place(b)
-        }
-      }
-    }
 }
 
 // The job that's first in line after an expiry was ahead of every other that was ready.
