@@ -12,72 +12,7 @@ import ./byte_ring { ByteRing }
 import ./chains { Slot, max_slots }
 import ./job_table { Destination, Job, JobTable, Stage }
 
-pub type Attempts = u32 where it >= 1
-
-// How long a rejected job is delayed, from the time of that delivery. The pause after its first
-// attempt is doubled for each further one, up to the longest.
-pub data BackOff { first_pause: Duration, longest_pause: Duration }
-  where 0s < first_pause <= longest_pause
-
-pub data Settings {
-  // How many bytes of jobs the ring can hold. Jobs have no headers or padding.
-  capacity: Size,
-  max_jobs: Size,
-  max_job_size: Size,
-  // How long a worker has to acknowledge a job.
-  timeout: Duration,
-  // A job is set aside once this many of its deliveries have timed out or been rejected.
-  max_attempts: Attempts,
-  // How many bytes have to be unused before a push may move old jobs, and how many have to be
-  // pinned before `relocate` does. None means an eighth of the capacity. With 0, every byte can be
-  // used, but a full ring copies much more.
-  relocation_threshold: Size? = none,
-  // Rings ignore each other's handles with or without this, since each draws 128 random bits. Those
-  // that are given different numbers do so even if they draw the same bits, as in a generated test.
-  ring_id: u32? = none,
-  // With none, a rejected job goes straight to the back of the line.
-  back_off: BackOff? = none,
-} where max_job_size <= capacity and max_jobs <= max_slots and timeout > 0s
-
-// Tells a ring from every other, including one that was made from the same settings.
-pub type Identity { given: u32, drawn: (u64, u64) }
-Identity is Equal
-
-// Refers to one job for good. A slot is reused, but an id never is. Ids count up from 0.
-pub type Handle { ring_id: Identity, slot: Slot, pub readonly id: Int }
-Handle is Equal
-
-pub type State = waiting | in_progress | acknowledged | set_aside
-
-// One offer of a job to a worker. A job's first is attempt 1. If it's handed back, the next has the
-// same attempt number.
-pub type Delivery {
-  pub readonly job: Handle,
-  pub readonly attempt: Int,
-  // The serial number of its deadline's timer, which tells it from the ring's other deliveries.
-  serial: u64,
-}
-
-Delivery is Equal
-
-pub type Refusal = too_large | too_many_jobs | no_room
-
-Refusal is Shown {
-  fn text(self) -> Text {
-    match self {
-      :too_large => "the job is larger than the ring's max_job_size"
-      :too_many_jobs => "the ring already holds max_jobs jobs"
-      :no_room => "the ring has no room for the job"
-    }
-  }
-}
-
-table state_at(stage: Stage) -> State {
-  :queued or :overdue or :scheduled or :passed_over => :waiting
-  :in_progress => :in_progress
-  :vacant      => :acknowledged
-  :set_aside   => :set_aside
-}
+part ring/types, ring/reading
 
 // A deadline that's later than this never comes. Deadlines stop at the latest possible time, so a
 // job that's delivered then would otherwise be due at once.
@@ -537,57 +472,6 @@ pub fn Ring.relocate(edit self) -> Handle? {
   @handle_of(slot)
 }
 
-// Borrows a job's bytes, or returns none if it has been acknowledged.
-pub fn Ring.payload(self, job: Handle) -> [u8]? { @payloads.get(try @slot_of(job)) }
-
-// Returns none if the handle is from another ring.
-pub fn Ring.state(self, job: Handle) -> State? {
-  claim (result is some(:waiting | :in_progress | :set_aside)) == @holds(job)
-  claim if job.ring_id != @ring_id {
-    result is none
-  } else if job.id < @jobs.next_id {
-    result is not none
-  }
-
-  if @slot_of(job) is some(slot) { return state_at(@jobs.records[slot].stage) }
-  if job.ring_id == @ring_id and job.id < @jobs.next_id { :acknowledged } else { none }
-}
-
-// When a delayed job may join the line. It's none for any other job.
-pub fn Ring.start_time(self, job: Handle) -> MonotonicTime? {
-  claim (result is not none) == (@record(job).stage is :scheduled | :passed_over)
-
-  slot = try @slot_of(job)
-  if @jobs.records[slot].stage.is_delayed { @jobs.starts.time(slot) } else { none }
-}
-
-// How many of the waiting jobs are delayed.
-pub fn Ring.delayed_count(self) -> Int {
-  claim result == @jobs.records.count(job => job.stage.is_delayed)
-
-  @jobs.size_of(:scheduled) + @jobs.size_of(:passed_over)
-}
-
-// How many of the jobs that the ring has accepted are in this state.
-pub fn Ring.count(self, state: State) -> Int {
-  spec held = @jobs.records.count(job => job.stage != :vacant)
-
-  claim never panics
-  claim result
-    == if state == :acknowledged {
-      @jobs.next_id - held
-    } else {
-      @jobs.records.count(job => state_at(job.stage) == state)
-    }
-
-  match state {
-    :waiting => @jobs.size_of(:queued) + @jobs.size_of(:overdue) + @delayed_count()
-    :in_progress => @jobs.size_of(:in_progress)
-    :acknowledged => @jobs.next_id - (@settings.max_jobs - @jobs.size_of(:vacant))
-    :set_aside => @jobs.size_of(:set_aside)
-  }
-}
-
 // The total size of the jobs that the ring holds.
 pub fn Ring.used_bytes(self) -> Int {
   claim result == range_list(0, @jobs.records.size).sum(slot => @payloads.contents(slot).size)
@@ -658,25 +542,12 @@ fn BackOff.pause_after(self, attempt: Int) -> Duration {
   pause
 }
 
-// Returns the job's slot if the ring still holds the job.
-fn Ring.slot_of(self, handle: Handle) -> Slot? {
-  job = try @jobs.records.get(handle.slot)
-  is_held = handle.ring_id == @ring_id and job.id == handle.id and job.stage != :vacant
-  if is_held { handle.slot } else { none }
-}
-
 // Returns the job's slot if the job is still in progress under this delivery.
 fn Ring.slot_leased_by(self, delivery: Delivery) -> Slot? {
   slot = try @slot_of(delivery.job)
   is_leased =
     @jobs.records[slot].stage == :in_progress and @jobs.deadlines.serial(slot) == delivery.serial
   if is_leased { slot } else { none }
-}
-
-fn Ring.handle_of(self, slot: Slot) -> Handle {
-  proved require slot < @jobs.records.size
-
-  Handle { ring_id: @ring_id, slot, id: @jobs.records[slot].id }
 }
 
 // The job that's to be delivered next.
