@@ -1,7 +1,10 @@
 // A queue of variable-length jobs in a fixed ring of bytes, which workers acknowledge in any order.
 //
-// Each job has a slot for as long as the ring holds it. The slot's place in line is the job's
-// turn, and the ByteRing knows where the slot's bytes are. Neither depends on the other.
+// Each job has a slot for as long as the ring holds it. The JobTable knows the slot's stage and its
+// turn, and the ByteRing knows where its bytes are. Neither depends on the other.
+//
+// This file has the Ring and the rules that all of its calls keep. The calls are in ring/, by
+// subject, and each is followed by the spec functions that only its subject needs.
 
 pub module
 
@@ -21,25 +24,11 @@ pub unique type Ring {
   jobs: JobTable,
   payloads: ByteRing,
 }
-  claim if @settings.ring_id is some(id) { @ring_id.given == id }
-  claim @jobs.records.size == @settings.max_jobs
-    and @payloads.capacity == @settings.capacity
-    and @payloads.slot_count() == @settings.max_jobs
-    and @payloads.max_payload_size() == @settings.max_job_size
-  // Only a job takes up bytes, and one that's waiting has an attempt left.
-  claim every slot, job in @jobs.records {
-    if job.stage == :vacant { @payloads.contents(slot).size == 0 }
-  }
-  claim every job in @jobs.records {
-    if state_at(job.stage) == :waiting { job.attempts_left > 0 }
-  }
-  // A job in progress has used an attempt, which `hand_back` can return.
-  claim every job in @jobs.records {
-    in_use = if job.stage == :in_progress { 1 } else { 0 }
-    job.attempts >= in_use and job.attempts_left + in_use <= @settings.max_attempts
-  }
+  // The rules that users rely on come first. Each call has more, of its own.
+  //
   // Only a push uses up an id, so no id is given out twice.
-  claim every pub method except [push, push_at] { @jobs.next_id == old @jobs.next_id }
+  claim every pub method except [push, push_at] { @accepted() == old @accepted() }
+  // A ring keeps its id and its settings.
   claim every pub method {
     @ring_id == old @ring_id and identical(@settings, old @settings)
   }
@@ -105,12 +94,31 @@ pub unique type Ring {
       }
     }
   }
+  // Only a push or an acknowledgment changes how many bytes are used.
   claim every pub method except [push, push_at, acknowledge] { @used_bytes() == old @used_bytes() }
   // Only a push can take away the room for a job.
   claim every pub method except [push, push_at] {
     every size: Size {
       if (old self).has_room_for(size) { @has_room_for(size) }
     }
+  }
+  // The rest is bookkeeping, which ties the fields together.
+  claim if @settings.ring_id is some(id) { @ring_id.given == id }
+  claim @jobs.records.size == @settings.max_jobs
+    and @payloads.capacity == @settings.capacity
+    and @payloads.slot_count() == @settings.max_jobs
+    and @payloads.max_payload_size() == @settings.max_job_size
+  // Only a job takes up bytes, and one that's waiting has an attempt left.
+  claim every slot, job in @jobs.records {
+    if job.stage == :vacant { @payloads.contents(slot).size == 0 }
+  }
+  claim every job in @jobs.records {
+    if state_at(job.stage) == :waiting { job.attempts_left > 0 }
+  }
+  // A job in progress has used an attempt, which `hand_back` can return.
+  claim every job in @jobs.records {
+    in_use = if job.stage == :in_progress { 1 } else { 0 }
+    job.attempts >= in_use and job.attempts_left + in_use <= @settings.max_attempts
   }
 
 // Allocates all the memory that the ring will ever use: capacity + max_job_size bytes, and 152 more
@@ -132,7 +140,7 @@ pub fn Ring.new(settings: Settings) -> Ring uses Random {
   }
 }
 
-// The claims above are written in terms of these definitions, which are never compiled.
+// Claims throughout the module are written in terms of these definitions, which are never compiled.
 
 pub spec fn Ring.id(self) -> Identity { @ring_id }
 
@@ -168,7 +176,7 @@ spec fn Ring.is_current(self, delivery: Delivery) -> Bool {
 // Whether the ring has given out a delivery's serial number. It may be over by now.
 spec fn Ring.has_made(self, delivery: Delivery) -> Bool { delivery.serial < @jobs.deadlines.added }
 
-spec fn Ring.is_last_in(self, stage: Stage, job: Handle) -> Bool {
+spec fn Ring.is_last_at(self, stage: Stage, job: Handle) -> Bool {
   @record(job).stage == stage and every other: Handle {
     its_stage = @record(other).stage
     if other != job and (its_stage == stage or (its_stage.has_a_place() and stage.has_a_place())) {

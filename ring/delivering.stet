@@ -25,7 +25,7 @@ pub fn Ring.deliver(edit self, now: MonotonicTime) -> Delivery? {
         delivered_at: now,
       }
       and @deadline(job) == now + @settings.timeout
-      and @is_last_in(:in_progress, job)
+      and @is_last_at(:in_progress, job)
       and serial == @rank(job)
   }
 

@@ -12,7 +12,7 @@ pub fn Ring.push(edit self, payload: [u8]) -> Handle fails Refusal {
   claim if succeeds {
     @state(result) == :waiting
       and @payload(result) == some(payload)
-      and @is_last_in(:queued, result)
+      and @is_last_at(:queued, result)
       and @record(result).attempts == 0
       and @record(result).attempts_left == @settings.max_attempts
       and result.ring_id == @ring_id
@@ -49,7 +49,7 @@ pub fn Ring.push_at(edit self, payload: [u8], start: MonotonicTime) -> Handle fa
     @state(result) == :waiting
       and @payload(result) == some(payload)
       and @start_time(result) == start
-      and @is_last_in(:scheduled, result)
+      and @is_last_at(:scheduled, result)
       and @record(result).attempts == 0
       and @record(result).attempts_left == @settings.max_attempts
       and @used_bytes() == old @used_bytes() + payload.size

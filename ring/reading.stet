@@ -53,10 +53,11 @@ pub fn Ring.count(self, state: State) -> Int {
 }
 
 table state_at(stage: Stage) -> State {
-  :queued or :overdue or :scheduled or :passed_over => :waiting
-  :in_progress => :in_progress
-  :vacant      => :acknowledged
-  :set_aside   => :set_aside
+  :vacant                    => :acknowledged
+  :queued or :overdue        => :waiting
+  :scheduled or :passed_over => :waiting
+  :in_progress               => :in_progress
+  :set_aside                 => :set_aside
 }
 
 // Returns the job's slot if the ring still holds the job.

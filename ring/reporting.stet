@@ -33,7 +33,7 @@ pub fn Ring.reject(edit self, delivery: Delivery) -> Bool {
   claim if result { @has_rejected(job, old self, @settings.end_of_pause(before)) }
   claim every other: Handle { other == job or @leaves_alone(other, old self) }
 
-  slot = @slot_leased_by(delivery) else return false
+  slot = @slot_if_current(delivery) else return false
   @jobs.retry_or_set_aside(slot, @destination_after_rejection(slot))
   true
 }
@@ -47,7 +47,7 @@ pub fn Ring.reject_until(edit self, delivery: Delivery, start: MonotonicTime) ->
   claim if result { @has_rejected(job, old self, start) }
   claim every other: Handle { other == job or @leaves_alone(other, old self) }
 
-  slot = @slot_leased_by(delivery) else return false
+  slot = @slot_if_current(delivery) else return false
   @jobs.retry_or_set_aside(slot, :scheduled(start))
   true
 }
@@ -57,7 +57,7 @@ pub fn Ring.reject_until(edit self, delivery: Delivery, start: MonotonicTime) ->
 spec fn Ring.has_rejected(self, job: Handle, before: Ring, start: MonotonicTime?) -> Bool {
   was = before.record(job)
   @record(job) == was.after_failure(if start is none { :queued } else { :scheduled })
-    and @is_last_in(@record(job).stage, job)
+    and @is_last_at(@record(job).stage, job)
     and @start_time(job) == if was.attempts_left > 0 { start } else { none }
 }
 
@@ -113,7 +113,7 @@ pub fn Ring.hand_back(edit self, delivery: Delivery) -> Bool {
   claim if result { @has_handed_back(job, old self, :queued) }
   claim every other: Handle { other == job or @leaves_alone(other, old self) }
 
-  slot = @slot_leased_by(delivery) else return false
+  slot = @slot_if_current(delivery) else return false
   @jobs.move(slot, from: :in_progress, to: :queued)
   @jobs.refund_attempt(slot)
   true
@@ -132,7 +132,7 @@ pub fn Ring.hand_back_until(edit self, delivery: Delivery, start: MonotonicTime)
 
   claim every other: Handle { other == job or @leaves_alone(other, old self) }
 
-  slot = @slot_leased_by(delivery) else return false
+  slot = @slot_if_current(delivery) else return false
   @jobs.move(slot, from: :in_progress, to: :passed_over(start))
   @jobs.refund_attempt(slot)
   true
@@ -141,7 +141,7 @@ pub fn Ring.hand_back_until(edit self, delivery: Delivery, start: MonotonicTime)
 // Whether a job has its latest attempt again, and was the last to arrive at this stage.
 spec fn Ring.has_handed_back(self, job: Handle, before: Ring, stage: Stage) -> Bool {
   was = before.record(job)
-  @is_last_in(stage, job)
+  @is_last_at(stage, job)
     and @record(job)
       == Job { ..was, stage, attempts: was.attempts - 1, attempts_left: u32(was.attempts_left + 1) }
 }
@@ -161,15 +161,15 @@ pub fn Ring.extend(edit self, delivery: Delivery, deadline: MonotonicTime) -> Bo
   claim @record(job) == before and @rank(job) == (old self).rank(job)
   claim every other: Handle { other == job or @leaves_alone(other, old self) }
 
-  slot = @slot_leased_by(delivery) else return false
+  slot = @slot_if_current(delivery) else return false
   @jobs.postpone_deadline(slot, deadline)
   true
 }
 
 // Returns the job's slot if the job is still in progress under this delivery.
-fn Ring.slot_leased_by(self, delivery: Delivery) -> Slot? {
+fn Ring.slot_if_current(self, delivery: Delivery) -> Slot? {
   slot = try @slot_of(delivery.job)
-  is_leased =
+  is_current =
     @jobs.records[slot].stage == :in_progress and @jobs.deadlines.serial(slot) == delivery.serial
-  if is_leased { slot } else { none }
+  if is_current { slot } else { none }
 }

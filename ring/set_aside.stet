@@ -55,7 +55,7 @@ pub fn Ring.revive(edit self, job: Handle) -> Bool {
   claim result or identical(self, old self)
   claim if result {
     @record(job) == Job { ..before, stage: :queued, attempts_left: @settings.max_attempts }
-      and @is_last_in(:queued, job)
+      and @is_last_at(:queued, job)
       and @has_left_a_gap(job, old self)
   }
 
