@@ -4,35 +4,11 @@ part of jobring
 // Copies a job into the ring, at the back of the line. If it needs space that old jobs have pinned,
 // and enough is unused, they're moved first, oldest first and no more of them than it takes.
 pub fn Ring.push(edit self, payload: [u8]) -> Handle fails Refusal {
-  claim if fails { identical(self, old self) }
   claim if succeeds {
-    result.id == old @jobs.next_id and @jobs.next_id == result.id + 1
+    @has_accepted(result, payload, old self) and @is_last_at(:queued, result)
   }
 
-  claim if succeeds {
-    @state(result) == :waiting
-      and @payload(result) == some(payload)
-      and @is_last_at(:queued, result)
-      and @record(result).attempts == 0
-      and @record(result).attempts_left == @settings.max_attempts
-      and result.ring_id == @ring_id
-      and @used_bytes() == old @used_bytes() + payload.size
-  }
-
-  // However many jobs it moves, it leaves them as they were, and adds just the one.
-  claim every other: Handle {
-    if (old self).state(other) is not none {
-      @leaves_alone(other, old self)
-    } else {
-      not @holds(other) or (succeeds and other == result)
-    }
-  }
-
-  claim succeeds == (old self).accepts(payload.size)
-  claim (fails :too_large) == (payload.size > @settings.max_job_size)
-  claim if fails :too_many_jobs { @is_full_of_jobs() }
-  claim if fails :no_room { not @has_room_for(payload.size) }
-  claim if succeeds { @has_moved_only_for(payload.size, old self) }
+  claim if fails refusal { @has_refused(refusal, payload.size, old self) }
 
   @accept(payload, none)
 }
@@ -40,34 +16,12 @@ pub fn Ring.push(edit self, payload: [u8]) -> Handle fails Refusal {
 // Pushes a job that's delayed until `deliver` or `expire` is next told `start` or a later time.
 // Only then does it join the back of the line.
 pub fn Ring.push_at(edit self, payload: [u8], start: MonotonicTime) -> Handle fails Refusal {
-  claim if fails { identical(self, old self) }
   claim if succeeds {
-    result.id == old @jobs.next_id and @jobs.next_id == result.id + 1
+    @has_accepted(result, payload, old self) and @is_last_at(:scheduled, result)
   }
 
-  claim if succeeds {
-    @state(result) == :waiting
-      and @payload(result) == some(payload)
-      and @start_time(result) == start
-      and @is_last_at(:scheduled, result)
-      and @record(result).attempts == 0
-      and @record(result).attempts_left == @settings.max_attempts
-      and @used_bytes() == old @used_bytes() + payload.size
-  }
-
-  claim every other: Handle {
-    if (old self).state(other) is not none {
-      @leaves_alone(other, old self)
-    } else {
-      not @holds(other) or (succeeds and other == result)
-    }
-  }
-
-  claim succeeds == (old self).accepts(payload.size)
-  claim (fails :too_large) == (payload.size > @settings.max_job_size)
-  claim if fails :too_many_jobs { @is_full_of_jobs() }
-  claim if fails :no_room { not @has_room_for(payload.size) }
-  claim if succeeds { @has_moved_only_for(payload.size, old self) }
+  claim if succeeds { @start_time(result) == start }
+  claim if fails refusal { @has_refused(refusal, payload.size, old self) }
 
   @accept(payload, start)
 }
@@ -87,6 +41,37 @@ inline fn Ring.accept(edit self, payload: [u8], start: MonotonicTime?) -> Handle
   @jobs.allow_attempts(slot, @settings.max_attempts)
   @payloads.add(slot, payload)
   @handle_of(slot)
+}
+
+// Whether the ring had room for this job, and has added just that one. However many others it
+// moved, it has left them as they were.
+spec fn Ring.has_accepted(self, job: Handle, payload: [u8], before: Ring) -> Bool {
+  before.accepts(payload.size)
+    and job.ring_id == @ring_id
+    and job.id == before.accepted()
+    and @accepted() == job.id + 1
+    and @state(job) == :waiting
+    and @payload(job) == some(payload)
+    and @record(job).attempts == 0
+    and @record(job).attempts_left == @settings.max_attempts
+    and @used_bytes() == before.used_bytes() + payload.size
+    and @has_moved_only_for(payload.size, before)
+    and every other: Handle {
+      if before.state(other) is not none {
+        @leaves_alone(other, before)
+      } else {
+        other == job or not @holds(other)
+      }
+    }
+}
+
+// Whether nothing has changed, and the refusal names a limit that a job of this size meets.
+spec fn Ring.has_refused(self, refusal: Refusal, size: Int, before: Ring) -> Bool {
+  identical(self, before) and match refusal {
+    :too_large => size > @settings.max_job_size
+    :too_many_jobs => size <= @settings.max_job_size and @is_full_of_jobs()
+    :no_room => size <= @settings.max_job_size and not @has_room_for(size)
+  }
 }
 
 spec fn Ring.accepts(self, size: Int) -> Bool {
