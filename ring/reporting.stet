@@ -28,10 +28,8 @@ pub fn Ring.reject(edit self, delivery: Delivery) -> Bool {
   spec job = delivery.job
   spec before = (old self).record(job)
 
-  claim result == (old self).is_current(delivery)
-  claim result or identical(self, old self)
+  claim @has_taken_report(delivery, result, old self)
   claim if result { @has_rejected(job, old self, @settings.end_of_pause(before)) }
-  claim every other: Handle { other == job or @leaves_alone(other, old self) }
 
   slot = @slot_if_current(delivery) else return false
   @jobs.retry_or_set_aside(slot, @destination_after_rejection(slot))
@@ -42,14 +40,28 @@ pub fn Ring.reject(edit self, delivery: Delivery) -> Bool {
 pub fn Ring.reject_until(edit self, delivery: Delivery, start: MonotonicTime) -> Bool {
   spec job = delivery.job
 
-  claim result == (old self).is_current(delivery)
-  claim result or identical(self, old self)
+  claim @has_taken_report(delivery, result, old self)
   claim if result { @has_rejected(job, old self, start) }
-  claim every other: Handle { other == job or @leaves_alone(other, old self) }
 
   slot = @slot_if_current(delivery) else return false
   @jobs.retry_or_set_aside(slot, :scheduled(start))
   true
+}
+
+// Returns the job's slot if the job is still in progress under this delivery.
+fn Ring.slot_if_current(self, delivery: Delivery) -> Slot? {
+  slot = try @slot_of(delivery.job)
+  is_current =
+    @jobs.records[slot].stage == :in_progress and @jobs.deadlines.serial(slot) == delivery.serial
+  if is_current { slot } else { none }
+}
+
+// Whether a report on a delivery counted just if that was current. If it did, every other job is as
+// it was, and if it didn't, nothing has changed.
+spec fn Ring.has_taken_report(self, delivery: Delivery, has_counted: Bool, before: Ring) -> Bool {
+  has_counted == before.is_current(delivery)
+    and (has_counted or identical(self, before))
+    and every other: Handle { other == delivery.job or @leaves_alone(other, before) }
 }
 
 // Whether a job's delivery has failed, and it's now set aside, delayed until `start`, or else in
@@ -108,10 +120,8 @@ spec fn BackOff.pause(self, attempt: Int) -> Duration {
 pub fn Ring.hand_back(edit self, delivery: Delivery) -> Bool {
   spec job = delivery.job
 
-  claim result == (old self).is_current(delivery)
-  claim result or identical(self, old self)
+  claim @has_taken_report(delivery, result, old self)
   claim if result { @has_handed_back(job, old self, :queued) }
-  claim every other: Handle { other == job or @leaves_alone(other, old self) }
 
   slot = @slot_if_current(delivery) else return false
   @jobs.move(slot, from: :in_progress, to: :queued)
@@ -124,13 +134,10 @@ pub fn Ring.hand_back(edit self, delivery: Delivery) -> Bool {
 pub fn Ring.hand_back_until(edit self, delivery: Delivery, start: MonotonicTime) -> Bool {
   spec job = delivery.job
 
-  claim result == (old self).is_current(delivery)
-  claim result or identical(self, old self)
+  claim @has_taken_report(delivery, result, old self)
   claim if result {
     @has_handed_back(job, old self, :passed_over) and @start_time(job) == start
   }
-
-  claim every other: Handle { other == job or @leaves_alone(other, old self) }
 
   slot = @slot_if_current(delivery) else return false
   @jobs.move(slot, from: :in_progress, to: :passed_over(start))
@@ -152,24 +159,14 @@ pub fn Ring.extend(edit self, delivery: Delivery, deadline: MonotonicTime) -> Bo
   spec job = delivery.job
   spec before = (old self).record(job)
 
-  claim result == (old self).is_current(delivery)
-  claim result or identical(self, old self)
+  claim @has_taken_report(delivery, result, old self)
   claim if result {
     (old self).deadline(job) is some(was) and @deadline(job) == max(was, deadline)
   }
 
   claim @record(job) == before and @rank(job) == (old self).rank(job)
-  claim every other: Handle { other == job or @leaves_alone(other, old self) }
 
   slot = @slot_if_current(delivery) else return false
   @jobs.postpone_deadline(slot, deadline)
   true
-}
-
-// Returns the job's slot if the job is still in progress under this delivery.
-fn Ring.slot_if_current(self, delivery: Delivery) -> Slot? {
-  slot = try @slot_of(delivery.job)
-  is_current =
-    @jobs.records[slot].stage == :in_progress and @jobs.deadlines.serial(slot) == delivery.serial
-  if is_current { slot } else { none }
 }
