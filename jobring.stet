@@ -72,11 +72,11 @@ pub unique type Ring {
   }
   // No deadline is ever shortened.
   claim every pub method {
-    every job: Handle {
-      if (old self).deadline(job) is some(before)
-          and @deadline(job) is some(after)
-          and @record(job).attempts == (old self).record(job).attempts {
-        before <= after
+    every delivery: Delivery {
+      if (old self).is_current(delivery) and @is_current(delivery) {
+        (old self).deadline(delivery.job) is some(before)
+          and @deadline(delivery.job) is some(after)
+          and before <= after
       }
     }
   }
