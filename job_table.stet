@@ -156,40 +156,99 @@ pub fn JobTable.size_of(self, stage: Stage) -> Int { @sizes[Int(stage)] }
 // The first slot at a stage that's a chain.
 pub fn JobTable.first_at(self, stage: Stage) -> Slot? { @chains.first(Int(stage)) }
 
+// Puts a new job in a vacant slot.
+pub inline fn JobTable.add(edit self, slot: Slot, to: Destination, attempts_left: u32) {
+  proved require slot < @records.size,
+    @records[slot].stage == :vacant,
+    to is :queued | :scheduled(_)
+  claim @has_moved(slot, to, old self)
+  claim @records[slot] == Job { id: old @next_id, stage: to.stage(), attempts_left }
+
+  @move(slot, from: :vacant, to)
+  @records[slot].attempts_left = attempts_left
+}
+
+// Starts the next attempt of a job that's in line.
+pub fn JobTable.start_attempt(edit self, slot: Slot, now: MonotonicTime, deadline: MonotonicTime) {
+  proved require slot < @records.size, @records[slot].stage is :queued | :overdue
+  proved require @records[slot].attempts_left > 0
+  spec was = (old @records)[slot]
+
+  claim @has_moved(slot, :in_progress(deadline), old self)
+  claim @records[slot] == Job {
+    ..was,
+    stage: :in_progress,
+    attempts: was.attempts + 1,
+    attempts_left: u32(was.attempts_left - 1),
+    delivered_at: now,
+  }
+
+  @move(slot, from: @records[slot].stage, to: :in_progress(deadline))
+  @records[slot].attempts += 1
+  @records[slot].attempts_left -= 1
+  @records[slot].delivered_at = now
+}
+
+// Ends an attempt that failed. The job goes to `retry_at`, or is set aside if that was its last.
+pub fn JobTable.fail_attempt(edit self, slot: Slot, retry_at: Destination) {
+  proved require slot < @records.size, @records[slot].stage == :in_progress
+  proved require retry_at is :queued | :overdue | :scheduled(_)
+
+  to: Destination = if @records[slot].attempts_left > 0 { retry_at } else { :set_aside }
+  @move(slot, from: :in_progress, to)
+}
+
+// Ends an attempt so that it doesn't count.
+pub inline fn JobTable.undo_attempt(edit self, slot: Slot, to: Destination) {
+  proved require slot < @records.size, @records[slot].stage == :in_progress
+  proved require @records[slot].attempts > 0, @records[slot].attempts_left < u32.max_value()
+  proved require to is :queued | :passed_over(_)
+  spec was = (old @records)[slot]
+
+  claim @has_moved(slot, to, old self)
+  claim @records[slot] == Job {
+    ..was,
+    stage: to.stage(),
+    attempts: was.attempts - 1,
+    attempts_left: u32(was.attempts_left + 1),
+  }
+
+  @move(slot, from: :in_progress, to)
+  @records[slot].attempts -= 1
+  @records[slot].attempts_left += 1
+}
+
+pub inline fn JobTable.revive(edit self, slot: Slot, attempts_left: u32) {
+  proved require slot < @records.size, @records[slot].stage == :set_aside
+  claim @has_moved(slot, :queued, old self)
+  claim @records[slot] == Job { ..(old @records)[slot], stage: :queued, attempts_left }
+
+  @move(slot, from: :set_aside, to: :queued)
+  @records[slot].attempts_left = attempts_left
+}
+
+pub inline fn JobTable.remove(edit self, slot: Slot) {
+  proved require slot < @records.size, @records[slot].stage != :vacant
+
+  @move(slot, from: @records[slot].stage, to: :vacant)
+}
+
+pub fn JobTable.postpone_deadline(edit self, slot: Slot, deadline: MonotonicTime) {
+  proved require slot < @records.size, @records[slot].stage == :in_progress
+
+  @deadlines.postpone(slot, deadline)
+}
+
 // Takes a slot from the stage that it's at to the back of another. One that was passed over returns
 // to its place instead. A slot that was vacant gets a new job, which has no attempts yet.
 //
 // This is inline so that each caller is left with just the arms that it needs.
-pub inline fn JobTable.move(edit self, slot: Slot, from: Stage, to: Destination) {
+inline fn JobTable.move(edit self, slot: Slot, from: Stage, to: Destination) {
   proved require slot < @records.size, @records[slot].stage == from, may_move(from, to.stage())
-  spec was = (old @records)[slot]
-
-  claim @changes_only(slot, old self)
-  claim @records[slot]
-    == if from == :vacant {
-      Job { id: old @next_id, stage: to.stage() }
-    } else {
-      Job { ..was, stage: to.stage() }
-    }
-
-  claim @next_id == old @next_id + if from == :vacant { 1 } else { 0 }
-  claim @latest_gap
-    == if from == :set_aside {
-      some(Gap { id: was.id, previous: (old @chains).previous(slot) })
-    } else {
-      old @latest_gap
-    }
-
-  claim match to {
-    :in_progress(time) => @deadlines.timer(slot) == Timer { time, serial: old @deadlines.added }
-    :scheduled(start) | :passed_over(start) => @starts.timer(slot)?.time == start
-    else => true
-  }
-
-  claim if from == :passed_over {
-    @queue.place(slot) == (old @queue).place(slot)
-  } else {
-    to == :vacant or @is_last(slot)
+  claim @has_moved(slot, to, old self)
+  claim @records[slot] == Job { ..(old @records)[slot], stage: to.stage() } or from == :vacant
+  claim if from == :vacant {
+    @records[slot] == Job { id: old @next_id, stage: to.stage() }
   }
 
   match from {
@@ -231,41 +290,33 @@ pub inline fn JobTable.move(edit self, slot: Slot, from: Stage, to: Destination)
   }
 }
 
-// Ends a delivery that failed. The job goes to `retry_at`, unless that was its last attempt.
-pub fn JobTable.retry_or_set_aside(edit self, slot: Slot, retry_at: Destination) {
-  proved require slot < @records.size, @records[slot].stage == :in_progress
-  proved require retry_at is :queued | :overdue | :scheduled(_)
+// Whether one slot has gone to `to`, as `move` describes, and the others are as they were. This
+// leaves the slot's record to the caller's own claim.
+spec fn JobTable.has_moved(self, slot: Slot, to: Destination, before: JobTable) -> Bool {
+  require slot < before.records.size
 
-  to: Destination = if @records[slot].attempts_left > 0 { retry_at } else { :set_aside }
-  @move(slot, from: :in_progress, to)
-}
+  was = before.records[slot]
+  gap: Gap? = if was.stage == :set_aside {
+    Gap { id: was.id, previous: before.chains.previous(slot) }
+  } else {
+    before.latest_gap
+  }
 
-pub fn JobTable.postpone_deadline(edit self, slot: Slot, deadline: MonotonicTime) {
-  proved require slot < @records.size, @records[slot].stage == :in_progress
+  has_its_timer = match to {
+    :in_progress(time) => @deadlines.timer(slot) == Timer { time, serial: before.deadlines.added }
+    :scheduled(start) | :passed_over(start) => @starts.timer(slot)?.time == start
+    else => true
+  }
 
-  @deadlines.postpone(slot, deadline)
-}
-
-pub fn JobTable.allow_attempts(edit self, slot: Slot, count: u32) {
-  proved require slot < @records.size
-
-  @records[slot].attempts_left = count
-}
-
-pub fn JobTable.use_attempt(edit self, slot: Slot, now: MonotonicTime) {
-  proved require slot < @records.size, @records[slot].attempts_left > 0
-
-  @records[slot].attempts += 1
-  @records[slot].attempts_left -= 1
-  @records[slot].delivered_at = now
-}
-
-pub fn JobTable.refund_attempt(edit self, slot: Slot) {
-  proved require slot < @records.size
-  proved require @records[slot].attempts > 0, @records[slot].attempts_left < u32.max_value()
-
-  @records[slot].attempts -= 1
-  @records[slot].attempts_left += 1
+  @changes_only(slot, before)
+    and @next_id == before.next_id + (if was.stage == :vacant { 1 } else { 0 })
+    and @latest_gap == gap
+    and has_its_timer
+    and if was.stage == :passed_over {
+      @queue.place(slot) == before.queue.place(slot)
+    } else {
+      to == :vacant or @is_last(slot)
+    }
 }
 
 // Of two jobs at one stage, or two with places in the queue, the one with the lower rank is nearer
@@ -317,7 +368,7 @@ pub fn JobTable.time_out(edit self, now: MonotonicTime) {
     decreases @size_of(:in_progress)
     invariant @has_timed_out_some(old self, now)
 
-    @retry_or_set_aside(slot, :overdue)
+    @fail_attempt(slot, :overdue)
   }
 }
 

@@ -2,30 +2,33 @@ import ./tests/helpers { at }
 
 test "a slot gets a new job each time that it stops being vacant, and is reused first" {
   var jobs = JobTable.new(3)
-  jobs.move(0, from: jobs.records[0].stage, to: :queued)
-  jobs.move(1, from: jobs.records[1].stage, to: :scheduled(at(5)))
-  jobs.move(0, from: jobs.records[0].stage, to: :vacant)
+  jobs.add(0, :queued, attempts_left: 5)
+  jobs.add(1, :scheduled(at(5)), attempts_left: 5)
+  jobs.start_attempt(0, now: at(0), deadline: at(30))
+  jobs.remove(0)
   expect jobs.first_at(:vacant) == 0
 
-  jobs.move(0, from: jobs.records[0].stage, to: :queued)
-  expect jobs.records[..2] == [Job { id: 2, stage: :queued }, Job { id: 1, stage: :scheduled }]
+  jobs.add(0, :queued, attempts_left: 3)
+  expect jobs.records[0] == Job { id: 2, stage: :queued, attempts_left: 3 }
+  expect jobs.records[1] == Job { id: 1, stage: :scheduled, attempts_left: 5 }
   expect Stage.all.map(stage => jobs.size_of(stage)) == [1, 1, 0, 1, 0, 0, 0]
 }
 
 test "a job that was passed over returns to its place, and a scheduled one goes to the back" {
   var jobs = JobTable.new(2)
-  jobs.move(0, from: jobs.records[0].stage, to: :queued)
-  jobs.move(0, from: jobs.records[0].stage, to: :in_progress(at(30)))
+  jobs.add(0, :queued, attempts_left: 5)
+  jobs.start_attempt(0, now: at(0), deadline: at(30))
   is_passed_over = each(true, false)
-  jobs.move(
-    0,
-    from: jobs.records[0].stage,
-    to: if is_passed_over { :passed_over(at(5)) } else { :scheduled(at(5)) },
-  )
+  if is_passed_over {
+    jobs.undo_attempt(0, :passed_over(at(5)))
+  } else {
+    jobs.fail_attempt(0, :scheduled(at(5)))
+  }
+
   expect jobs.queue.first() is none and jobs.starts.first_time() == at(5)
 
-  jobs.move(1, from: jobs.records[1].stage, to: :queued)
-  jobs.move(0, from: jobs.records[0].stage, to: :queued)
+  jobs.add(1, :queued, attempts_left: 5)
+  jobs.release_delayed(at(5))
   expect jobs.queue.first() == if is_passed_over { 0 } else { 1 }
   expect jobs.starts.first() is none and jobs.deadlines.first() is none
 }
@@ -33,12 +36,12 @@ test "a job that was passed over returns to its place, and a scheduled one goes 
 test "a job leaves a gap among those that are set aside, wherever it goes" {
   var jobs = JobTable.new(2)
   for slot in [Slot(1), Slot(0)] {
-    jobs.move(slot, from: jobs.records[slot].stage, to: :queued)
-    jobs.move(slot, from: jobs.records[slot].stage, to: :in_progress(at(30)))
-    jobs.move(slot, from: jobs.records[slot].stage, to: :set_aside)
+    jobs.add(slot, :queued, attempts_left: 1)
+    jobs.start_attempt(slot, now: at(0), deadline: at(30))
   }
 
+  jobs.time_out(at(30))
   expect jobs.latest_gap is none
-  jobs.move(0, from: jobs.records[0].stage, to: each(Destination.queued, Destination.vacant))
+  if each(false, true) { jobs.revive(0, attempts_left: 1) } else { jobs.remove(0) }
   expect jobs.latest_gap == Gap { id: 1, previous: 1 }
 }

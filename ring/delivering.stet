@@ -47,8 +47,7 @@ pub fn Ring.deliver(edit self, now: MonotonicTime) -> Delivery? {
   @expire(now)
   slot = try @first_in_line()
   proof was_ahead(at_first, self, @handle_of(slot), now)
-  @jobs.move(slot, from: @jobs.records[slot].stage, to: :in_progress(now + @settings.timeout))
-  @jobs.use_attempt(slot, now)
+  @jobs.start_attempt(slot, now, deadline: now + @settings.timeout)
   Delivery {
     job: @handle_of(slot),
     attempt: @jobs.records[slot].attempts,

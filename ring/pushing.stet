@@ -37,9 +37,9 @@ inline fn Ring.accept(edit self, payload: [u8], start: MonotonicTime?) -> Handle
     @payloads.make_room(payload.size)
   }
 
-  @jobs.move(slot, from: :vacant, to: if start is some(time) { :scheduled(time) } else { :queued })
-  @jobs.allow_attempts(slot, @settings.max_attempts)
   @payloads.add(slot, payload)
+  to: Destination = if start is some(time) { :scheduled(time) } else { :queued }
+  @jobs.add(slot, to, @settings.max_attempts)
   @handle_of(slot)
 }
 

@@ -17,7 +17,7 @@ pub fn Ring.acknowledge(edit self, job: Handle) -> Bool {
 
   slot = @slot_of(job) else return false
   @payloads.remove(slot)
-  @jobs.move(slot, from: @jobs.records[slot].stage, to: :vacant)
+  @jobs.remove(slot)
   true
 }
 
@@ -32,7 +32,7 @@ pub fn Ring.reject(edit self, delivery: Delivery) -> Bool {
   claim if result { @has_rejected(job, old self, @settings.end_of_pause(before)) }
 
   slot = @slot_if_current(delivery) else return false
-  @jobs.retry_or_set_aside(slot, @destination_after_rejection(slot))
+  @jobs.fail_attempt(slot, retry_at: @destination_after_rejection(slot))
   true
 }
 
@@ -44,7 +44,7 @@ pub fn Ring.reject_until(edit self, delivery: Delivery, start: MonotonicTime) ->
   claim if result { @has_rejected(job, old self, start) }
 
   slot = @slot_if_current(delivery) else return false
-  @jobs.retry_or_set_aside(slot, :scheduled(start))
+  @jobs.fail_attempt(slot, retry_at: :scheduled(start))
   true
 }
 
@@ -124,8 +124,7 @@ pub fn Ring.hand_back(edit self, delivery: Delivery) -> Bool {
   claim if result { @has_handed_back(job, old self, :queued) }
 
   slot = @slot_if_current(delivery) else return false
-  @jobs.move(slot, from: :in_progress, to: :queued)
-  @jobs.refund_attempt(slot)
+  @jobs.undo_attempt(slot, to: :queued)
   true
 }
 
@@ -140,8 +139,7 @@ pub fn Ring.hand_back_until(edit self, delivery: Delivery, start: MonotonicTime)
   }
 
   slot = @slot_if_current(delivery) else return false
-  @jobs.move(slot, from: :in_progress, to: :passed_over(start))
-  @jobs.refund_attempt(slot)
+  @jobs.undo_attempt(slot, to: :passed_over(start))
   true
 }
 

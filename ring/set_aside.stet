@@ -63,8 +63,7 @@ pub fn Ring.revive(edit self, job: Handle) -> Bool {
 
   slot = @slot_of(job) else return false
   if @jobs.records[slot].stage != :set_aside { return false }
-  @jobs.move(slot, from: :set_aside, to: :queued)
-  @jobs.allow_attempts(slot, @settings.max_attempts)
+  @jobs.revive(slot, @settings.max_attempts)
   true
 }
 
