@@ -161,8 +161,10 @@ pub inline fn JobTable.add(edit self, slot: Slot, to: Destination, attempts_left
   proved require slot < @records.size,
     @records[slot].stage == :vacant,
     to is :queued | :scheduled(_)
+  spec job = Job { id: old @next_id, stage: to.stage(), attempts_left }
+
   claim @has_moved(slot, to, old self)
-  claim @records[slot] == Job { id: old @next_id, stage: to.stage(), attempts_left }
+  claim @records == (old @records).with_item_at(slot, job)
 
   @move(slot, from: :vacant, to)
   @records[slot].attempts_left = attempts_left
@@ -173,15 +175,16 @@ pub fn JobTable.start_attempt(edit self, slot: Slot, now: MonotonicTime, deadlin
   proved require slot < @records.size, @records[slot].stage is :queued | :overdue
   proved require @records[slot].attempts_left > 0
   spec was = (old @records)[slot]
-
-  claim @has_moved(slot, :in_progress(deadline), old self)
-  claim @records[slot] == Job {
+  spec job = Job {
     ..was,
     stage: :in_progress,
     attempts: was.attempts + 1,
     attempts_left: u32(was.attempts_left - 1),
     delivered_at: now,
   }
+
+  claim @has_moved(slot, :in_progress(deadline), old self)
+  claim @records == (old @records).with_item_at(slot, job)
 
   @move(slot, from: @records[slot].stage, to: :in_progress(deadline))
   @records[slot].attempts += 1
@@ -204,14 +207,15 @@ pub inline fn JobTable.undo_attempt(edit self, slot: Slot, to: Destination) {
   proved require @records[slot].attempts > 0, @records[slot].attempts_left < u32.max_value()
   proved require to is :queued | :passed_over(_)
   spec was = (old @records)[slot]
-
-  claim @has_moved(slot, to, old self)
-  claim @records[slot] == Job {
+  spec job = Job {
     ..was,
     stage: to.stage(),
     attempts: was.attempts - 1,
     attempts_left: u32(was.attempts_left + 1),
   }
+
+  claim @has_moved(slot, to, old self)
+  claim @records == (old @records).with_item_at(slot, job)
 
   @move(slot, from: :in_progress, to)
   @records[slot].attempts -= 1
@@ -220,8 +224,10 @@ pub inline fn JobTable.undo_attempt(edit self, slot: Slot, to: Destination) {
 
 pub inline fn JobTable.revive(edit self, slot: Slot, attempts_left: u32) {
   proved require slot < @records.size, @records[slot].stage == :set_aside
+  spec job = Job { ..(old @records)[slot], stage: :queued, attempts_left }
+
   claim @has_moved(slot, :queued, old self)
-  claim @records[slot] == Job { ..(old @records)[slot], stage: :queued, attempts_left }
+  claim @records == (old @records).with_item_at(slot, job)
 
   @move(slot, from: :set_aside, to: :queued)
   @records[slot].attempts_left = attempts_left
@@ -245,11 +251,14 @@ pub fn JobTable.postpone_deadline(edit self, slot: Slot, deadline: MonotonicTime
 // This is inline so that each caller is left with just the arms that it needs.
 inline fn JobTable.move(edit self, slot: Slot, from: Stage, to: Destination) {
   proved require slot < @records.size, @records[slot].stage == from, may_move(from, to.stage())
-  claim @has_moved(slot, to, old self)
-  claim @records[slot] == Job { ..(old @records)[slot], stage: to.stage() } or from == :vacant
-  claim if from == :vacant {
-    @records[slot] == Job { id: old @next_id, stage: to.stage() }
+  spec job = if from == :vacant {
+    Job { id: old @next_id, stage: to.stage() }
+  } else {
+    Job { ..(old @records)[slot], stage: to.stage() }
   }
+
+  claim @has_moved(slot, to, old self)
+  claim @records == (old @records).with_item_at(slot, job)
 
   match from {
     :vacant | :overdue => @chains.remove(slot)
@@ -290,8 +299,9 @@ inline fn JobTable.move(edit self, slot: Slot, from: Stage, to: Destination) {
   }
 }
 
-// Whether one slot has gone to `to`, as `move` describes, and the others are as they were. This
-// leaves the slot's record to the caller's own claim.
+// Whether one slot has gone to `to`, as `move` describes, and the others are as they were. Its
+// record has a separate claim, since that's all that an importer's first release has to prove
+// again.
 spec fn JobTable.has_moved(self, slot: Slot, to: Destination, before: JobTable) -> Bool {
   require slot < before.records.size
 
@@ -361,11 +371,13 @@ pub spec fn JobTable.changes_only(self, slot: Int, before: JobTable) -> Bool {
 
 // Ends the deliveries whose deadlines have come, earliest first.
 pub fn JobTable.time_out(edit self, now: MonotonicTime) {
+  claim @has_only_changed_stages(old self)
   claim @has_timed_out_some(old self, now)
   claim every slot in 0..@records.size { not @deadlines.is_due(slot, now) }
 
   while @deadlines.first_due(now) is some(slot) {
     decreases @size_of(:in_progress)
+    invariant @has_only_changed_stages(old self)
     invariant @has_timed_out_some(old self, now)
 
     @fail_attempt(slot, :overdue)
@@ -398,11 +410,13 @@ pub spec fn JobTable.has_timed_out_some(self, before: JobTable, now: MonotonicTi
 
 // Lets the jobs whose start times have come join the line, earliest first.
 pub fn JobTable.release_delayed(edit self, now: MonotonicTime) {
+  claim @has_only_changed_stages(old self)
   claim @has_released_some(old self, now)
   claim every slot in 0..@records.size { not @starts.is_due(slot, now) }
 
   while @starts.first_due(now) is some(slot) {
     decreases @size_of(:scheduled) + @size_of(:passed_over)
+    invariant @has_only_changed_stages(old self)
     invariant @has_released_some(old self, now)
 
     @move(slot, from: @records[slot].stage, to: :queued)
@@ -436,4 +450,15 @@ spec fn JobTable.has_the_jobs_of(self, before: JobTable) -> Bool {
     and @next_id == before.next_id
     and @latest_gap == before.latest_gap
     and @deadlines.added == before.deadlines.added
+}
+
+// Whether each record is as it was, or has timed out or joined the line. The loops' other claims
+// say this too, but an importer's first release needs no more, and this is much quicker to prove.
+spec fn JobTable.has_only_changed_stages(self, before: JobTable) -> Bool {
+  @records.size == before.records.size and every slot, job in @records {
+    was = before.records[slot]
+    job == was
+      or (was.stage == :in_progress and job == was.after_failure(:overdue))
+      or (was.stage.is_delayed and job == Job { ..was, stage: :queued })
+  }
 }
