@@ -2,6 +2,7 @@
 // stage. It knows nothing of handles, settings or bytes.
 //
 // `move` is the only way for a job to change stages, and `may_move` lists the ways that it can.
+import hint
 import ./chains { Chains, Slot, max_slots, no_chain }
 import ./queue { Queue }
 import ./timers { Timer, Timers }
@@ -171,7 +172,12 @@ pub inline fn JobTable.add(edit self, slot: Slot, to: Destination, attempts_left
 }
 
 // Starts the next attempt of a job that's in line.
-pub fn JobTable.start_attempt(edit self, slot: Slot, now: MonotonicTime, deadline: MonotonicTime) {
+pub inline fn JobTable.start_attempt(
+  edit self,
+  slot: Slot,
+  now: MonotonicTime,
+  deadline: MonotonicTime,
+) {
   proved require slot < @records.size, @records[slot].stage is :queued | :overdue
   proved require @records[slot].attempts_left > 0
   spec was = (old @records)[slot]
@@ -193,12 +199,15 @@ pub fn JobTable.start_attempt(edit self, slot: Slot, now: MonotonicTime, deadlin
 }
 
 // Ends an attempt that failed. The job goes to `retry_at`, or is set aside if that was its last.
-pub fn JobTable.fail_attempt(edit self, slot: Slot, retry_at: Destination) {
+pub inline fn JobTable.fail_attempt(edit self, slot: Slot, retry_at: Destination) {
   proved require slot < @records.size, @records[slot].stage == :in_progress
   proved require retry_at is :queued | :overdue | :scheduled(_)
 
-  to: Destination = if @records[slot].attempts_left > 0 { retry_at } else { :set_aside }
-  @move(slot, from: :in_progress, to)
+  if @records[slot].attempts_left > 0 {
+    @move(slot, from: :in_progress, to: retry_at)
+  } else {
+    @move(slot, from: :in_progress, to: :set_aside)
+  }
 }
 
 // Ends an attempt so that it doesn't count.
@@ -248,7 +257,8 @@ pub fn JobTable.postpone_deadline(edit self, slot: Slot, deadline: MonotonicTime
 // Takes a slot from the stage that it's at to the back of another. One that was passed over returns
 // to its place instead. A slot that was vacant gets a new job, which has no attempts yet.
 //
-// This is inline so that each caller is left with just the arms that it needs.
+// This is inline, as its callers are, so that a call which names its stages is left with just the
+// code for those. That's why it's told `from`, and why some callers have a call in each branch.
 inline fn JobTable.move(edit self, slot: Slot, from: Stage, to: Destination) {
   proved require slot < @records.size, @records[slot].stage == from, may_move(from, to.stage())
   spec job = if from == :vacant {
@@ -380,8 +390,17 @@ pub fn JobTable.time_out(edit self, now: MonotonicTime) {
     invariant @has_only_changed_stages(old self)
     invariant @has_timed_out_some(old self, now)
 
-    @fail_attempt(slot, :overdue)
+    @time_out_one(slot)
   }
+}
+
+// Every delivery runs the loop above, which rarely has anything to do. With its body out of line,
+// it's small enough to be inlined.
+fn JobTable.time_out_one(edit self, slot: Slot) {
+  proved require slot < @records.size, @records[slot].stage == :in_progress
+
+  hint.no_inline()
+  @fail_attempt(slot, :overdue)
 }
 
 pub spec fn Job.after_failure(self, retry_at: Stage) -> Job {
@@ -414,12 +433,17 @@ pub fn JobTable.release_delayed(edit self, now: MonotonicTime) {
   claim @has_released_some(old self, now)
   claim every slot in 0..@records.size { not @starts.is_due(slot, now) }
 
+  hint.no_inline()  // This keeps `expire` small enough to be inlined.
   while @starts.first_due(now) is some(slot) {
     decreases @size_of(:scheduled) + @size_of(:passed_over)
     invariant @has_only_changed_stages(old self)
     invariant @has_released_some(old self, now)
 
-    @move(slot, from: @records[slot].stage, to: :queued)
+    if @records[slot].stage == :passed_over {
+      @move(slot, from: :passed_over, to: :queued)
+    } else {
+      @move(slot, from: :scheduled, to: :queued)
+    }
   }
 }
 
