@@ -12,6 +12,10 @@ pub type Slot = u32
 const max_chains = 8
 pub const max_slots = (1 << 32) - max_chains
 
+// With these ranges, finding a chain's own link needs no check at run time.
+pub type SlotCount = Int where 0 <= it <= max_slots
+type Chain = Int where 0 <= it < max_chains
+
 data Link { previous: u32, next: u32 }
 
 // A chain has its slots in order of rank. Ranks may have gaps, so a removal changes no other rank.
@@ -20,11 +24,11 @@ pub spec data Location { chain: Int, rank: Int }
 pub const no_chain = -1
 
 pub type Chains {
-  pub readonly slot_count: Size,
+  pub readonly slot_count: SlotCount,
   links: List<Link>,
   locations: ProofOnly<List<Location>>,
 }
-  claim @slot_count <= @links.size <= 1 << 32 and @locations.size == @links.size
+  claim @slot_count <= @links.size <= @slot_count + max_chains and @locations.size == @links.size
   claim every end in @slot_count..@links.size { @locations[end].chain == end - @slot_count }
   // Neighbors are in the same chain, and point at each other.
   claim every at in 0..@links.size {
@@ -222,7 +226,7 @@ fn Chains.link_after(edit self, previous: u32, slot: Slot) {
   )
 }
 
-fn Chains.end_of(self, chain: Size) -> u32 {
+fn Chains.end_of(self, chain: Chain) -> u32 {
   proved require chain < @chain_count()
 
   u32(@slot_count + chain)
