@@ -41,6 +41,7 @@ pub inline fn JobTable.add(edit self, slot: Slot, to: Destination, attempts_left
   claim @has_moved(slot, to, old self)
   claim @records == (old @records).with_item_at(slot, job)
 
+  if @next_id == Int.max_value() { panic("2^63 jobs have been accepted") }
   @move(slot, from: :vacant, to)
   @records[slot].attempts_left = attempts_left
 }
@@ -66,6 +67,7 @@ pub inline fn JobTable.start_attempt(
   claim @has_moved(slot, :in_progress(deadline), old self)
   claim @records == (old @records).with_item_at(slot, job)
 
+  if @deadlines.added == u64(Int.max_value()) { panic("2^63 jobs have been delivered") }
   @move(slot, from: @records[slot].stage, to: :in_progress(deadline))
   @records[slot].attempts += 1
   @records[slot].attempts_left -= 1
@@ -135,6 +137,8 @@ pub fn JobTable.postpone_deadline(edit self, slot: Slot, deadline: MonotonicTime
 // code for those. That's why it's told `from`, and why some callers have a call in each branch.
 inline fn JobTable.move(edit self, slot: Slot, from: Stage, to: Destination) {
   proved require slot < @records.size, @records[slot].stage == from, may_move(from, to.stage())
+  proved require from != :vacant or @next_id < Int.max_value()
+  proved require to is not :in_progress(_) or @deadlines.added < Int.max_value()
   spec job = if from == :vacant {
     Job { id: old @next_id, stage: to.stage() }
   } else {
@@ -176,10 +180,7 @@ inline fn JobTable.move(edit self, slot: Slot, from: Stage, to: Destination) {
       @queue.reserve_place(slot)
       @starts.add(slot, start)
     }
-    :in_progress(deadline) => {
-      if @deadlines.added == u64(Int.max_value()) { panic("2^63 jobs have been delivered") }
-      @deadlines.add(slot, deadline)
-    }
+    :in_progress(deadline) => @deadlines.add(slot, deadline)
   }
 }
 
@@ -213,7 +214,7 @@ spec fn JobTable.has_moved(self, slot: Slot, to: Destination, before: JobTable) 
     }
 }
 
-spec fn JobTable.changes_only(self, slot: Int, before: JobTable) -> Bool {
+pub spec fn JobTable.changes_only(self, slot: Int, before: JobTable) -> Bool {
   @records.size == before.records.size
     and @deadlines.added >= before.deadlines.added
     and every other in 0..@records.size { other == slot or @keeps_slot(other, before) }
