@@ -28,6 +28,17 @@ pub fn Ring.push_at(edit self, payload: [u8], start: MonotonicTime) -> Handle fa
 
 // Stores a new job, which is delayed if it has a start time.
 inline fn Ring.accept(edit self, payload: [u8], start: MonotonicTime?) -> Handle fails Refusal {
+  claim if succeeds {
+    @has_accepted(result, payload, old self) and @start_time(result) == start
+  }
+
+  claim if succeeds {
+    @is_last_at(if start is none { :queued } else { :scheduled }, result)
+  }
+
+  claim if fails refusal { @has_refused(refusal, payload.size, old self) }
+
+  spec at_first = self
   if payload.size > @settings.max_job_size { fail :too_large }
   slot = @jobs.first_at(:vacant) else fail :too_many_jobs
   if payload.size > @payloads.room() {
@@ -40,6 +51,7 @@ inline fn Ring.accept(edit self, payload: [u8], start: MonotonicTime?) -> Handle
   @payloads.add(slot, payload)
   to: Destination = if start is some(time) { :scheduled(time) } else { :queued }
   @jobs.add(slot, to, @settings.max_attempts)
+  proof others_are_kept(at_first, self, slot)
   @handle_of(slot)
 }
 
@@ -56,13 +68,17 @@ spec fn Ring.has_accepted(self, job: Handle, payload: [u8], before: Ring) -> Boo
     and @record(job).attempts_left == @settings.max_attempts
     and @used_bytes() == before.used_bytes() + payload.size
     and @has_moved_only_for(payload.size, before)
-    and every other: Handle {
-      if before.state(other) is not none {
-        @leaves_alone(other, before)
-      } else {
-        other == job or not @holds(other)
-      }
+    and @has_added_only(job, before)
+}
+
+spec fn Ring.has_added_only(self, job: Handle, before: Ring) -> Bool {
+  every other: Handle {
+    if before.state(other) is not none {
+      @leaves_alone(other, before)
+    } else {
+      other == job or not @holds(other)
     }
+  }
 }
 
 // Whether nothing has changed, and the refusal names a limit that a job of this size meets.
@@ -142,3 +158,15 @@ pub fn Ring.pinned_bytes(self) -> Int {
 
 // How many bytes have been copied to move jobs, since the ring was made.
 pub fn Ring.relocated_bytes(self) -> Int { @payloads.moved_bytes }
+
+// A ring that has only put a new job in a vacant slot gives the same answers about every other job.
+proof fn others_are_kept(before: Ring, after: Ring, slot: Slot) {
+  require slot < before.jobs.records.size, before.jobs.records[slot].stage == :vacant
+  require after.jobs.changes_only(slot, before.jobs), after.ring_id == before.ring_id
+  require after.jobs.records[slot].id == before.accepted(), after.accepted() > before.accepted()
+  require every other in 0..before.jobs.records.size {
+    other == slot or after.payloads.contents(other) == before.payloads.contents(other)
+  }
+
+  claim after.has_added_only(after.handle_of(slot), before)
+}
