@@ -8,7 +8,7 @@ import ./chains { Chains, Slot, max_slots, no_chain }
 import ./queue { Queue }
 import ./timers { Timer, Timers }
 
-part job_table/moves, job_table/expiry
+part job_table/changes, job_table/expiry
 
 // The line is the overdue jobs, and then the queued ones. The stages that aren't chains are in
 // order of their jobs' places or timers.

@@ -4,7 +4,7 @@
 // turn, and the ByteRing knows where its bytes are. Neither depends on the other.
 //
 // This file has the Ring and the rules that all of its calls keep. The calls are in ring/, by
-// subject, and each is followed by the spec functions that only its subject needs.
+// subject, each with the spec functions about that subject.
 
 pub module
 
@@ -176,6 +176,7 @@ spec fn Ring.is_current(self, delivery: Delivery) -> Bool {
 // Whether the ring has given out a delivery's serial number. It may be over by now.
 spec fn Ring.has_made(self, delivery: Delivery) -> Bool { delivery.serial < @jobs.deadlines.added }
 
+// Whether a job is at this stage, and has a higher rank than any that it can be compared with.
 spec fn Ring.is_last_at(self, stage: Stage, job: Handle) -> Bool {
   @record(job).stage == stage and every other: Handle {
     its_stage = @record(other).stage
@@ -192,6 +193,7 @@ spec fn Ring.leaves_alone(self, job: Handle, before: Ring) -> Bool {
     and @keeps_its_standing(job, before)
 }
 
+// The same, for just its stage, attempts, times and rank.
 spec fn Ring.keeps_its_standing(self, job: Handle, before: Ring) -> Bool {
   @record(job) == before.record(job)
     and @deadline(job) == before.deadline(job)

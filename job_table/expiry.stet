@@ -3,21 +3,21 @@ part of job_table
 
 // Ends the deliveries whose deadlines have come, earliest first.
 pub fn JobTable.time_out(edit self, now: MonotonicTime) {
-  claim @has_only_changed_stages(old self)
+  claim @has_only_aged_records(old self)
   claim @has_timed_out_some(old self, now)
   claim every slot in 0..@records.size { not @deadlines.is_due(slot, now) }
 
   while @deadlines.first_due(now) is some(slot) {
     decreases @size_of(:in_progress)
-    invariant @has_only_changed_stages(old self)
+    invariant @has_only_aged_records(old self)
     invariant @has_timed_out_some(old self, now)
 
     @time_out_one(slot)
   }
 }
 
-// Every delivery runs the loop above, which rarely has anything to do. With its body out of line,
-// it's small enough to be inlined.
+// Every delivery runs the loop above, which rarely has anything to do. Keeping its body here leaves
+// the loop small enough to be inlined.
 fn JobTable.time_out_one(edit self, slot: Slot) {
   proved require slot < @records.size, @records[slot].stage == :in_progress
 
@@ -47,25 +47,26 @@ spec fn JobTable.has_timed_out_some(self, before: JobTable, now: MonotonicTime) 
 
 // Lets the jobs whose start times have come join the line, earliest first.
 pub fn JobTable.release_delayed(edit self, now: MonotonicTime) {
-  claim @has_only_changed_stages(old self)
+  claim @has_only_aged_records(old self)
   claim @has_released_some(old self, now)
   claim every slot in 0..@records.size { not @starts.is_due(slot, now) }
 
   hint.no_inline()  // This keeps `expire` small enough to be inlined.
   while @starts.first_due(now) is some(slot) {
     decreases @size_of(:scheduled) + @size_of(:passed_over)
-    invariant @has_only_changed_stages(old self)
+    invariant @has_only_aged_records(old self)
     invariant @has_released_some(old self, now)
 
     if @records[slot].stage == :passed_over {
-      @move(slot, from: :passed_over, to: :queued)
+      @change_stage(slot, from: :passed_over, to: :queued)
     } else {
-      @move(slot, from: :scheduled, to: :queued)
+      @change_stage(slot, from: :scheduled, to: :queued)
     }
   }
 }
 
-// The same, for delayed jobs that have joined the line.
+// Whether all that has changed is that some delayed jobs that were due have joined the line. Those
+// that were scheduled have gone behind all that had places, and stayed in order.
 spec fn JobTable.has_released_some(self, before: JobTable, now: MonotonicTime) -> Bool {
   @has_the_jobs_of(before)
     and every slot, job in @records {
@@ -96,7 +97,7 @@ spec fn JobTable.has_the_jobs_of(self, before: JobTable) -> Bool {
 
 // Whether each record is as it was, or has timed out or joined the line. The loops' other claims
 // say this too, but an importer's first release needs no more, and this is much quicker to prove.
-spec fn JobTable.has_only_changed_stages(self, before: JobTable) -> Bool {
+spec fn JobTable.has_only_aged_records(self, before: JobTable) -> Bool {
   @records.size == before.records.size and every slot, job in @records {
     was = before.records[slot]
     job == was

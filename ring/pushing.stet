@@ -26,7 +26,8 @@ pub fn Ring.push_at(edit self, payload: [u8], start: MonotonicTime) -> Handle fa
   @accept(payload, start)
 }
 
-// Stores a new job, which is delayed if it has a start time.
+// Stores a new job, which is delayed if it has a start time. The pushes' claims follow from these,
+// so the long proof is only done once.
 inline fn Ring.accept(edit self, payload: [u8], start: MonotonicTime?) -> Handle fails Refusal {
   claim if succeeds {
     @has_accepted(result, payload, old self) and @start_time(result) == start

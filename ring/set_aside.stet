@@ -13,9 +13,9 @@ pub fn Ring.first_set_aside(self) -> Handle? {
   @handle_of(try @jobs.first_at(:set_aside))
 }
 
-// The job that was set aside after this one. For the latest job to leave the list, it answers as if
-// that were still there. For any other that isn't set aside it gives the first, so that a loop
-// misses none. Returns none if the handle is from another ring.
+// The job that was set aside after this one. The latest job to leave the list answers from its old
+// place, unless it has been set aside again. Any other that isn't set aside gives the first, so
+// that a loop misses none. Returns none if the handle is from another ring.
 pub fn Ring.next_set_aside(self, job: Handle) -> Handle? {
   claim if result is some(next) { @is_listed_after(next, job) }
   claim every later: Handle {

@@ -1,8 +1,8 @@
-// What can happen to one job. `move` is the only way for a job to change stages, and `may_move`
-// lists the ways that it can.
+// What can happen to one job. `change_stage` is the only way for a job to change stages, and
+// `may_go` lists the ways that it can.
 part of job_table
 
-spec fn may_move(from: Stage, to: Stage) -> Bool {
+spec fn may_go(from: Stage, to: Stage) -> Bool {
   match from {
     :vacant => to is :queued | :scheduled
     :queued | :overdue => to is :in_progress | :vacant
@@ -38,11 +38,11 @@ pub inline fn JobTable.add(edit self, slot: Slot, to: Destination, attempts_left
     to is :queued | :scheduled(_)
   spec job = Job { id: old @next_id, stage: to.stage(), attempts_left }
 
-  claim @has_moved(slot, to, old self)
+  claim @has_changed_stage(slot, to, old self)
   claim @records == (old @records).with_item_at(slot, job)
 
   if @next_id == Int.max_value() { panic("2^63 jobs have been accepted") }
-  @move(slot, from: :vacant, to)
+  @change_stage(slot, from: :vacant, to)
   @records[slot].attempts_left = attempts_left
 }
 
@@ -64,11 +64,11 @@ pub inline fn JobTable.start_attempt(
     delivered_at: now,
   }
 
-  claim @has_moved(slot, :in_progress(deadline), old self)
+  claim @has_changed_stage(slot, :in_progress(deadline), old self)
   claim @records == (old @records).with_item_at(slot, job)
 
   if @deadlines.added == u64(Int.max_value()) { panic("2^63 jobs have been delivered") }
-  @move(slot, from: @records[slot].stage, to: :in_progress(deadline))
+  @change_stage(slot, from: @records[slot].stage, to: :in_progress(deadline))
   @records[slot].attempts += 1
   @records[slot].attempts_left -= 1
   @records[slot].delivered_at = now
@@ -80,9 +80,9 @@ pub inline fn JobTable.fail_attempt(edit self, slot: Slot, retry_at: Destination
   proved require retry_at is :queued | :overdue | :scheduled(_)
 
   if @records[slot].attempts_left > 0 {
-    @move(slot, from: :in_progress, to: retry_at)
+    @change_stage(slot, from: :in_progress, to: retry_at)
   } else {
-    @move(slot, from: :in_progress, to: :set_aside)
+    @change_stage(slot, from: :in_progress, to: :set_aside)
   }
 }
 
@@ -99,10 +99,10 @@ pub inline fn JobTable.undo_attempt(edit self, slot: Slot, to: Destination) {
     attempts_left: u32(was.attempts_left + 1),
   }
 
-  claim @has_moved(slot, to, old self)
+  claim @has_changed_stage(slot, to, old self)
   claim @records == (old @records).with_item_at(slot, job)
 
-  @move(slot, from: :in_progress, to)
+  @change_stage(slot, from: :in_progress, to)
   @records[slot].attempts -= 1
   @records[slot].attempts_left += 1
 }
@@ -111,17 +111,17 @@ pub inline fn JobTable.revive(edit self, slot: Slot, attempts_left: u32) {
   proved require slot < @records.size, @records[slot].stage == :set_aside
   spec job = Job { ..(old @records)[slot], stage: :queued, attempts_left }
 
-  claim @has_moved(slot, :queued, old self)
+  claim @has_changed_stage(slot, :queued, old self)
   claim @records == (old @records).with_item_at(slot, job)
 
-  @move(slot, from: :set_aside, to: :queued)
+  @change_stage(slot, from: :set_aside, to: :queued)
   @records[slot].attempts_left = attempts_left
 }
 
 pub inline fn JobTable.remove(edit self, slot: Slot) {
   proved require slot < @records.size, @records[slot].stage != :vacant
 
-  @move(slot, from: @records[slot].stage, to: :vacant)
+  @change_stage(slot, from: @records[slot].stage, to: :vacant)
 }
 
 pub fn JobTable.postpone_deadline(edit self, slot: Slot, deadline: MonotonicTime) {
@@ -135,8 +135,8 @@ pub fn JobTable.postpone_deadline(edit self, slot: Slot, deadline: MonotonicTime
 //
 // This is inline, as its callers are, so that a call which names its stages is left with just the
 // code for those. That's why it's told `from`, and why some callers have a call in each branch.
-inline fn JobTable.move(edit self, slot: Slot, from: Stage, to: Destination) {
-  proved require slot < @records.size, @records[slot].stage == from, may_move(from, to.stage())
+inline fn JobTable.change_stage(edit self, slot: Slot, from: Stage, to: Destination) {
+  proved require slot < @records.size, @records[slot].stage == from, may_go(from, to.stage())
   proved require from != :vacant or @next_id < Int.max_value()
   proved require to is not :in_progress(_) or @deadlines.added < Int.max_value()
   spec job = if from == :vacant {
@@ -145,7 +145,7 @@ inline fn JobTable.move(edit self, slot: Slot, from: Stage, to: Destination) {
     Job { ..(old @records)[slot], stage: to.stage() }
   }
 
-  claim @has_moved(slot, to, old self)
+  claim @has_changed_stage(slot, to, old self)
   claim @records == (old @records).with_item_at(slot, job)
 
   match from {
@@ -184,10 +184,10 @@ inline fn JobTable.move(edit self, slot: Slot, from: Stage, to: Destination) {
   }
 }
 
-// Whether one slot has gone to `to`, as `move` describes, and the others are as they were. Its
-// record has a separate claim, since that's all that an importer's first release has to prove
+// Whether one slot has gone to `to`, as `change_stage` describes, and the others are as they were.
+// Its record has a separate claim, since that's all that an importer's first release has to prove
 // again.
-spec fn JobTable.has_moved(self, slot: Slot, to: Destination, before: JobTable) -> Bool {
+spec fn JobTable.has_changed_stage(self, slot: Slot, to: Destination, before: JobTable) -> Bool {
   require slot < before.records.size
 
   was = before.records[slot]
