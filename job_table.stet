@@ -3,7 +3,6 @@
 //
 // This file has the stages and the table's bookkeeping. The methods that change it are in its
 // parts.
-import hint
 import ./chains { Chains, Slot, max_slots, no_chain }
 import ./queue { Queue }
 import ./timers { Timer, Timers }

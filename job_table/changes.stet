@@ -79,11 +79,8 @@ pub inline fn JobTable.fail_attempt(edit self, slot: Slot, retry_at: Destination
   proved require slot < @records.size, @records[slot].stage == :in_progress
   proved require retry_at is :queued | :overdue | :scheduled(_)
 
-  if @records[slot].attempts_left > 0 {
-    @change_stage(slot, from: :in_progress, to: retry_at)
-  } else {
-    @change_stage(slot, from: :in_progress, to: :set_aside)
-  }
+  to: Destination = if @records[slot].attempts_left > 0 { retry_at } else { :set_aside }
+  @change_stage(slot, from: :in_progress, to)
 }
 
 // Ends an attempt so that it doesn't count.
@@ -134,7 +131,7 @@ pub fn JobTable.postpone_deadline(edit self, slot: Slot, deadline: MonotonicTime
 // to its place instead. A slot that was vacant gets a new job, which has no attempts yet.
 //
 // This is inline, as its callers are, so that a call which names its stages is left with just the
-// code for those. That's why it's told `from`, and why some callers have a call in each branch.
+// code for those. That's why it's told `from`, and why `release_delayed` has two calls.
 inline fn JobTable.change_stage(edit self, slot: Slot, from: Stage, to: Destination) {
   proved require slot < @records.size, @records[slot].stage == from, may_go(from, to.stage())
   proved require from != :vacant or @next_id < Int.max_value()

@@ -12,17 +12,8 @@ pub fn JobTable.time_out(edit self, now: MonotonicTime) {
     invariant @has_only_aged_records(old self)
     invariant @has_timed_out_some(old self, now)
 
-    @time_out_one(slot)
+    @fail_attempt(slot, :overdue)
   }
-}
-
-// Every delivery runs the loop above, which rarely has anything to do. Keeping its body here leaves
-// the loop small enough to be inlined.
-fn JobTable.time_out_one(edit self, slot: Slot) {
-  proved require slot < @records.size, @records[slot].stage == :in_progress
-
-  hint.no_inline()
-  @fail_attempt(slot, :overdue)
 }
 
 // Whether all that has changed is that some jobs that were due have timed out. They've gone behind
@@ -51,7 +42,6 @@ pub fn JobTable.release_delayed(edit self, now: MonotonicTime) {
   claim @has_released_some(old self, now)
   claim every slot in 0..@records.size { not @starts.is_due(slot, now) }
 
-  hint.no_inline()  // This keeps `expire` small enough to be inlined.
   while @starts.first_due(now) is some(slot) {
     decreases @size_of(:scheduled) + @size_of(:passed_over)
     invariant @has_only_aged_records(old self)

@@ -59,13 +59,13 @@ pub fn Ring.deliver(edit self, now: MonotonicTime) -> Delivery? {
 // aside if that was its last attempt. A deadline at the latest possible time never comes. Each
 // delayed job whose start time is `now` or earlier joins the line: at its place if it was handed
 // back, and otherwise at the back.
-pub fn Ring.expire(edit self, now: MonotonicTime) {
+pub inline fn Ring.expire(edit self, now: MonotonicTime) {
   claim every job: Handle { @has_only_aged(job, old self, now) }
   claim @keeps_the_order_of(old self)
 
-  @jobs.time_out(min(now, last_deadline))
-
-  // This test keeps rings that delay nothing from paying for it.
+  // Every delivery runs this, and mostly nothing is due. So it's inline, and these tests keep it
+  // from paying for the loops.
+  if @jobs.deadlines.first_due(now) is not none { @jobs.time_out(min(now, last_deadline)) }
   if @delayed_count() > 0 { @jobs.release_delayed(now) }
 }
 

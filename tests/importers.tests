@@ -3,13 +3,15 @@ import jobring { Ring }
 import ./helpers { at, usual }
 
 // A port's operations have no default arguments, so another parameter would break such a program.
-shared port Queue = Ring { push, deliver, reject }
+shared port Queue = Ring { push, deliver, expire, reject }
 
 test "a program that shares a ring's own methods through a port still builds"
     with Queue = Ring.new(usual) {
   job = Queue.push("job")
   expect Queue.reject(try Queue.deliver(at(0)))
   expect Queue.deliver(at(0))?.job == job
+  Queue.expire(at(30))
+  expect Queue.deliver(at(0))?.attempt == 3
 }
 
 // Stet only allows that for a type whose `==` compares all of its fields.
