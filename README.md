@@ -179,4 +179,4 @@ These are the times to push, deliver and acknowledge a job on one core, with ack
 | A ring of 64 MiB that's kept full | 750 ns | 2.6 |
 | Jobs of about 64 KiB | 9 µs | 0 |
 
-A program's first release repeats some of the package's proofs. For the example above, with an empty cache, it takes about 35 s on four cores.
+A program's first release repeats some of the package's proofs. For the example above, with an empty cache, it takes 40 to 50 s on four cores.
